@@ -1,0 +1,90 @@
+// The trace's binary format. README.md has a record's layout.
+import crc
+
+// The part of the base station that wrote a record.
+pub type Source = radio | scheduler | control
+
+// A `define` gives its id a meaning within its source, until the next `define` or `undefine` of
+// that id. An `event` names the definition that describes it.
+pub type Kind = event | define | undefine
+
+pub data Record {
+  offset: Size,  // Where it starts in the trace, which also identifies it.
+  source: Source,
+  kind: Kind,
+  id: u16,
+  micros: u64,
+  payload: List<u8>,
+}
+
+// Why no record starts at some byte.
+pub table Damage | message: Str {
+  no_sync        | "no record starts here"
+  bad_header     | "bad header checksum"
+  unknown_type   | "unknown source or kind"
+  bad_payload    | "bad payload checksum"
+  cut_short      | "the trace ends inside a record"
+}
+
+// `incomplete` means that it takes more bytes to tell.
+pub type Parsed = intact(Record) | damaged(Damage) | incomplete
+
+pub const sync: [u8; 2] = [0xB5, 0x7C]
+const header_size = 20
+const checksum_size = 4
+
+pub fn Record.size(self) -> Int { header_size + @payload.size + checksum_size }
+
+table source_of(code: u8) -> Source? {
+  1    => :radio
+  2    => :scheduler
+  3    => :control
+  else => none
+}
+
+table kind_of(code: u8) -> Kind? {
+  1    => :event
+  2    => :define
+  3    => :undefine
+  else => none
+}
+
+// Whether the last four bytes are the checksum of the others.
+fn has_valid_checksum(bytes: [u8]) -> Bool {
+  require bytes.size >= checksum_size
+
+  checked = bytes.size - checksum_size
+  bytes.le32(checked) == crc.crc32(0, bytes[..checked])
+}
+
+// Reads the record at the start of `bytes`, which are at `offset` in the trace.
+pub fn parse(bytes: [u8], offset: Size) -> Parsed {
+  // An accepted record lies within the bytes, passes both checksums, and has its own payload.
+  claim if result is :intact(record) {
+    record.offset == offset
+      and record.size() <= bytes.size
+      and bytes.le32(16) == crc.crc32(0, bytes[..16])
+      and bytes.le32(20 + record.payload.size) == crc.crc32(0, record.payload)
+      and record.payload == bytes[20..20 + record.payload.size]
+  }
+
+  if not bytes.starts_with(sync.first_items(bytes.size)) { return :damaged(:no_sync) }
+  if bytes.size < header_size { return :incomplete }
+
+  // The header has a checksum of its own, so that a damaged size never holds up a live trace.
+  if not has_valid_checksum(bytes[..header_size]) { return :damaged(:bad_header) }
+  source = source_of(bytes[2]) else return :damaged(:unknown_type)
+  kind = kind_of(bytes[3]) else return :damaged(:unknown_type)
+  (some(id), some(payload_size), some(micros)) = (
+    bytes.le16(4),
+    bytes.le16(6),
+    bytes.le64(8),
+  ) else {
+    panic("the header is whole")
+  }
+
+  payload_end = header_size + Int(payload_size)
+  body = bytes.slice(header_size, payload_end + checksum_size) else return :incomplete
+  if not has_valid_checksum(body) { return :damaged(:bad_payload) }
+  :intact(Record { offset, source, kind, id, micros, payload: bytes[header_size..payload_end] })
+}
