@@ -23,7 +23,7 @@ pub table Damage | message: Str {
   bad_header     | "bad header checksum"
   unknown_type   | "unknown source or kind"
   bad_payload    | "bad payload checksum"
-  cut_short      | "the trace ends inside a record"
+  cut_short      | "the record runs past the end of the trace"
 }
 
 // `incomplete` means that it takes more bytes to tell.
