@@ -1,0 +1,44 @@
+// The lines of the readable trace.
+import printf
+import ./records { Record }
+import ./scanner { Skip }
+
+pub type Entry = decoded(Record, text: Text) | failed(Record, reason: Text) | skipped(Skip)
+
+pub fn Entry.offset(self) -> Size {
+  match self {
+    :decoded(record, _) | :failed(record, _) => record.offset
+    :skipped(skip) => skip.offset
+  }
+}
+
+pub fn Entry.size(self) -> Int {
+  match self {
+    :decoded(record, _) | :failed(record, _) => record.size()
+    :skipped(skip) => skip.size
+  }
+}
+
+pub fn Entry.is_marker(self) -> Bool { self is not :decoded(_, _) }
+
+// Only a marker's line starts with "!", so a decoder's text can't pass for one.
+pub fn Entry.line(self) -> Text {
+  flag = if @is_marker() { "!" } else { " " }
+  range = "{@offset()}+{@size()}".pad_end(15)
+  details = match self {
+    :decoded(record, text) => "{heading(record)} {printable(text)}"
+    :failed(record, reason) => "{heading(record)} FAILED: {printable(reason)}"
+    :skipped(skip) => "SKIPPED {skip.size.with_noun("byte", "bytes")}: {skip.damage.message}"
+  }
+
+  "{flag} {range} {details.trim_end()}\n"
+}
+
+fn heading(record: Record) -> Text {
+  seconds = "{record.micros / 1_000_000}.{Int(record.micros % 1_000_000).zero_pad(6)}"
+  subject = "{record.kind.name} {record.id}"
+  "{seconds.pad_start(12)} {record.source.name.pad_end(9)} {subject.pad_end(10)}"
+}
+
+// Decoders pass on text from the trace, which mustn't break the line or control a terminal.
+fn printable(text: Str) -> Text { printf.replace_control_chars(text.replace("\t", " ")) }
