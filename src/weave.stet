@@ -1,0 +1,38 @@
+// Puts entries back into the trace's order.
+import ./entries { Entry }
+
+// Entries may be added in any order. Since they cover the trace without gaps, the one to write next
+// is always the one that starts where the last one ended.
+pub type Weave {
+  pub readonly position: Size = 0,  // The bytes before this offset have had their entries.
+  held: Map<Size, Entry> = Map(),
+}
+  claim every offset, entry in @held { entry.offset() == offset }
+
+pub fn Weave.new() -> Weave { Weave {} }
+
+pub fn Weave.add(edit self, take entry: Entry) {
+  require entry.offset() >= @position and not @held.has(entry.offset())
+  claim @position == old @position and @held.get((old entry).offset()) == old entry
+  claim every offset, other in old @held { @held.get(offset) == other }
+
+  @held[entry.offset()] = entry
+}
+
+// Returns the next entry of the trace, or none if it hasn't been added yet.
+pub fn Weave.next(edit self) -> Entry? {
+  claim result == (old @held).get(old @position)
+
+  // No entry is early or late, and no byte is passed over or reported twice.
+  claim if result is some(entry) {
+    entry.offset() == old @position and @position == old @position + entry.size()
+  } else {
+    @position == old @position
+  }
+
+  claim every offset, entry in old @held { offset == old @position or @held.get(offset) == entry }
+
+  entry = try @held.swap_remove(@position)
+  @position += entry.size()
+  entry
+}
