@@ -1,0 +1,125 @@
+// Decides what one source's decoder is sent, and what its answers and its failures mean. This
+// module has no process of its own: the caller starts one, and reports what it does.
+import ./backlog { Backlog }
+import ./entries { Entry }
+import ./protocol
+import ./records { Record }
+
+type Phase =
+  | stopped
+  | starting   // The process hasn't answered the greeting yet.
+  | restoring  // It's being told the definitions in `replay`.
+  | decoding
+
+// The process wrote a line that isn't the answer that was due.
+pub data StrayLine {}
+
+pub type Decoder {
+  backlog: Backlog = Backlog.new(),
+  phase: Phase = :stopped,
+  replay: Deque<Record> = Deque(),  // The replayed definitions that haven't been answered yet.
+  unanswered: Size = 0,             // How many of this phase's requests have been sent.
+  is_retrying: Bool = false,        // The first waiting record has already seen one process fail.
+  finished: List<Entry> = [],
+}
+
+pub fn Decoder.new() -> Decoder { Decoder {} }
+
+pub fn Decoder.add(edit self, take record: Record) { @backlog.add(record) }
+
+// Returns the entries that have been finished since the last call.
+pub fn Decoder.take_entries(edit self) -> List<Entry> { replace(edit @finished, []) }
+
+pub fn Decoder.needs_process(self) -> Bool {
+  @phase is :stopped and not @backlog.waiting.is_empty()
+}
+
+pub fn Decoder.owes_answer(self) -> Bool { @unanswered > 0 }
+
+pub fn Decoder.process_started(edit self) {
+  require @needs_process()
+
+  @phase = :starting
+}
+
+// Returns the lines to send now. Requests run ahead of their answers, but never into the next
+// phase.
+pub fn Decoder.take_requests(edit self) -> Text {
+  var lines = ""
+  due = @requests_due()
+  for at in @unanswered..due {
+    match @phase {
+      :stopped => panic("nothing is due without a process")
+      :starting => lines.add(protocol.greeting)
+      :restoring => lines.add(protocol.request(@replay[at]))
+      :decoding => lines.add(protocol.request(@backlog.waiting[at]))
+    }
+  }
+
+  @unanswered = due
+  lines
+}
+
+fn Decoder.requests_due(self) -> Size {
+  match @phase {
+    :stopped => 0
+    :starting => 1
+    :restoring => @replay.size
+    // A retry goes alone, so that a second failure can't be the fault of a record behind it.
+    :decoding => if @is_retrying { 1 } else { @backlog.waiting.size }
+  }
+}
+
+// Handles a line of the process's output. After a failure, the process has to be stopped.
+pub fn Decoder.receive(edit self, line: [u8]) {
+  if not @owes_answer() { fail StrayLine {} }
+  match @phase {
+    :stopped => panic("nothing is owed without a process")
+    :starting => {
+      if not protocol.is_ready(line) { fail StrayLine {} }
+      @replay = Deque.of(@backlog.definitions_to_replay())
+      @phase = :restoring
+    }
+    :restoring => {
+      // The definition has had its entry already, so this answer's text isn't needed.
+      if protocol.parse_answer(line, @replay[0]) is none { fail StrayLine {} }
+      @replay.pop_front()
+    }
+    :decoding => {
+      answer = protocol.parse_answer(line, @backlog.waiting[0]) else fail StrayLine {}
+      record = @settle(was_fatal: false)
+      @finished.push(match take answer {
+        :ok(text) => :decoded(record, text)
+        :error(reason) => :failed(record, reason)
+      })
+    }
+  }
+
+  @unanswered -= 1
+  if @phase is :restoring and @replay.is_empty() { @phase = :decoding }
+}
+
+// Handles the end of the process, once all of its lines have been received. `fault` completes a
+// sentence that starts with "the decoder".
+pub fn Decoder.process_failed(edit self, fault: Str) {
+  if @phase is :decoding and not @backlog.waiting.is_empty() { @blame_first_record(fault) }
+  @phase = :stopped
+  @unanswered = 0
+}
+
+// One failure may have nothing to do with the record, as when a decoder leaks memory.
+fn Decoder.blame_first_record(edit self, fault: Str) {
+  if not @is_retrying {
+    @is_retrying = true
+    return
+  }
+
+  record = @settle(was_fatal: true)
+  consequence = if record.kind is :define { ", so this id is now undefined" } else { "" }
+  @finished.push(:failed(record, "the decoder {fault}{consequence}"))
+}
+
+fn Decoder.settle(edit self, was_fatal: Bool) -> Record {
+  @is_retrying = false
+  @backlog.settle(was_fatal)
+}
