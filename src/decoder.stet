@@ -5,11 +5,18 @@ import ./entries { Entry }
 import ./protocol
 import ./records { Record }
 
+// How many processes in a row may fail before they get as far as a new record.
+const max_failed_starts = 3
+
 type Phase =
   | stopped
   | starting   // The process hasn't answered the greeting yet.
   | restoring  // It's being told the definitions in `replay`.
   | decoding
+  | given_up(Obstacle)
+
+// Why no process can be brought into service. If it's a definition, that may change later.
+data Obstacle { reason: Text, definition_id: u16? }
 
 // The process wrote a line that isn't the answer that was due.
 pub data StrayLine {}
@@ -20,12 +27,16 @@ pub type Decoder {
   replay: Deque<Record> = Deque(),  // The replayed definitions that haven't been answered yet.
   unanswered: Size = 0,             // How many of this phase's requests have been sent.
   is_retrying: Bool = false,        // The first waiting record has already seen one process fail.
+  failed_starts: Size = 0,
   finished: List<Entry> = [],
 }
 
 pub fn Decoder.new() -> Decoder { Decoder {} }
 
-pub fn Decoder.add(edit self, take record: Record) { @backlog.add(record) }
+pub fn Decoder.add(edit self, take record: Record) {
+  @backlog.add(record)
+  @refuse_while_given_up()
+}
 
 // Returns the entries that have been finished since the last call.
 pub fn Decoder.take_entries(edit self) -> List<Entry> { replace(edit @finished, []) }
@@ -49,7 +60,7 @@ pub fn Decoder.take_requests(edit self) -> Text {
   due = @requests_due()
   for at in @unanswered..due {
     match @phase {
-      :stopped => panic("nothing is due without a process")
+      :stopped | :given_up(_) => panic("nothing is due without a process")
       :starting => lines.add(protocol.greeting)
       :restoring => lines.add(protocol.request(@replay[at]))
       :decoding => lines.add(protocol.request(@backlog.waiting[at]))
@@ -62,7 +73,7 @@ pub fn Decoder.take_requests(edit self) -> Text {
 
 fn Decoder.requests_due(self) -> Size {
   match @phase {
-    :stopped => 0
+    :stopped | :given_up(_) => 0
     :starting => 1
     :restoring => @replay.size
     // A retry goes alone, so that a second failure can't be the fault of a record behind it.
@@ -74,7 +85,7 @@ fn Decoder.requests_due(self) -> Size {
 pub fn Decoder.receive(edit self, line: [u8]) {
   if not @owes_answer() { fail StrayLine {} }
   match @phase {
-    :stopped => panic("nothing is owed without a process")
+    :stopped | :given_up(_) => panic("nothing is owed without a process")
     :starting => {
       if not protocol.is_ready(line) { fail StrayLine {} }
       @replay = Deque.of(@backlog.definitions_to_replay())
@@ -96,15 +107,48 @@ pub fn Decoder.receive(edit self, line: [u8]) {
   }
 
   @unanswered -= 1
-  if @phase is :restoring and @replay.is_empty() { @phase = :decoding }
+  if @phase is :restoring and @replay.is_empty() {
+    @phase = :decoding
+    @failed_starts = 0
+  }
 }
 
 // Handles the end of the process, once all of its lines have been received. `fault` completes a
 // sentence that starts with "the decoder".
 pub fn Decoder.process_failed(edit self, fault: Str) {
-  if @phase is :decoding and not @backlog.waiting.is_empty() { @blame_first_record(fault) }
-  @phase = :stopped
   @unanswered = 0
+  match replace(edit @phase, :stopped) {
+    :stopped | :given_up(_) => panic("only a process can fail")
+    :starting => {
+      reason = "the decoder couldn't be started: it {fault}"
+      @count_failed_start(Obstacle { reason, definition_id: none })
+    }
+    :restoring => {
+      id = @replay[0].id
+      reason = "the decoder couldn't be restored: given definition {id}, it {fault}"
+      @count_failed_start(Obstacle { reason, definition_id: id })
+    }
+    :decoding => if not @backlog.waiting.is_empty() { @blame_first_record(fault) }
+  }
+}
+
+fn Decoder.count_failed_start(edit self, take obstacle: Obstacle) {
+  @failed_starts += 1
+  if @failed_starts < max_failed_starts { return }
+  @failed_starts = 0
+  @phase = :given_up(obstacle)
+  @refuse_while_given_up()
+}
+
+// Marks the waiting records as failed, since decoding them with some definitions missing could give
+// text that looks right and isn't. Their own definitions still take effect, for a later process.
+fn Decoder.refuse_while_given_up(edit self) {
+  while not @backlog.waiting.is_empty() {
+    :given_up(obstacle) = copy @phase else return
+    record = @settle(was_fatal: false)
+    if record.kind is not :event and obstacle.definition_id == record.id { @phase = :stopped }
+    @finished.push(:failed(record, obstacle.reason))
+  }
 }
 
 // One failure may have nothing to do with the record, as when a decoder leaks memory.

@@ -73,6 +73,55 @@ test "a line that's out of turn is refused" {
   expect decoder.outcomes().is_empty()
 }
 
+test "after three failed starts, records are marked without another try" {
+  var decoder = decoder_of([(:event, 1)])
+  for _ in 0..3 {
+    decoder.process_started()
+    decoder.process_failed("crashed")
+  }
+
+  decoder.add(samples.record(:radio, :define, 1, offset: 1))
+  expect not decoder.needs_process()
+  reason = "the decoder couldn't be started: it crashed"
+  expect decoder.outcomes() == ["0 failed: {reason}", "1 failed: {reason}"]
+}
+
+test "failed starts only count while they're in a row" {
+  var decoder = decoder_of([(:event, 1), (:event, 1)])
+  for offset in 0..2 {
+    for _ in 0..2 {
+      decoder.process_started()
+      decoder.process_failed("crashed")
+    }
+
+    decoder.start()
+    _ = decoder.take_requests()
+    decoder.receive("{offset} ok a")
+    decoder.process_failed("crashed")
+  }
+
+  expect decoder.outcomes() == ["0 a", "1 a"]
+}
+
+test "a definition that can't be replayed stops decoding until the trace replaces it" {
+  var decoder = decoder_of([(:define, 1), (:event, 1), (:define, 2), (:define, 1), (:event, 1)])
+  decoder.start()
+  _ = decoder.take_requests()
+  decoder.receive("0 ok a")
+  decoder.process_failed("crashed")
+  for _ in 0..3 {
+    decoder.start()
+    decoder.exchange("0 define 1 -\n", [])
+    decoder.process_failed("crashed")
+  }
+
+  decoder.start()
+  decoder.exchange("2 define 2 -\n3 define 1 -\n", ["2 ok", "3 ok"])
+  decoder.exchange("4 event 1 -\n", ["4 ok b"])
+  failed = "failed: the decoder couldn't be restored: given definition 1, it crashed"
+  expect decoder.outcomes() == ["0 a", "1 {failed}", "2 {failed}", "3 {failed}", "4 b"]
+}
+
 // A decoder's process, which answers an event with the offset of the definition that it has.
 type FakeProcess { unread: Deque<Text> = Deque(), known: Map<Text, Text> = Map() }
 
@@ -94,6 +143,10 @@ fn Decoder.advance(edit self, edit process: FakeProcess) {
   if process.unread.pop_front() is some(request) { @receive(process.answer(request)) }
 }
 
+fn was_fatal(entry: Entry) -> Bool {
+  entry is :failed(_, reason) and reason.starts_with("the decoder crashed")
+}
+
 type SmallId = u16 where it < 3
 type Step = add(Kind, SmallId) | answer(count: SmallId) | crash
 
@@ -109,7 +162,7 @@ test "wherever it crashes, each record is decoded with the definition before it"
         added.push(record)
       }
       :answer(count) => for _ in 0..=count * 2 { decoder.advance(edit process) }
-      :crash => {
+      :crash => if decoder.phase is :starting | :restoring | :decoding {
         decoder.process_failed("crashed")
         process = FakeProcess {}
       }
@@ -120,14 +173,16 @@ test "wherever it crashes, each record is decoded with the definition before it"
   for _ in 0..4 + added.size { decoder.advance(edit process) }
 
   finished = decoder.take_entries()
+  crashes = steps.count(step => step is :crash)
   expect finished.map(entry => entry.offset()) == added.map(record => record.offset)
-  expect 2 * finished.count(entry => entry.is_marker()) <= steps.count(step => step is :crash)
+  expect 2 * finished.count(was_fatal) <= crashes
+  expect crashes >= 3 or finished.all(entry => not entry.is_marker() or was_fatal(entry))
   for at, entry in finished {
     :decoded(record, text) = entry else continue
     latest = added[..at + 1].last_where(other => other.id == record.id and other.kind is not :event)
     if latest is some(change)
         and change.kind is :define
-        and not finished[change.offset].is_marker() {
+        and not was_fatal(finished[change.offset]) {
       expect text == "{change.offset}"
     } else {
       expect text == "undefined"
