@@ -1,43 +1,40 @@
-// traceweave [TRACE]
+// traceweave --radio COMMAND --scheduler COMMAND --control COMMAND [TRACE]
 //
-// Prints a line for each record of a binary trace, and for each range that had to be skipped.
+// Exits with 0 if every byte was decoded, 1 if the output has markers, 2 if the options are wrong
+// or the trace can't be read, and 3 if the output can't be written.
 import cli
-import codec
 import io
-import ./entries { Entry }
-import ./scanner { Scanner }
+import ./pipeline
+import ./pool { Commands, Pool }
 
-// Prints a damaged binary trace as text.
+// Sends each record of a binary trace to its decoder, and prints their text in the trace's order.
 data Options {
+  radio: Text,             // the shell command that decodes radio records
+  scheduler: Text,         // the same for scheduler records
+  control: Text,           // the same for control records
   trace: cli.FileOrDash?,  // the trace, which is standard input by default
 }
 
-Options is cli.Cli { trace as "TRACE" }
+Options is cli.Cli {
+  radio as "--radio COMMAND"
+  scheduler as "--scheduler COMMAND"
+  control as "--control COMMAND"
+  trace as "TRACE"
+}
 
 fn main() -> u8 {
-  options = cli.read<Options>("traceweave") catch e { return cli.report(e) }
-  var input = io.reader_or_stdin(options.trace?.path()) catch e {
-    return io.report(2, "traceweave: {e}")
+  Options { radio, scheduler, control, trace } = cli.read<Options>("traceweave") catch e {
+    return cli.report(e)
   }
 
-  var scanner = Scanner.new(), has_markers = false
-  while not scanner.has_ended {
-    chunk = input.next() catch e { return io.report(2, "traceweave: {e}") }
-    if chunk is some(bytes) { scanner.add(bytes) } else { scanner.end() }
-
-    var text = ""
-    while scanner.next() is some(piece) {
-      entry: Entry = match piece {
-        :record(record) => :decoded(record, codec.hex(record.payload))
-        :skipped(skip) => :skipped(skip)
-      }
-
-      has_markers = has_markers or entry.is_marker()
-      text.add(entry.line())
-    }
-
-    io.write_stdout(text) catch e { return io.report(3, "traceweave: output was lost: {e}") }
+  input = io.reader_or_stdin(trace?.path()) catch e { return io.report(2, "traceweave: {e}") }
+  decoders = Pool.new(Commands { radio, scheduler, control })
+  summary = pipeline.run(input, decoders) catch e {
+    // A reader such as `head` has seen enough, which isn't worth a message.
+    if e.reason is :closed { return 3 }
+    return io.report(3, "traceweave: output was lost: {e}")
   }
 
-  if has_markers { 1 } else { 0 }
+  if summary.read_error is some(e) { return io.report(2, "traceweave: {e}") }
+  if summary.has_markers { 1 } else { 0 }
 }

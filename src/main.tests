@@ -1,30 +1,129 @@
-// These tests run the real main on a simulated machine.
-import server/scenarios { CommandResult, run_command, write_file }
-import ./samples { encode, record }
+// These tests run the real main on a simulated machine, with the decoder in fake_decoder.tests.
+import server/scenarios { CommandResult, run_command, start_command, write_file }
+import ./fake_decoder
+import ./records { Kind, Source }
+import ./samples
 
-fn with_tool(scene: fn()) { scenarios.run(main, autostart: false, scene) }
+const all_ok = "--radio ok --scheduler ok --control ok"
+
+fn with_tool(scene: fn()) {
+  scenarios.run(main, autostart: false, other_programs: _ => fake_decoder.run(), scene)
+}
+
+fn record(source: Source, kind: Kind, id: u16, payload: Str = "") -> List<u8> {
+  samples.encode(samples.record(source, kind, id, payload))
+}
+
+// The output's lines, without their padding or the time, which is always 0 here.
+fn brief(output: Str) -> List<Text> {
+  output.lines().map(line => line.words().filter(word => word != "0.000000").join(" "))
+}
 
 test "a trace is read from a file or from standard input" with scenarios {
-  trace = encode(record(:control, :event, 1, "ab"))
-  stdout = "  0+26                0.000000 control   event 1    6162\n"
+  trace = record(:control, :define, 1, "ab")
+  stdout = "  0+26                0.000000 control   define 1   ab\n"
   with_tool(() => {
     write_file("trace", trace)
-    expect run_command("trace") == CommandResult { stdout }
-    expect run_command(each("", "-"), input: trace) == CommandResult { stdout }
+    expect run_command("{all_ok} trace") == CommandResult { stdout }
+    expect run_command(all_ok + each("", " -"), input: trace) == CommandResult { stdout }
   })
 }
 
 test "an empty trace is clean, and a damaged one exits with 1" with scenarios {
   with_tool(() => {
-    expect run_command("") == CommandResult {}
+    expect run_command(all_ok) == CommandResult {}
     stdout = "! 0+5             SKIPPED 5 bytes: no record starts here\n"
-    expect run_command("", input: "noise") == CommandResult { exit_code: 1, stdout }
+    expect run_command(all_ok, input: "noise") == CommandResult { exit_code: 1, stdout }
   })
 }
 
-test "a trace that can't be read exits with 2" with scenarios {
+test "a trace that can't be read or a missing option exits with 2" with scenarios {
   with_tool(() => {
     stderr = "traceweave: \"x\": no such file or folder\n"
-    expect run_command("x") == CommandResult { exit_code: 2, stderr }
+    expect run_command("{all_ok} x") == CommandResult { exit_code: 2, stderr }
+    expect run_command("--radio ok").exit_code == 2
+  })
+}
+
+test "a reader that goes away ends the run quietly with 3" with scenarios {
+  with_tool(() => {
+    process = start_command(all_ok)
+    process.close_output()
+    process.type_bytes(record(:radio, :define, 1))
+    expect process.wait_for_exit(1m) == 3 and process.stderr() == ""
+  })
+}
+
+test "each source has its own definitions, and a slow decoder changes nothing" with scenarios {
+  trace = concat([
+    record(:radio, :define, 1, "rssi"),
+    record(:scheduler, :define, 1, "slot"),
+    "noise",
+    record(:radio, :event, 1, "-71"),
+    record(:control, :event, 1, "up"),
+    record(:scheduler, :event, 1, "4"),
+  ])
+
+  with_tool(() => {
+    commands = "--radio {each("ok", "slow")} --scheduler {each("ok", "slow")} --control ok"
+    result = run_command(commands, input: trace)
+    expect result.exit_code == 1 and result.stderr == ""
+    expect brief(result.stdout) == [
+      "0+28 radio define 1 rssi",
+      "28+28 scheduler define 1 slot",
+      "! 56+5 SKIPPED 5 bytes: no record starts here",
+      "61+27 radio event 1 rssi=-71",
+      "! 88+26 control event 1 FAILED: undefined",
+      "114+25 scheduler event 1 slot=4",
+    ]
+  })
+}
+
+table Misbehavior | payload: Str | fault: Str {
+  crash           | "crash"      | "exited with code 9"
+  half            | "half"       | "exited with code 9"
+  babble          | "babble"     | "wrote an unexpected line, \"debug: got here\""
+}
+
+test "a record that breaks its decoder is marked, and the next has its definition" with scenarios {
+  how = each(Misbehavior.all)
+  trace = concat([
+    record(:radio, :define, 1, "old"),
+    record(:radio, :event, 1, how.payload),
+    record(:radio, :event, 1, "a"),
+    record(:radio, :define, 1, "new"),
+    record(:radio, :event, 1, "b"),
+  ])
+
+  with_tool(() => {
+    result = run_command(all_ok, input: trace)
+    size = 24 + how.payload.size
+    expect brief(result.stdout) == [
+      "0+27 radio define 1 old",
+      "! 27+{size} radio event 1 FAILED: the decoder {how.fault}",
+      "{27 + size}+25 radio event 1 old=a",
+      "{52 + size}+27 radio define 1 new",
+      "{79 + size}+25 radio event 1 new=b",
+    ]
+    expect result.exit_code == 1
+    expect result.stderr == "traceweave: the radio decoder {how.fault}\n".repeat(2)
+  })
+}
+
+test "a missing decoder costs only its own records" with scenarios {
+  trace = concat([
+    record(:radio, :define, 1),
+    record(:control, :define, 1, "a"),
+    record(:radio, :event, 1),
+  ])
+  with_tool(() => {
+    result = run_command("--radio missing --scheduler ok --control ok", input: trace)
+    failed = "FAILED: the decoder couldn't be started: it exited with code 127"
+    expect brief(result.stdout) == [
+      "! 0+24 radio define 1 {failed}",
+      "24+25 control define 1 a",
+      "! 49+24 radio event 1 {failed}",
+    ]
+    expect result.stderr.lines().size == 3
   })
 }

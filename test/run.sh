@@ -19,10 +19,10 @@ expect_text() {
 }
 
 printf noise > in
-expect_exit 1 "$PROGRAM" in
+expect_exit 1 "$PROGRAM" --radio false --scheduler false --control false in
 expect_text out 'SKIPPED 5 bytes'
 
-expect_exit 2 "$PROGRAM" missing
+expect_exit 2 "$PROGRAM" --radio false --scheduler false --control false missing
 expect_text err 'no such file or folder'
 
 expect_exit 0 "$PROGRAM" --help

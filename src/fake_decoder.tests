@@ -1,0 +1,46 @@
+// A decoder for the simulated machine, which is started in place of the shell. It shows an event as
+// its definition's text and then its own. Some payloads make it misbehave.
+import codec
+import io
+import tasks
+
+// The shell command is "ok", "slow" or "missing".
+pub fn run() -> u8 {
+  [_, command] = Env.args() else panic("it's run as sh -c COMMAND")
+  if command == "missing" { return 127 }
+  serve(if command == "slow" { 1s } else { 0s }) catch _ { 1 }
+}
+
+fn serve(delay: Duration) -> u8 {
+  var input = io.stdin(), known = Map<Text, Text>()
+  while input.read_line() is some(line) {
+    request = line.utf8_lossy()
+    [offset, kind, id, hex] = request.words().list() else {
+      io.write_stdout("ready\n")
+      continue
+    }
+
+    payload = (codec.from_hex(hex) else []).utf8_lossy()
+    if delay > 0s { _ = tasks.sleep(delay) }
+    if payload == "crash" { return 9 }
+    if payload == "babble" { io.write_stdout("debug: got here\n") }
+    if payload == "half" {
+      io.write_stdout("{offset} ok the first ha")
+      return 9
+    }
+
+    if kind == "define" { known[id] = payload }
+    if kind == "undefine" { known.swap_remove(id) }
+    answer = if kind != "event" {
+      "ok {payload}"
+    } else if known.get(id) is some(name) {
+      "ok {name}={payload}"
+    } else {
+      "error undefined"
+    }
+
+    io.write_stdout("{offset} {answer}\n")
+  }
+
+  0
+}

@@ -1,0 +1,80 @@
+// The event loop. It reads the trace, feeds the decoders and writes entries, all as they're ready.
+import io
+import tasks
+import ./pool { Pool }
+import ./scanner { Scanner }
+import ./weave { Weave }
+
+// Reading pauses this far ahead of the output, so a slow decoder doesn't make the memory grow.
+const read_ahead_bytes = 1 << 20
+
+pub data Summary {
+  has_markers: Bool = false,
+  read_error: io.Error? = none,  // The bytes that came before it have all had their entries.
+}
+
+type Pipeline {
+  pool: Pool,
+  scanner: Scanner = Scanner.new(),
+  weave: Weave = Weave.new(),
+  summary: Summary = Summary {},
+}
+
+// Writes the whole trace as text. It only fails if that can't be written.
+pub fn run(take input: io.Reader, take pool: Pool) -> Summary {
+  var pipeline = Pipeline { pool }
+  while not pipeline.is_finished() {
+    pipeline.pool.send()
+    pipeline.wait(edit input)
+    pipeline.pool.receive()
+    pipeline.route()
+    pipeline.write_entries()
+  }
+
+  pipeline.summary
+}
+
+fn Pipeline.is_finished(self) -> Bool {
+  @scanner.has_ended and @weave.position == @scanner.received()
+}
+
+// Waits for a decoder, or for more of the trace if there's room for it.
+fn Pipeline.wait(edit self, edit input: io.Reader) {
+  if @scanner.has_ended or @scanner.position - @weave.position >= read_ahead_bytes {
+    @pool.wait()
+    return
+  }
+
+  chunk = tasks.cancel_when_with(
+    edit @pool,
+    () => input.next(),
+    (edit pool) => pool.wait(),
+  ) catch e {
+    if e.reason is :canceled { return }  // A decoder was ready first.
+    @summary.read_error = e
+    none
+  }
+
+  if chunk is some(bytes) { @scanner.add(bytes) } else { @scanner.end() }
+}
+
+fn Pipeline.route(edit self) {
+  while @scanner.next() is some(piece) {
+    match take piece {
+      :record(record) => @pool.add(record)
+      :skipped(skip) => @weave.add(:skipped(skip))
+    }
+  }
+}
+
+fn Pipeline.write_entries(edit self) {
+  for entry in take @pool.take_entries() { @weave.add(entry) }
+
+  var text = ""
+  while @weave.next() is some(entry) {
+    if entry.is_marker() { @summary.has_markers = true }
+    text.add(entry.line())
+  }
+
+  if not text.is_empty() { io.write_stdout(text) }
+}

@@ -1,0 +1,138 @@
+// Runs the decoders' processes, and carries lines between each process and its Decoder.
+import children { Children }
+import exec
+import streams { LineReader }
+import system
+import ./decoder { Decoder }
+import ./entries { Entry }
+import ./protocol
+import ./records { Record, Source }
+
+// The operator's shell command for each source.
+pub data Commands { radio: Text, scheduler: Text, control: Text }
+
+fn Commands.of(self, source: Source) -> Str {
+  match source {
+    :radio => @radio
+    :scheduler => @scheduler
+    :control => @control
+  }
+}
+
+type Process {
+  lines: LineReader = LineReader.new_fail_fast(protocol.max_line_bytes),
+  // Why it's being killed. Nothing that it writes from then on is believed.
+  fault: Text? = none,
+}
+
+type Lane { decoder: Decoder = Decoder.new(), process: Process? = none }
+
+pub type Pool {
+  commands: Commands,
+  lanes: List<Lane>,  // One for each source, in their order.
+  children: Children<Source>,
+}
+
+pub fn Pool.new(take commands: Commands) -> Pool {
+  // The caller bounds what's queued for the decoders, by how far ahead of them it reads.
+  Pool {
+    commands,
+    lanes: Source.all.map(_ => Lane {}),
+    children: Children<Source>.new(system.no_limit),
+  }
+}
+
+pub fn Pool.add(edit self, take record: Record) {
+  at = Int(record.source)
+  @lanes[at].decoder.add(record)
+}
+
+// Returns the entries that have been finished since the last call.
+pub fn Pool.take_entries(edit self) -> List<Entry> {
+  var finished = List<Entry>()
+  for edit lane in @lanes { finished.append(lane.decoder.take_entries()) }
+  finished
+}
+
+// Starts the processes that are needed, and queues their requests for `wait` to write.
+pub fn Pool.send(edit self) {
+  for source in Source.all {
+    edit lane = @lanes[Int(source)]
+    if lane.decoder.needs_process() {
+      if not @children.add(source, start(@commands.of(source))) { panic("its last process ended") }
+      lane.process = Process {}
+      lane.decoder.process_started()
+    }
+
+    requests = lane.decoder.take_requests()
+
+    // A process that has closed its input is dealt with like any other that doesn't answer.
+    if not requests.is_empty() and @children.send(source, requests) is :full {
+      panic("the queue has no limit")
+    }
+  }
+}
+
+fn start(command: Str) -> exec.StartResult {
+  // In a tree, whatever the shell starts ends with it, even if this program is killed.
+  options = exec.Start { input: :pipe, output: :pipe, error: :inherit, group: :tree(0s) }
+  exec.start(exec.any_program("/bin/sh", ["-c", command]), options)
+}
+
+// Waits until some process has written or ended. It loses nothing if it's canceled.
+pub fn Pool.wait(edit self) { @children.wait() }
+
+// Handles what `wait` found.
+pub fn Pool.receive(edit self) {
+  while @children.next() is some(event) {
+    match take event {
+      :output(source, bytes) => {
+        if @lanes[Int(source)].receive(bytes) is some(fault) { @kill(source, fault) }
+      }
+      :exited(source, result) => @handle_exit(source, result.status)
+      :error(_, _) | :writable(_) => panic("errors aren't piped, and the queue is never full")
+    }
+  }
+}
+
+// Returns the process's fault, if these bytes show one. A last line with no newline is never used,
+// since the process may have died partway through it.
+fn Lane.receive(edit self, take bytes: List<u8>) -> Text? {
+  edit process = @process else panic("only a running process writes")
+  if process.fault is not none { return none }
+  loop {
+    has_line = process.lines.next_from_buffer(edit bytes, false) catch _ {
+      return "wrote a line of more than {protocol.max_line_bytes} bytes"
+    }
+
+    if not has_line { return none }
+    @decoder.receive(process.lines.line()) catch _ {
+      return "wrote an unexpected line, \"{process.lines.line().first_items(60).utf8_lossy()}\""
+    }
+  }
+}
+
+fn Pool.kill(edit self, source: Source, take fault: Text) {
+  edit process = @lanes[Int(source)].process else panic("only a running process is killed")
+  process.fault = fault
+  @children.stop(source)
+}
+
+fn Pool.handle_exit(edit self, source: Source, status: exec.ExitStatus) {
+  edit lane = @lanes[Int(source)]
+  process = lane.process.take() else panic("only a running process exits")
+  fault = process.fault else describe(status)
+  Log.line("traceweave: the {source.name} decoder {system.unquoted_line(fault)}")
+  lane.decoder.process_failed(fault)
+}
+
+fn describe(status: exec.ExitStatus) -> Text {
+  match status {
+    :exited(code) => "exited with code {code}"
+    :killed(signal) => "was killed by signal {signal}"
+    :not_runnable => "needs /bin/sh, which can't be run"
+    :failed(cause) => "got no process: {cause}"
+    :needs_terminal => "tried to use the terminal"
+    :timed_out | :canceled | :too_large => "was stopped"
+  }
+}
