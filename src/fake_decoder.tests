@@ -23,6 +23,8 @@ fn serve(delay: Duration) -> u8 {
     payload = (codec.from_hex(hex) else []).utf8_lossy()
     if delay > 0s { _ = tasks.sleep(delay) }
     if payload == "crash" { return 9 }
+    if payload == "hang" { _ = tasks.sleep(24h) }
+    if payload == "flood" { io.write_stdout("x".repeat(2 << 20)) }
     if payload == "babble" { io.write_stdout("debug: got here\n") }
     if payload == "half" {
       io.write_stdout("{offset} ok the first ha")

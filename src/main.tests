@@ -1,5 +1,5 @@
 // These tests run the real main on a simulated machine, with the decoder in fake_decoder.tests.
-import server/scenarios { CommandResult, run_command, start_command, write_file }
+import server/scenarios { CommandResult, run_command, start_command, wait, write_file }
 import ./fake_decoder
 import ./records { Kind, Source }
 import ./samples
@@ -42,6 +42,7 @@ test "a trace that can't be read or a missing option exits with 2" with scenario
     stderr = "traceweave: \"x\": no such file or folder\n"
     expect run_command("{all_ok} x") == CommandResult { exit_code: 2, stderr }
     expect run_command("--radio ok").exit_code == 2
+    expect run_command("{all_ok} --timeout 0s").exit_code == 2
   })
 }
 
@@ -82,6 +83,8 @@ test "each source has its own definitions, and a slow decoder changes nothing" w
 table Misbehavior | payload: Str | fault: Str {
   crash           | "crash"      | "exited with code 9"
   half            | "half"       | "exited with code 9"
+  hang            | "hang"       | "gave no answer in 10s"
+  flood           | "flood"      | "wrote a line of more than 1048576 bytes"
   babble          | "babble"     | "wrote an unexpected line, \"debug: got here\""
 }
 
@@ -125,5 +128,29 @@ test "a missing decoder costs only its own records" with scenarios {
       "! 49+24 radio event 1 {failed}",
     ]
     expect result.stderr.lines().size == 3
+  })
+}
+
+test "the timeout is for each answer, and not for the whole queue" with scenarios {
+  trace = concat([record(:radio, :define, 1), record(:radio, :event, 1), record(:radio, :event, 1)])
+  with_tool(() => {
+    result = run_command("--radio slow --scheduler ok --control ok --timeout 1.5s", input: trace)
+    expect result.exit_code == 0 and result.stderr == ""
+  })
+}
+
+test "a live trace is decoded as it arrives, and a quiet spell isn't a timeout" with scenarios {
+  with_tool(() => {
+    process = start_command(all_ok)
+    event = record(:radio, :event, 1, "a")
+    process.type_bytes(record(:radio, :define, 1, "x") + event[..10])
+    wait(1h)
+    expect brief(process.stdout()) == ["0+25 radio define 1 x"]
+
+    process.type_bytes(event[10..])
+    wait(1s)
+    expect brief(process.stdout()) == ["0+25 radio define 1 x", "25+25 radio event 1 x=a"]
+    process.close_input()
+    expect process.wait_for_exit(1s) == 0 and process.stderr() == ""
   })
 }

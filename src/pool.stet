@@ -3,6 +3,7 @@ import children { Children }
 import exec
 import streams { LineReader }
 import system
+import tasks
 import ./decoder { Decoder }
 import ./entries { Entry }
 import ./protocol
@@ -23,20 +24,25 @@ type Process {
   lines: LineReader = LineReader.new_fail_fast(protocol.max_line_bytes),
   // Why it's being killed. Nothing that it writes from then on is believed.
   fault: Text? = none,
+  // How long `Pool.wait` has spent on the answer that it owes. Other time doesn't count, because
+  // while this program is blocked on its own output, as under a pager, no decoder can go on.
+  silence: Duration = 0s,
 }
 
 type Lane { decoder: Decoder = Decoder.new(), process: Process? = none }
 
 pub type Pool {
   commands: Commands,
+  timeout: Duration,
   lanes: List<Lane>,  // One for each source, in their order.
   children: Children<Source>,
 }
 
-pub fn Pool.new(take commands: Commands) -> Pool {
+pub fn Pool.new(take commands: Commands, timeout: Duration) -> Pool {
   // The caller bounds what's queued for the decoders, by how far ahead of them it reads.
   Pool {
     commands,
+    timeout,
     lanes: Source.all.map(_ => Lane {}),
     children: Children<Source>.new(system.no_limit),
   }
@@ -79,8 +85,27 @@ fn start(command: Str) -> exec.StartResult {
   exec.start(exec.any_program("/bin/sh", ["-c", command]), options)
 }
 
-// Waits until some process has written or ended. It loses nothing if it's canceled.
-pub fn Pool.wait(edit self) { @children.wait() }
+// Waits until some process has written, ended or run out of time. It loses nothing if it's
+// canceled.
+pub fn Pool.wait(edit self) {
+  longest_silence = @lanes.filter_map(lane => lane.silence()).max()
+  time_left = if longest_silence is some(silence) { @timeout - silence } else { forever }
+  began = Clock.monotonic()
+  tasks.limit_waits(time_left, () => @children.wait())
+
+  waited = Clock.monotonic() - began
+  for edit lane in @lanes {
+    if lane.silence() is not none and edit lane.process is some(process) {
+      process.silence += waited
+    }
+  }
+}
+
+// Returns none unless the process is being waited on for an answer.
+fn Lane.silence(self) -> Duration? {
+  process = try @process
+  if @decoder.owes_answer() and process.fault is none { process.silence } else { none }
+}
 
 // Handles what `wait` found.
 pub fn Pool.receive(edit self) {
@@ -91,6 +116,12 @@ pub fn Pool.receive(edit self) {
       }
       :exited(source, result) => @handle_exit(source, result.status)
       :error(_, _) | :writable(_) => panic("errors aren't piped, and the queue is never full")
+    }
+  }
+
+  for source in Source.all {
+    if @lanes[Int(source)].silence() is some(silence) and silence >= @timeout {
+      @kill(source, "gave no answer in {@timeout}")
     }
   }
 }
@@ -106,6 +137,7 @@ fn Lane.receive(edit self, take bytes: List<u8>) -> Text? {
     }
 
     if not has_line { return none }
+    process.silence = 0s
     @decoder.receive(process.lines.line()) catch _ {
       return "wrote an unexpected line, \"{process.lines.line().first_items(60).utf8_lossy()}\""
     }
