@@ -4,11 +4,13 @@ import codec
 import io
 import tasks
 
-// The shell command is "ok", "slow" or "missing".
+// The shell command is "ok", "slow", "missing", "grumpy" or "clingy".
 pub fn run() -> u8 {
   [_, command] = Env.args() else panic("it's run as sh -c COMMAND")
   if command == "missing" { return 127 }
-  serve(if command == "slow" { 1s } else { 0s }) catch _ { 1 }
+  code = serve(if command == "slow" { 1s } else { 0s }) catch _ { 1 }
+  if command == "clingy" { _ = tasks.sleep(24h) }
+  if command == "grumpy" { 5 } else { code }
 }
 
 fn serve(delay: Duration) -> u8 {

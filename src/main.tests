@@ -154,3 +154,15 @@ test "a live trace is decoded as it arrives, and a quiet spell isn't a timeout" 
     expect process.wait_for_exit(1s) == 0 and process.stderr() == ""
   })
 }
+
+test "a decoder that ends badly is reported, but the trace is still clean" with scenarios {
+  trace = record(:radio, :define, 1) + record(:control, :define, 1)
+  with_tool(() => {
+    result = run_command("--radio clingy --scheduler ok --control grumpy", input: trace)
+    expect result.exit_code == 0 and brief(result.stdout).size == 2
+    expect result.stderr.lines() == [
+      "traceweave: the control decoder exited with code 5",
+      "traceweave: the radio decoder didn't exit when its input ended",
+    ]
+  })
+}

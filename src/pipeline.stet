@@ -31,7 +31,9 @@ pub fn run(take input: io.Reader, take pool: Pool) -> Summary {
     pipeline.write_entries()
   }
 
-  pipeline.summary
+  Pipeline { pool: idle_pool, summary, .. } = take pipeline
+  idle_pool.finish()
+  summary
 }
 
 fn Pipeline.is_finished(self) -> Bool {

@@ -154,8 +154,29 @@ fn Pool.handle_exit(edit self, source: Source, status: exec.ExitStatus) {
   edit lane = @lanes[Int(source)]
   process = lane.process.take() else panic("only a running process exits")
   fault = process.fault else describe(status)
-  Log.line("traceweave: the {source.name} decoder {system.unquoted_line(fault)}")
+  report(source, fault)
   lane.decoder.process_failed(fault)
+}
+
+// Closes the processes' input once every record has its entry, and gives them time to exit.
+pub fn Pool.finish(take self) {
+  for source in Source.all {
+    @children.close(source)
+    @children.set_time_limit(source, @timeout)
+  }
+
+  while not @children.is_empty() {
+    @children.wait()
+    while @children.next() is some(event) {
+      :exited(source, result) = event else continue
+      if result.status is :exited(0) { continue }
+      report(source, @lanes[Int(source)].process?.fault else describe(result.status))
+    }
+  }
+}
+
+fn report(source: Source, fault: Str) {
+  Log.line("traceweave: the {source.name} decoder {system.unquoted_line(fault)}")
 }
 
 fn describe(status: exec.ExitStatus) -> Text {
@@ -165,6 +186,7 @@ fn describe(status: exec.ExitStatus) -> Text {
     :not_runnable => "needs /bin/sh, which can't be run"
     :failed(cause) => "got no process: {cause}"
     :needs_terminal => "tried to use the terminal"
-    :timed_out | :canceled | :too_large => "was stopped"
+    :timed_out => "didn't exit when its input ended"
+    :canceled | :too_large => "was stopped"
   }
 }
