@@ -47,6 +47,15 @@ pub fn Decoder.needs_process(self) -> Bool {
 
 pub fn Decoder.owes_answer(self) -> Bool { @unanswered > 0 }
 
+pub fn Decoder.has_given_up(self) -> Bool { @phase is :given_up(_) }
+
+// Lets the next record start a process again.
+pub fn Decoder.try_again(edit self) {
+  require @has_given_up()
+
+  @phase = :stopped
+}
+
 pub fn Decoder.process_started(edit self) {
   require @needs_process()
 

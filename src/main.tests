@@ -1,4 +1,5 @@
 // These tests run the real main on a simulated machine, with the decoder in fake_decoder.tests.
+import exec { Script }
 import server/scenarios { CommandResult, run_command, start_command, wait, write_file }
 import ./fake_decoder
 import ./records { Kind, Source }
@@ -163,6 +164,28 @@ test "a decoder that ends badly is reported, but the trace is still clean" with 
     expect result.stderr.lines() == [
       "traceweave: the control decoder exited with code 5",
       "traceweave: the radio decoder didn't exit when its input ended",
+    ]
+  })
+}
+
+test "a decoder that was given up on is tried again a minute later, with its definitions"
+    with scenarios {
+  with_tool(() => {
+    for _ in 0..3 { Exec.register_once("/bin/sh", Script { code: 1 }) }
+    process = start_command(all_ok)
+    process.type_bytes(record(:radio, :define, 1, "x"))
+    for payload in ["a", "b"] {
+      wait(40s)
+      process.type_bytes(record(:radio, :event, 1, payload))
+    }
+
+    process.close_input()
+    expect process.wait_for_exit(1s) == 1
+    failed = "FAILED: the decoder couldn't be started: it exited with code 1"
+    expect brief(process.stdout()) == [
+      "! 0+25 radio define 1 {failed}",
+      "! 25+25 radio event 1 {failed}",
+      "50+25 radio event 1 x=b",
     ]
   })
 }

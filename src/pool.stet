@@ -9,6 +9,10 @@ import ./entries { Entry }
 import ./protocol
 import ./records { Record, Source }
 
+// A decoder that was given up on gets another chance after this long, since on a live trace the
+// cause may have passed.
+const retry_after = 1m
+
 // The operator's shell command for each source.
 pub data Commands { radio: Text, scheduler: Text, control: Text }
 
@@ -29,7 +33,11 @@ type Process {
   silence: Duration = 0s,
 }
 
-type Lane { decoder: Decoder = Decoder.new(), process: Process? = none }
+type Lane {
+  decoder: Decoder = Decoder.new(),
+  process: Process? = none,
+  last_exit: MonotonicTime? = none,
+}
 
 pub type Pool {
   commands: Commands,
@@ -49,8 +57,12 @@ pub fn Pool.new(take commands: Commands, timeout: Duration) -> Pool {
 }
 
 pub fn Pool.add(edit self, take record: Record) {
-  at = Int(record.source)
-  @lanes[at].decoder.add(record)
+  edit lane = @lanes[Int(record.source)]
+  if lane.decoder.has_given_up() and lane.last_exit is some(exit) {
+    if Clock.monotonic() - exit >= retry_after { lane.decoder.try_again() }
+  }
+
+  lane.decoder.add(record)
 }
 
 // Returns the entries that have been finished since the last call.
@@ -155,6 +167,7 @@ fn Pool.handle_exit(edit self, source: Source, status: exec.ExitStatus) {
   process = lane.process.take() else panic("only a running process exits")
   fault = process.fault else describe(status)
   report(source, fault)
+  lane.last_exit = Clock.monotonic()
   lane.decoder.process_failed(fault)
 }
 
