@@ -189,3 +189,53 @@ test "a decoder that was given up on is tried again a minute later, with its def
     ]
   })
 }
+
+test "wherever decoders are killed or hang, each line is the right one or a marker" with scenarios {
+  trace = concat([
+    record(:radio, :define, 1, "old"),
+    record(:control, :define, 1, "link"),
+    record(:radio, :event, 1, "a"),
+    record(:scheduler, :define, 1, "slot"),
+    record(:control, :event, 1, "up"),
+    record(:radio, :define, 1, "new"),
+    record(:radio, :event, 1, "b"),
+  ])
+
+  expected: List<Text> = [
+    "0+27 radio define 1 old",
+    "27+28 control define 1 link",
+    "55+25 radio event 1 old=a",
+    "80+28 scheduler define 1 slot",
+    "108+26 control event 1 link=up",
+    "134+27 radio define 1 new",
+    "161+25 radio event 1 new=b",
+  ]
+
+  with_tool(() => {
+    result = simulate(() => run_command("--radio slow --scheduler ok --control ok", input: trace))
+    var lines = brief(result.stdout)
+
+    // The simulation may also send this program SIGKILL or SIGTERM, or break its streams. The
+    // output then stops early.
+    if result.stderr.contains("traceweave: output was lost") {
+      expect result.exit_code == 3
+    } else if result.stderr.contains("traceweave: \"standard input\"") {
+      expect result.exit_code == 2
+
+      // The part of a record that was read before the error is still accounted for.
+      if result.stdout.ends_with("the record runs past the end of the trace\n") { _ = lines.pop() }
+    } else if result.exit_code is not 137 | 143 {
+      expect lines.size == expected.size
+      expect result.exit_code == if lines == expected { 0 } else { 1 }
+    }
+
+    for at, line in lines {
+      if line == expected[at] { continue }
+
+      // It takes two failures of a record's own decoder to cost that record its text.
+      words = expected[at].words().list()
+      expect line.starts_with("! {words[..4].join(" ")} FAILED: ")
+      expect result.stderr.count("the {words[1]} decoder") >= 2
+    }
+  })
+}
