@@ -57,15 +57,28 @@ fn has_valid_checksum(bytes: [u8]) -> Bool {
   bytes.le32(checked) == crc.crc32(0, bytes[..checked])
 }
 
+// What README.md's layout asks of a record.
+pub spec fn starts_with_record(bytes: [u8]) -> Bool {
+  size_field = bytes.le16(6) else return false
+  size = Int(size_field)
+  bytes.size >= 24 + size
+    and bytes[0] == 0xB5
+    and bytes[1] == 0x7C
+    and 1 <= bytes[2] <= 3
+    and 1 <= bytes[3] <= 3
+    and bytes.le32(16) == crc.crc32(0, bytes[..16])
+    and bytes.le32(20 + size) == crc.crc32(0, bytes[20..20 + size])
+}
+
 // Reads the record at the start of `bytes`, which are at `offset` in the trace.
 pub fn parse(bytes: [u8], offset: Size) -> Parsed {
-  // An accepted record lies within the bytes, passes both checksums, and has its own payload.
+  // Every intact record is accepted, and nothing else is.
+  claim (result is :intact(_)) == starts_with_record(bytes)
   claim if result is :intact(record) {
     record.offset == offset
-      and record.size() <= bytes.size
-      and bytes.le32(16) == crc.crc32(0, bytes[..16])
-      and bytes.le32(20 + record.payload.size) == crc.crc32(0, record.payload)
-      and record.payload == bytes[20..20 + record.payload.size]
+      and bytes.le16(6) is some(size)
+      and record.size() == 24 + Int(size)
+      and record.payload == bytes[20..20 + Int(size)]
   }
 
   if not bytes.starts_with(sync.first_items(bytes.size)) { return :damaged(:no_sync) }
@@ -87,4 +100,10 @@ pub fn parse(bytes: [u8], offset: Size) -> Parsed {
   body = bytes.slice(header_size, payload_end + checksum_size) else return :incomplete
   if not has_valid_checksum(body) { return :damaged(:bad_payload) }
   :intact(Record { offset, source, kind, id, micros, payload: bytes[header_size..payload_end] })
+}
+
+// A record that has only partly arrived is never taken for damage.
+pub proof fn damage_is_final(bytes: [u8], arrived: Size, offset: Size) {
+  require arrived <= bytes.size
+  claim if parse(bytes[..arrived], offset) is :damaged(_) { not starts_with_record(bytes) }
 }
