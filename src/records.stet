@@ -74,6 +74,7 @@ pub spec fn starts_with_record(bytes: [u8]) -> Bool {
 pub fn parse(bytes: [u8], offset: Size) -> Parsed {
   // Every intact record is accepted, and nothing else is.
   claim (result is :intact(_)) == starts_with_record(bytes)
+  claim if result is :damaged(_) { is_beyond_repair(bytes) }
   claim if result is :intact(record) {
     record.offset == offset
       and bytes.le16(6) is some(size)
@@ -102,8 +103,18 @@ pub fn parse(bytes: [u8], offset: Size) -> Parsed {
   :intact(Record { offset, source, kind, id, micros, payload: bytes[header_size..payload_end] })
 }
 
-// A record that has only partly arrived is never taken for damage.
-pub proof fn damage_is_final(bytes: [u8], arrived: Size, offset: Size) {
-  require arrived <= bytes.size
-  claim if parse(bytes[..arrived], offset) is :damaged(_) { not starts_with_record(bytes) }
+// Whatever follows these bytes, no record starts with them.
+pub spec fn is_beyond_repair(bytes: [u8]) -> Bool {
+  if bytes.size > 0 and bytes[0] != 0xB5 { return true }
+  if bytes.size > 1 and bytes[1] != 0x7C { return true }
+  size = bytes.le16(6) else return false
+  if bytes.size < 20 { return false }
+  not (1 <= bytes[2] <= 3 and 1 <= bytes[3] <= 3)
+    or bytes.le32(16) != crc.crc32(0, bytes[..16])
+    or (bytes.size >= 24 + Int(size) and not starts_with_record(bytes))
+}
+
+pub proof fn damage_is_final(bytes: [u8], more: [u8]) {
+  require is_beyond_repair(bytes)
+  claim is_beyond_repair(bytes + more) and not starts_with_record(bytes + more)
 }
