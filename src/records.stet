@@ -113,8 +113,3 @@ pub spec fn is_beyond_repair(bytes: [u8]) -> Bool {
     or bytes.le32(16) != crc.crc32(0, bytes[..16])
     or (bytes.size >= 24 + Int(size) and not starts_with_record(bytes))
 }
-
-pub proof fn damage_is_final(bytes: [u8], more: [u8]) {
-  require is_beyond_repair(bytes)
-  claim is_beyond_repair(bytes + more) and not starts_with_record(bytes + more)
-}

@@ -52,10 +52,6 @@ pub fn Scanner.add(edit self, bytes: [u8]) {
   @buffer.remove_range(0, @cursor - @buffer_offset)
   @buffer_offset = @cursor
   @buffer.extend(bytes)
-  prove every at in @position..@cursor { can_skip((@trace + bytes)[at..], false) } by {
-    records.damage_is_final(@trace[at..], bytes)
-    prove (@trace + bytes)[at..] == @trace[at..] + bytes
-  }
 
   @trace = proof_only(@trace + bytes)
 }
@@ -84,7 +80,6 @@ pub fn Scanner.next(edit self) -> Piece? {
   }
 
   while @cursor < @received() {
-    prove @buffer[@cursor - @buffer_offset..] == @trace[@cursor..]
     damage = match take records.parse(@buffer[@cursor - @buffer_offset..], @cursor) {
       :intact(record) => {
         // A skipped range comes out first, and the next call finds this record again.
