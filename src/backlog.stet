@@ -29,6 +29,8 @@ pub fn Backlog.new() -> Backlog { Backlog {} }
 
 pub fn Backlog.add(edit self, take record: Record) {
   claim @history == old @history
+  claim @waiting.size == old @waiting.size + 1 and @waiting.last() == old record
+  claim every at in 0..old @waiting.size { @waiting[at] == (old @waiting)[at] }
 
   @waiting.push_back(record)
 }
@@ -36,6 +38,7 @@ pub fn Backlog.add(edit self, take record: Record) {
 // Removes and returns the first waiting record, now that its outcome is known.
 pub fn Backlog.settle(edit self, was_fatal: Bool) -> Record {
   claim result == (old @waiting)[0] and @waiting.size == old @waiting.size - 1
+  claim every at in 0..@waiting.size { @waiting[at] == (old @waiting)[at + 1] }
   claim @history == old @history + [Settled { record: result, was_fatal }]
 
   record = @waiting.pop_front() else panic("a record is waiting")
