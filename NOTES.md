@@ -18,3 +18,22 @@
    later ones, before it gets anything else.
 5. Each accepted record gets one line: its own decoder's text for that very record, or a marker.
 6. A decoder that crashes, hangs or talks nonsense can't stop the run, or spoil another's entries.
+
+## Other rules that a user would notice
+- A decoder is only started when its source has a record, so a wrong command goes unnoticed until then.
+- A restart that loses no record leaves no marker, and doesn't change the exit code. Nor does a
+  decoder that exits badly after the trace's end, or has to be killed because it outstays the timeout.
+- Neighboring skipped bytes are one range, whose reason is that of its first byte. It's printed when
+  the next record is found, or the trace ends.
+- A record with good checksums and an unknown source or kind is skipped as damage.
+- A whole record inside another's payload is only data, unless the outer one is damaged. Then it's
+  accepted, since nothing tells it from a real one.
+- On a live trace, a record that lost part of its payload holds up the output until as many bytes
+  have arrived as its header promised.
+- Time that's spent waiting for the output's reader doesn't count toward a decoder's timeout.
+- In a decoder's text, a tab becomes a space, and other control characters and invalid UTF-8 become
+  U+FFFD.
+- If reading fails partway, the bytes before that still get their entries.
+- A file that grows is read up to the size that it had at the start. To follow one, pipe it from
+  `tail -c +1 -f`.
+- A signal ends the run at once, along with the decoders. Entries that weren't printed yet are lost.
