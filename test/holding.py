@@ -1,0 +1,118 @@
+#!/usr/bin/env python3
+"""Checks the lines and counts the restarts of real decoders, both ones that write each answer at
+once and ones that hold their answers until they have to wait for input."""
+import os
+import shlex
+import subprocess
+import sys
+import tempfile
+
+sys.path.insert(0, os.path.join(os.path.dirname(os.path.abspath(__file__)), "..", "demo"))
+from make_trace import record
+
+# Answers with the payload of the definition that it has. Some payloads make it misbehave. It notes
+# each start and each read in a file.
+DECODER = r"""
+import os, sys, time
+source, holds = sys.argv[1], sys.argv[2] == "True"
+notes = open(source, "ab", buffering=0)
+notes.write(b"s")
+
+def is_first(name):
+    was_there = os.path.exists(name)
+    open(name, "w").close()
+    return not was_there
+
+known, rest = {}, b""
+while chunk := os.read(0, 65536):
+    notes.write(b"r")
+    *lines, rest = (rest + chunk).split(b"\n")
+    held = ""
+    for line in lines:
+        if line == b"hello":
+            held += "ready\n"
+            continue
+        offset, kind, id, payload = line.decode().split()
+        word = bytes.fromhex(payload).decode()
+        if word == "die" or word == "once" and is_first("once"):
+            os._exit(9)
+        if word == "hang":
+            time.sleep(60)
+        if word == "babble":
+            os.write(1, b"debug\n")
+        if kind == "define":
+            known[id] = word
+        held += f"{offset} ok {known.get(id)}\n"
+        if not holds:
+            os.write(1, held.encode())
+            held = ""
+    os.write(1, held.encode())
+"""
+
+CRASHED = "FAILED: the decoder exited with code 9"
+
+
+def define(word, text=None, id=1, source="radio"):
+    return [(record(source, "define", id, word.encode()), text or word)]
+
+
+def event(text, word="v", id=1, source="radio"):
+    return [(record(source, "event", id, word.encode()), text)]
+
+
+def check(steps, deaths, deaths_if_holding, timeout="10s"):
+    """`steps` has each record and its line's text. Returns the most reads that a run needed."""
+    reads = 0
+    for holds, most_deaths in [(False, deaths), (True, deaths_if_holding)]:
+        folder = tempfile.mkdtemp(dir=".")
+        command = [os.environ["PROGRAM"], "--timeout", timeout]
+        for source in ["radio", "scheduler", "control"]:
+            decoder = [sys.executable, "-c", DECODER, source, str(holds)]
+            command += [f"--{source}", shlex.join(decoder)]
+        trace = b"?" + b"".join(written for written, _ in steps)
+        result = subprocess.run(command, input=trace, capture_output=True, cwd=folder)
+
+        skipped, *lines = result.stdout.decode().splitlines()
+        assert result.returncode == 1 and "SKIPPED 1 byte" in skipped
+        texts = [line.lstrip("!").split(None, 5)[5] for line in lines]
+        assert texts == [text for _, text in steps], (holds, texts[:50])
+        notes = open(os.path.join(folder, "radio")).read()
+        assert notes.count("s") - 1 <= most_deaths, (holds, notes.count("s") - 1)
+        reads = max(reads, notes.count("r"))
+    return reads
+
+
+def test_a_crash():
+    for before in [5, 20, 1000]:
+        steps = define("old") + event("old") * before + event(CRASHED, "die") + event("old") * 1000
+        reads = check(steps + define("new") + event("new") * 2, 2, 3)
+
+        # The records after the bad one aren't sent one by one.
+        assert reads < before + 100, reads
+
+
+def test_a_hang():
+    hung = event("FAILED: the decoder gave no answer in 2s", "hang")
+    check(define("old") + event("old") * 15 + hung + event("old") * 2, 2, 3, timeout="2s")
+
+
+def test_a_stray_line():
+    stray = event('FAILED: the decoder wrote an unexpected line, "debug"', "babble")
+    check(define("old") + event("old") * 15 + stray + event("old") * 2, 2, 3)
+
+
+def test_a_fatal_definition_and_then_a_fatal_event():
+    slot = event("slot", source="scheduler")
+    steps = define("old") + define("slot", source="scheduler") + event("old") * 8 + slot * 2
+    steps += define("die", f"{CRASHED}, so this id is now undefined") + event("None") * 2
+    steps += define("new") + event("new") * 8 + event(CRASHED, "die") + slot + event("new")
+    check(steps, 4, 6)
+
+
+def test_a_crash_that_does_not_come_again():
+    check(define("old") + event("old") * 10 + event("old", "once") + event("old") * 3, 1, 1)
+
+
+for name, test in list(globals().items()):
+    if name.startswith("test_"):
+        test()
