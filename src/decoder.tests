@@ -189,3 +189,127 @@ test "wherever it crashes, each record is decoded with the definition before it"
     }
   }
 }
+
+// What a record does to a process that reads it.
+type Trouble = harmless | fatal | fatal_once
+data Planned { kind: Kind, id: SmallId, trouble: Trouble }
+
+// How many records arrive at a time, or how many requests a process reads before it waits.
+type Burst = Int where 1 <= it <= 50
+
+// Plays a planned trace to a Decoder. Each record's offset is its position in the plan.
+type Rig {
+  plan: List<Planned>,
+  holds_answers: Bool,
+  read_size: Burst,
+  decoder: Decoder = Decoder.new(),
+  process: FakeProcess = FakeProcess {},
+  seen: Set<Int> = Set(),  // The records that some process has read.
+  deaths: Size = 0,
+}
+
+fn Rig.add(edit self, offset: Size) {
+  @decoder.add(samples.record(:radio, @plan[offset].kind, @plan[offset].id, offset: offset))
+}
+
+fn Rig.run(edit self, arrivals: Burst) {
+  var added = 0
+  while added < @plan.size or not @decoder.backlog.waiting.is_empty() {
+    until = min(added + arrivals, @plan.size)
+    for offset in added..until { @add(offset) }
+    added = until
+    @serve()
+  }
+}
+
+// Lets the process read once, and answer what it read unless it dies first.
+fn Rig.serve(edit self) {
+  if @decoder.needs_process() {
+    @decoder.process_started()
+    @process = FakeProcess {}
+  }
+
+  for line in @decoder.take_requests().lines() { @process.unread.push_back(line) }
+
+  var answers = List<Text>(), has_died = false
+  for _ in 0..@read_size {
+    request = @process.unread.pop_front() else break
+    has_died = @dies_on(request)
+    if has_died { break }
+    answers.push(@process.answer(request))
+  }
+
+  if has_died and @holds_answers { answers.clear() }
+  for answer in answers { @decoder.receive(answer) }
+  if has_died {
+    @deaths += 1
+    @decoder.process_failed("crashed")
+  }
+}
+
+fn Rig.dies_on(edit self, request: Str) -> Bool {
+  offset = request.cut(' ').0.to_int() else return false
+  is_new = not @seen.has(offset)
+  @seen.add(offset)
+  match @plan[offset].trouble {
+    :harmless => false
+    :fatal => true
+    :fatal_once => is_new
+  }
+}
+
+// What each record should come to. It knows nothing of processes, or of when they flush.
+fn expected_outcomes(plan: [Planned]) -> List<Text> {
+  var outcomes = List<Text>(), in_force = Map<u16, Int>()
+  for at, Planned { kind, id, trouble } in plan {
+    if kind is not :event { in_force.swap_remove(id) }
+    if trouble is :fatal {
+      consequence = if kind is :define { ", so this id is now undefined" } else { "" }
+      outcomes.push("{at} failed: the decoder crashed{consequence}")
+      continue
+    }
+
+    if kind is :define { in_force[id] = at }
+    outcomes.push(if in_force.get(id) is some(offset) { "{at} {offset}" } else { "{at} undefined" })
+  }
+
+  outcomes
+}
+
+// Puts a run of good events before each record, since it's their number that mustn't matter.
+fn padded(steps: [(Burst, Planned)]) -> List<Planned> {
+  var plan = List<Planned>()
+  for (count, planned) in steps {
+    plan.grow_by(count - 1, Planned { kind: :event, id: planned.id, trouble: :harmless })
+    plan.push(planned)
+  }
+
+  plan
+}
+
+type Steps = List<(Burst, Planned)> where it.size <= 12
+
+test "however answers are held, the lines are the same and only bad records cost restarts" (
+  steps: Steps,
+  read_size: Burst,
+  arrivals: Burst,
+) {
+  plan = padded(steps)
+  fatal = plan.count(planned => planned.trouble is :fatal)
+  passing = plan.count(planned => planned.trouble is :fatal_once)
+  for holds_answers in [false, true] {
+    var rig = Rig { plan, holds_answers, read_size }
+    rig.run(arrivals)
+    expect rig.decoder.outcomes() == expected_outcomes(plan)
+    most_each = if holds_answers { 3 } else { 2 }
+    expect 2 * fatal + passing <= rig.deaths <= most_each * fatal + passing
+
+    // The trouble is past, so records are sent ahead of their answers again.
+    for offset in 0..3 {
+      rig.decoder.add(samples.record(:radio, :event, 0, offset: plan.size + offset))
+    }
+
+    while rig.decoder.phase is not :decoding { rig.serve() }
+    expect rig.decoder.take_requests().lines().size == 3
+  }
+}
