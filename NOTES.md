@@ -18,11 +18,16 @@
    later ones, before it gets anything else.
 5. Each accepted record gets one line: its own decoder's text for that very record, or a marker.
 6. A decoder that crashes, hangs or talks nonsense can't stop the run, or spoil another's entries.
+7. What one bad record costs me in restarts doesn't grow with the number of good records around it.
+8. With a decoder that always fails on the same records, I get the same lines whether it flushes
+   after each answer or only before it waits.
 
 ## Other rules that a user would notice
 - A decoder is only started when its source has a record, so a wrong command goes unnoticed until then.
 - A restart that loses no record leaves no marker, and doesn't change the exit code. Nor does a
   decoder that exits badly after the trace's end, or has to be killed because it outstays the timeout.
+- A failure counts against the record whose answer was due next, even if the decoder was holding
+  that answer, since nothing shows that it was. So that record is marked if it then fails once alone.
 - Neighboring skipped bytes are one range, whose reason is that of its first byte. It's printed when
   the next record is found, or the trace ends.
 - A record with good checksums and an unknown source or kind is skipped as damage.

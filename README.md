@@ -78,9 +78,11 @@ even if you answer it with `error`.
 An `error` answer just marks that record. A decoder that exits, takes too long or writes any other
 line is killed, along with every process that it started, and restarted.
 
-- The first record that it hadn't answered is tried again, alone. If that fails too, the record is
-  marked, and decoding resumes after it. A definition that's marked this way isn't replayed, and its
-  id is undefined from there on.
+- The records that it hadn't answered are sent again one at a time, since it may have been holding
+  their answers. A record is marked once two processes have failed while its answer was the next one
+  due, and decoding resumes after it at full speed. So a bad record costs two deaths, or three if
+  the decoder was holding answers. A definition that's marked this way isn't replayed, and its id is
+  undefined from there on.
 - If three processes in a row fail at `hello` or during the replay, that source's records are marked
   without being sent. It's tried again a minute later, or sooner if the trace replaces or withdraws
   the definition that couldn't be replayed.

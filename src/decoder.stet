@@ -27,6 +27,9 @@ pub type Decoder {
   replay: Deque<Record> = Deque(),  // The replayed definitions that haven't been answered yet.
   unanswered: Size = 0,             // How many of this phase's requests have been sent.
   is_retrying: Bool = false,        // The first waiting record has already seen one process fail.
+  // How many of the first waiting records may be what a process failed on. It could be any that it
+  // hadn't answered, since the answers that it was holding died with it.
+  suspects: Size = 0,
   failed_starts: Size = 0,
   finished: List<Entry> = [],
 }
@@ -85,8 +88,8 @@ fn Decoder.requests_due(self) -> Size {
     :stopped | :given_up(_) => 0
     :starting => 1
     :restoring => @replay.size
-    // A retry goes alone, so that a second failure can't be the fault of a record behind it.
-    :decoding => if @is_retrying { 1 } else { @backlog.waiting.size }
+    // A suspect goes alone, so that another failure can't be the fault of a record behind it.
+    :decoding => if @suspects > 0 { 1 } else { @backlog.waiting.size }
   }
 }
 
@@ -125,7 +128,7 @@ pub fn Decoder.receive(edit self, line: [u8]) {
 // Handles the end of the process, once all of its lines have been received. `fault` completes a
 // sentence that starts with "the decoder".
 pub fn Decoder.process_failed(edit self, fault: Str) {
-  @unanswered = 0
+  unanswered = replace(edit @unanswered, 0)
   match replace(edit @phase, :stopped) {
     :stopped | :given_up(_) => panic("only a process can fail")
     :starting => {
@@ -137,7 +140,7 @@ pub fn Decoder.process_failed(edit self, fault: Str) {
       reason = "the decoder couldn't be restored: given definition {id}, it {fault}"
       @count_failed_start(Obstacle { reason, definition_id: id })
     }
-    :decoding => if not @backlog.waiting.is_empty() { @blame_first_record(fault) }
+    :decoding => if not @backlog.waiting.is_empty() { @blame_first_record(fault, unanswered) }
   }
 }
 
@@ -161,9 +164,12 @@ fn Decoder.refuse_while_given_up(edit self) {
 }
 
 // One failure may have nothing to do with the record, as when a decoder leaks memory.
-fn Decoder.blame_first_record(edit self, fault: Str) {
+fn Decoder.blame_first_record(edit self, fault: Str, unanswered: Size) {
   if not @is_retrying {
     @is_retrying = true
+
+    // Earlier suspects stay so, since this failure may not be the one that they're suspected of.
+    @suspects = max(@suspects, max(unanswered, 1))
     return
   }
 
@@ -174,5 +180,8 @@ fn Decoder.blame_first_record(edit self, fault: Str) {
 
 fn Decoder.settle(edit self, was_fatal: Bool) -> Record {
   @is_retrying = false
+
+  // A fatal record explains the failure, which clears those behind it.
+  if was_fatal { @suspects = 0 } else if @suspects > 0 { @suspects -= 1 }
   @backlog.settle(was_fatal)
 }

@@ -64,6 +64,23 @@ test "a record that kills two processes is marked, and the next one resumes afte
   expect decoder.outcomes() == ["0 failed: the decoder crashed, so this id is now undefined"]
 }
 
+test "unanswered records go one at a time, until the fatal one is found" {
+  var decoder = decoder_of([(:event, 1), (:event, 1), (:event, 1), (:event, 1)])
+  decoder.start()
+  _ = decoder.take_requests()
+  decoder.process_failed("crashed")
+  decoder.start()
+  decoder.exchange("0 event 1 -\n", ["0 ok a"])
+  for _ in 0..2 {
+    decoder.exchange("1 event 1 -\n", [])
+    decoder.process_failed("crashed")
+    decoder.start()
+  }
+
+  decoder.exchange("2 event 1 -\n3 event 1 -\n", [])
+  expect decoder.outcomes() == ["0 a", "1 failed: the decoder crashed"]
+}
+
 test "a line that's out of turn is refused" {
   var decoder = decoder_of([(:event, 1), (:event, 1)])
   decoder.start()
