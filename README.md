@@ -113,3 +113,6 @@ With trivial decoders in C, 6 million records (240 MB) took about 3 seconds and 
 memory. Reading pauses 1 MiB ahead of the output, so memory doesn't grow with the trace's length. It
 does hold the decoded text of that stretch, and the definitions in force, which take about six times
 their size during a replay.
+
+A decoder is sent up to 8,192 records ahead of its answers. After a crash that doesn't come again,
+those all go one at a time, which took 0.1 to 0.5 seconds.

@@ -8,6 +8,10 @@ import ./records { Record }
 // How many processes in a row may fail before they get as far as a new record.
 const max_failed_starts = 3
 
+// How far records are sent ahead of their answers. That's enough of the shortest requests to refill
+// the pipe while the decoder works on a pipeful. After a failure, they may all have to go alone.
+const max_records_ahead = 8192
+
 type Phase =
   | stopped
   | starting   // The process hasn't answered the greeting yet.
@@ -89,7 +93,7 @@ fn Decoder.requests_due(self) -> Size {
     :starting => 1
     :restoring => @replay.size
     // A suspect goes alone, so that another failure can't be the fault of a record behind it.
-    :decoding => if @suspects > 0 { 1 } else { @backlog.waiting.size }
+    :decoding => if @suspects > 0 { 1 } else { min(@backlog.waiting.size, max_records_ahead) }
   }
 }
 

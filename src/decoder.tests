@@ -81,6 +81,20 @@ test "unanswered records go one at a time, until the fatal one is found" {
   expect decoder.outcomes() == ["0 a", "1 failed: the decoder crashed"]
 }
 
+test "a crash that doesn't come again slows only the 8192 records that had been sent" {
+  var decoder = decoder_of(List.filled(20_000, (Kind.event, u16(1))))
+  decoder.start()
+  expect decoder.take_requests().lines().size == 8192
+  decoder.process_failed("crashed")
+  decoder.start()
+  for offset in 0..8192 { decoder.exchange("{offset} event 1 -\n", ["{offset} ok a"]) }
+  expect decoder.take_requests().lines().size == 8192
+
+  // Each answer makes room for another request.
+  decoder.receive("8192 ok a")
+  decoder.exchange("16384 event 1 -\n", [])
+}
+
 test "a line that's out of turn is refused" {
   var decoder = decoder_of([(:event, 1), (:event, 1)])
   decoder.start()
