@@ -36,6 +36,11 @@ while chunk := os.read(0, 65536):
         word = bytes.fromhex(payload).decode()
         if word == "die" or word == "once" and is_first("once"):
             os._exit(9)
+        if word == "frail" and os.path.exists("broken"):
+            os._exit(9)
+        if word == "break" and is_first("broken"):
+            os.write(1, held.encode())
+            os._exit(9)
         if word == "hang":
             time.sleep(60)
         if word == "babble":
@@ -111,6 +116,12 @@ def test_a_fatal_definition_and_then_a_fatal_event():
 
 def test_a_crash_that_does_not_come_again():
     check(define("old") + event("old") * 10 + event("old", "once") + event("old") * 3, 1, 1)
+
+
+def test_a_definition_that_cannot_be_replayed():
+    failed = "FAILED: the decoder couldn't be restored: given definition 2, it exited with code 9"
+    steps = define("old") + define("frail", id=2) + event(failed, "break") + event(failed)
+    check(steps + define("new", failed, id=2) + event("old") + event("new", id=2), 4, 4)
 
 
 for name, test in list(globals().items()):
