@@ -236,20 +236,28 @@ type Rig {
   decoder: Decoder = Decoder.new(),
   process: FakeProcess = FakeProcess {},
   seen: Set<Int> = Set(),  // The records that some process has read.
+  added: Size = 0,
   deaths: Size = 0,
 }
 
-fn Rig.add(edit self, offset: Size) {
-  @decoder.add(samples.record(:radio, @plan[offset].kind, @plan[offset].id, offset: offset))
+fn Rig.add(edit self, count: Size) {
+  for Planned { kind, id, .. } in @plan[@added..].first_items(count) {
+    @decoder.add(samples.record(:radio, kind, id, offset: @added))
+    @added += 1
+  }
 }
 
 fn Rig.run(edit self, arrivals: Burst) {
-  var added = 0
-  while added < @plan.size or not @decoder.backlog.waiting.is_empty() {
-    until = min(added + arrivals, @plan.size)
-    for offset in added..until { @add(offset) }
-    added = until
+  while @added < @plan.size or not @decoder.backlog.waiting.is_empty() {
+    @add(arrivals)
     @serve()
+  }
+}
+
+fn Rig.fail_greetings(edit self, count: Size) {
+  for _ in 0..count {
+    @decoder.process_started()
+    @decoder.process_failed("crashed")
   }
 }
 
@@ -289,19 +297,28 @@ fn Rig.dies_on(edit self, request: Str) -> Bool {
   }
 }
 
-// What each record should come to. It knows nothing of processes, or of when they flush.
-fn expected_outcomes(plan: [Planned]) -> List<Text> {
+// What each record should come to, if no process could be started for the first `missed`. It knows
+// nothing of restarts, or of when a process flushes.
+fn expected_outcomes(plan: [Planned], missed: Size = 0) -> List<Text> {
   var outcomes = List<Text>(), in_force = Map<u16, Int>()
   for at, Planned { kind, id, trouble } in plan {
+    obstacle = in_force.values().filter(offset => plan[offset].trouble is :fatal).min()
     if kind is not :event { in_force.swap_remove(id) }
-    if trouble is :fatal {
+    if at < missed {
+      outcomes.push("{at} failed: the decoder couldn't be started: it crashed")
+    } else if obstacle is some(offset) {
+      reason = "given definition {plan[offset].id}, it crashed"
+      outcomes.push("{at} failed: the decoder couldn't be restored: {reason}")
+    } else if trouble is :fatal {
       consequence = if kind is :define { ", so this id is now undefined" } else { "" }
       outcomes.push("{at} failed: the decoder crashed{consequence}")
       continue
+    } else {
+      definition = if kind is :define { at } else { in_force.get(id) }
+      outcomes.push(if definition is some(offset) { "{at} {offset}" } else { "{at} undefined" })
     }
 
     if kind is :define { in_force[id] = at }
-    outcomes.push(if in_force.get(id) is some(offset) { "{at} {offset}" } else { "{at} undefined" })
   }
 
   outcomes
@@ -342,5 +359,34 @@ test "however answers are held, the lines are the same and only bad records cost
 
     while rig.decoder.phase is not :decoding { rig.serve() }
     expect rig.decoder.take_requests().lines().size == 3
+  }
+}
+
+// A record whose effect on a process is the same every time.
+type Steady = Planned where it.trouble is not :fatal_once
+type Stretch = List<Steady> where 1 <= it.size <= 12
+type FailedGreetings = Int where 0 <= it < 3
+
+// A fatal definition comes into force if it arrives while no process can be started.
+test "however answers are held, a failed replay is blamed on the definition that caused it" (
+  missed: Stretch,
+  later: Stretch,
+  failed_greetings: FailedGreetings,
+  read_size: Burst,
+  arrivals: Burst,
+) {
+  plan: List<Planned> = (missed + later).map(planned => planned)
+  for holds_answers in [false, true] {
+    var rig = Rig { plan, holds_answers, read_size }
+    rig.add(missed.size)
+    rig.fail_greetings(3)
+    rig.decoder.try_again()
+
+    // These leave fewer starts in which to find the definition.
+    rig.add(1)
+    rig.fail_greetings(failed_greetings)
+    rig.run(arrivals)
+    expect rig.decoder.outcomes() == expected_outcomes(plan, missed.size)
+    expect rig.deaths <= 3 * plan.count(planned => planned.trouble is :fatal)
   }
 }
