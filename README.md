@@ -85,7 +85,8 @@ line is killed, along with every process that it started, and restarted.
   undefined from there on.
 - If three processes in a row fail at `hello` or during the replay, that source's records are marked
   without being sent. It's tried again a minute later, or sooner if the trace replaces or withdraws
-  the definition that couldn't be replayed.
+  the definition that couldn't be replayed. To tell which that is, the second and third are given
+  their definitions one at a time.
 
 ## What's proved
 These hold for every input, in calls that return.

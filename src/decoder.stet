@@ -91,7 +91,8 @@ fn Decoder.requests_due(self) -> Size {
   match @phase {
     :stopped | :given_up(_) => 0
     :starting => 1
-    :restoring => @replay.size
+    // After a failed start, each definition goes alone, so that the right one is blamed.
+    :restoring => if @failed_starts > 0 { 1 } else { @replay.size }
     // A suspect goes alone, so that another failure can't be the fault of a record behind it.
     :decoding => if @suspects > 0 { 1 } else { min(@backlog.waiting.size, max_records_ahead) }
   }
