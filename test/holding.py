@@ -124,6 +124,13 @@ def test_a_definition_that_cannot_be_replayed():
     check(steps + define("new", failed, id=2) + event("old") + event("new", id=2), 4, 4)
 
 
+def test_a_definition_whose_answer_has_two_lines():
+    fault = 'wrote an unexpected line, "two"'
+    failed = f"FAILED: the decoder couldn't be restored: given definition 2, it {fault}"
+    steps = define("old") + define("one\ntwo", "one", id=2) + event(failed) * 50
+    check(steps + define("new", failed, id=2) + event("old") + event("new", id=2), 4, 4)
+
+
 for name, test in list(globals().items()):
     if name.startswith("test_"):
         test()
