@@ -221,8 +221,8 @@ test "wherever it crashes, each record is decoded with the definition before it"
   }
 }
 
-// What a record does to a process that reads it.
-type Trouble = harmless | fatal | fatal_once
+// What a record does to a process that reads it. A `chatty` one's answer has a stray line after it.
+type Trouble = harmless | fatal | fatal_once | chatty
 data Planned { kind: Kind, id: SmallId, trouble: Trouble }
 
 // How many records arrive at a time, or how many requests a process reads before it waits.
@@ -273,28 +273,33 @@ fn Rig.serve(edit self) {
   var answers = List<Text>(), has_died = false
   for _ in 0..@read_size {
     request = @process.unread.pop_front() else break
-    has_died = @dies_on(request)
+    trouble = @read(request)
+    has_died = trouble is :fatal | :fatal_once
     if has_died { break }
     answers.push(@process.answer(request))
+    if trouble is :chatty { answers.push("debug") }
   }
 
   if has_died and @holds_answers { answers.clear() }
-  for answer in answers { @decoder.receive(answer) }
+  for answer in answers {
+    @decoder.receive(answer) catch StrayLine(_) {
+      has_died = true
+      break
+    }
+  }
+
   if has_died {
     @deaths += 1
     @decoder.process_failed("crashed")
   }
 }
 
-fn Rig.dies_on(edit self, request: Str) -> Bool {
-  offset = request.cut(' ').0.to_int() else return false
-  is_new = not @seen.has(offset)
+// Returns what the request does to the process this time.
+fn Rig.read(edit self, request: Str) -> Trouble {
+  offset = request.cut(' ').0.to_int() else return :harmless
+  if @plan[offset].trouble is :fatal_once and @seen.has(offset) { return :harmless }
   @seen.add(offset)
-  match @plan[offset].trouble {
-    :harmless => false
-    :fatal => true
-    :fatal_once => is_new
-  }
+  @plan[offset].trouble
 }
 
 // What each record should come to, if no process could be started for the first `missed`. It knows
@@ -302,7 +307,7 @@ fn Rig.dies_on(edit self, request: Str) -> Bool {
 fn expected_outcomes(plan: [Planned], missed: Size = 0) -> List<Text> {
   var outcomes = List<Text>(), in_force = Map<u16, Int>()
   for at, Planned { kind, id, trouble } in plan {
-    obstacle = in_force.values().filter(offset => plan[offset].trouble is :fatal).min()
+    obstacle = in_force.values().filter(offset => plan[offset].trouble is :fatal | :chatty).min()
     if kind is not :event { in_force.swap_remove(id) }
     if at < missed {
       outcomes.push("{at} failed: the decoder couldn't be started: it crashed")
@@ -325,7 +330,7 @@ fn expected_outcomes(plan: [Planned], missed: Size = 0) -> List<Text> {
 }
 
 // Puts a run of good events before each record, since it's their number that mustn't matter.
-fn padded(steps: [(Burst, Planned)]) -> List<Planned> {
+fn padded(steps: [(Burst, Quiet)]) -> List<Planned> {
   var plan = List<Planned>()
   for (count, planned) in steps {
     plan.grow_by(count - 1, Planned { kind: :event, id: planned.id, trouble: :harmless })
@@ -335,7 +340,8 @@ fn padded(steps: [(Burst, Planned)]) -> List<Planned> {
   plan
 }
 
-type Steps = List<(Burst, Planned)> where it.size <= 12
+type Quiet = Planned where it.trouble is not :chatty
+type Steps = List<(Burst, Quiet)> where it.size <= 12
 
 test "however answers are held, the lines are the same and only bad records cost restarts" (
   steps: Steps,
@@ -387,6 +393,9 @@ test "however answers are held, a failed replay is blamed on the definition that
     rig.fail_greetings(failed_greetings)
     rig.run(arrivals)
     expect rig.decoder.outcomes() == expected_outcomes(plan, missed.size)
-    expect rig.deaths <= 3 * plan.count(planned => planned.trouble is :fatal)
+
+    // A chatty record costs one death when it's decoded, and may then fail three replays.
+    fatal = plan.count(planned => planned.trouble is :fatal)
+    expect rig.deaths <= 3 * fatal + 4 * plan.count(planned => planned.trouble is :chatty)
   }
 }
