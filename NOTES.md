@@ -1,6 +1,12 @@
 # Notes
 
 ## Open questions about the spec
+- **Whose fault is a stray line or a crash that comes after a definition's answer?** If a replayed
+  definition's answer and a stray line arrive together, as when its text has a newline, we say that
+  it couldn't be replayed. That costs four deaths in all, and the source's records are marked until
+  it's replaced. If the trouble only shows once the next request has been sent, nothing tells it from
+  that request's own fault. Then each later record may cost two deaths and be marked, so rules 7 and
+  8 can't be kept for such a decoder without a change to the protocol.
 - **Is a definition that kills its decoder "in force"?** Replaying it would kill every restart, and
   so lose the rest of that source. We say that it isn't. It's marked as failed, and its id is then
   undefined, so that events aren't decoded with the older definition that it was meant to replace.

@@ -67,7 +67,7 @@ its output before it waits for more input. demo/decoder.py is a whole one.
 | `OFFSET KIND ID PAYLOAD`, such as `169 event 1 02b9` | `OFFSET ok TEXT` or `OFFSET error TEXT` |
 
 PAYLOAD is in hex, or is `-` if it's empty. TEXT may be left out, and a line may have up to 1 MiB.
-Debug prints belong on standard error.
+Debug prints belong on standard error, and TEXT mustn't have a newline in it.
 
 A restarted decoder gets its definitions as ordinary `define` lines, in the trace's order. It gets no
 earlier events, and no definitions that were replaced or withdrawn. So keep no other state, and look

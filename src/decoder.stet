@@ -29,6 +29,7 @@ pub type Decoder {
   backlog: Backlog = Backlog.new(),
   phase: Phase = :stopped,
   replay: Deque<Record> = Deque(),  // The replayed definitions that haven't been answered yet.
+  just_replayed: Record? = none,    // The one answered last, if nothing has been sent since.
   unanswered: Size = 0,             // How many of this phase's requests have been sent.
   is_retrying: Bool = false,        // The first waiting record has already seen one process fail.
   // How many of the first waiting records may be what a process failed on. It could be any that it
@@ -84,6 +85,7 @@ pub fn Decoder.take_requests(edit self) -> Text {
   }
 
   @unanswered = due
+  @just_replayed = none
   lines
 }
 
@@ -100,7 +102,17 @@ fn Decoder.requests_due(self) -> Size {
 
 // Handles a line of the process's output. After a failure, the process has to be stopped.
 pub fn Decoder.receive(edit self, line: [u8]) {
-  if not @owes_answer() { fail StrayLine {} }
+  if not @owes_answer() {
+    // A definition that draws a line after its answer would do so at every restart. So its replay
+    // has failed, and the request that hasn't been sent yet isn't to blame.
+    if @just_replayed.take() is some(definition) {
+      @replay.push_front(definition)
+      @phase = :restoring
+    }
+
+    fail StrayLine {}
+  }
+
   match @phase {
     :stopped | :given_up(_) => panic("nothing is owed without a process")
     :starting => {
@@ -111,7 +123,7 @@ pub fn Decoder.receive(edit self, line: [u8]) {
     :restoring => {
       // The definition has had its entry already, so this answer's text isn't needed.
       if protocol.parse_answer(line, @replay[0]) is none { fail StrayLine {} }
-      @replay.pop_front()
+      @just_replayed = @replay.pop_front()
     }
     :decoding => {
       answer = protocol.parse_answer(line, @backlog.waiting[0]) else fail StrayLine {}
@@ -124,10 +136,7 @@ pub fn Decoder.receive(edit self, line: [u8]) {
   }
 
   @unanswered -= 1
-  if @phase is :restoring and @replay.is_empty() {
-    @phase = :decoding
-    @failed_starts = 0
-  }
+  if @phase is :restoring and @replay.is_empty() { @phase = :decoding }
 }
 
 // Handles the end of the process, once all of its lines have been received. `fault` completes a
@@ -145,7 +154,10 @@ pub fn Decoder.process_failed(edit self, fault: Str) {
       reason = "the decoder couldn't be restored: given definition {id}, it {fault}"
       @count_failed_start(Obstacle { reason, definition_id: id })
     }
-    :decoding => if not @backlog.waiting.is_empty() { @blame_first_record(fault, unanswered) }
+    :decoding => {
+      @failed_starts = 0
+      if not @backlog.waiting.is_empty() { @blame_first_record(fault, unanswered) }
+    }
   }
 }
 
