@@ -13,13 +13,22 @@ sys.path.insert(0, os.path.join(os.path.dirname(os.path.abspath(__file__)), ".."
 from make_trace import KINDS, SOURCES, record
 
 # Answers with the offset of the definition that it has, and with how many it has. It dies at the
-# payload "die", and also once it has decoded as many events as its argument says.
+# payload "die", and also once it has decoded as many events as its first argument says. The second
+# says whether it writes each answer at once, or holds them until it reads again.
 DECODER = """
-import os, sys
-sys.stdin.readline()
-print("ready", flush=True)
+import io, os, sys
+output = open(1, "wb", buffering=4096 if sys.argv[2] == "holds" else 0)
+
+class Input(io.FileIO):
+    def readinto(self, buffer):
+        output.flush()
+        return super().readinto(buffer)
+
+requests = io.BufferedReader(Input(0), 65536)
+requests.readline()
+output.write(b"ready\\n")
 known, lifetime = {}, int(sys.argv[1])
-for line in sys.stdin:
+for line in map(bytes.decode, requests):
     offset, kind, id, payload = line.split()
     lifetime -= kind == "event"
     if payload == b"die".hex() or lifetime < 0:
@@ -28,7 +37,7 @@ for line in sys.stdin:
         known[id] = offset
     if kind == "undefine":
         known.pop(id, None)
-    os.write(1, f"{offset} ok {known.get(id)}/{len(known)}/{len(payload)}\\n".encode())
+    output.write(f"{offset} ok {known.get(id)}/{len(known)}/{len(payload)}\\n".encode())
 """
 
 
@@ -85,14 +94,16 @@ def expected_lines(trace):
 
 
 trace = make_trace(int(sys.argv[1]) if sys.argv[1:] else 300_000)
-command = [os.environ["PROGRAM"]]
-for source, lifetime in zip(SOURCES, [5_000, 17_000, 10**9]):
-    command += [f"--{source}", shlex.join([sys.executable, "-c", DECODER, str(lifetime)])]
-result = subprocess.run(command, input=trace, capture_output=True)
-assert result.returncode == 1, result.stderr[-500:]
+expected = list(expected_lines(trace))
+for habit in ["writes", "holds"]:
+    command = [os.environ["PROGRAM"]]
+    for source, lifetime in zip(SOURCES, [5_000, 17_000, 10**9]):
+        command += [f"--{source}", shlex.join([sys.executable, "-c", DECODER, str(lifetime), habit])]
+    result = subprocess.run(command, input=trace, capture_output=True)
+    assert result.returncode == 1, result.stderr[-500:]
 
-lines, expected = result.stdout.decode().splitlines(), list(expected_lines(trace))
-for line, words in zip(lines, expected):
-    assert line.split()[:len(words)] == words, (line, words)
-assert len(lines) == len(expected)
-assert any("FAILED" in line for line in lines) and any("SKIPPED" in line for line in lines)
+    lines = result.stdout.decode().splitlines()
+    for line, words in zip(lines, expected):
+        assert line.split()[:len(words)] == words, (habit, line, words)
+    assert len(lines) == len(expected)
+    assert any("FAILED" in line for line in lines) and any("SKIPPED" in line for line in lines)
