@@ -7,13 +7,6 @@
   it's replaced. If the trouble only shows once the next request has been sent, nothing tells it from
   that request's own fault. Then each later record may cost two deaths and be marked, so rules 7 and
   8 can't be kept for such a decoder without a change to the protocol.
-- **Is a definition that kills its decoder "in force"?** Replaying it would kill every restart, and
-  so lose the rest of that source. We say that it isn't. It's marked as failed, and its id is then
-  undefined, so that events aren't decoded with the older definition that it was meant to replace.
-- **What if the skipped bytes held a definition?** Nothing in damaged bytes can be trusted, so the
-  definitions in force are those of the accepted records. Entries after a skip marker may have been
-  decoded with a definition that the base station had replaced.
-- **The spec gives no trace format and no decoder protocol.** Both are ours, and README.md has them.
 
 ## Rules that must always hold
 1. Every byte of my trace is in exactly one accepted record or one reported skipped range.

@@ -57,6 +57,9 @@ A trace is a series of records. Numbers are little-endian, and CRC-32 is zlib's.
 Each source has its own ids. A definition is in force from its `define` until the next `define` or
 `undefine` of that id. Where no such record starts, traceweave skips one byte and looks again.
 
+**Take care with text after a skipped range.** Only accepted records change the definitions, so it
+may rest on a definition that the lost bytes replaced or withdrew. The skip marker is the only warning.
+
 ## Writing a decoder
 A decoder reads lines on standard input, and answers each with one line, in order. It has to flush
 its output before it waits for more input. demo/decoder.py is a whole one.
@@ -81,8 +84,8 @@ line is killed, along with every process that it started, and restarted.
 - The records that it hadn't answered are sent again one at a time, since it may have been holding
   their answers. A record is marked once two processes have failed while its answer was the next one
   due, and decoding resumes after it at full speed. So a bad record costs two deaths, or three if
-  the decoder was holding answers. A definition that's marked this way isn't replayed, and its id is
-  undefined from there on.
+  the decoder was holding answers. A definition that's marked this way isn't in force, so it isn't
+  replayed, and its id is undefined from there on.
 - If three processes in a row fail at `hello` or during the replay, that source's records are marked
   without being sent. It's tried again a minute later, or sooner if the trace replaces or withdraws
   the definition that couldn't be replayed. To tell which that is, the second and third are given
@@ -102,12 +105,14 @@ These hold for every input, in calls that return.
 ## What's only tested
 The code that joins those parts: reading a record's source, kind, id and time, routing it, sending
 the replay to the new process, matching answers to records, retries, timeouts, killing processes and
-formatting the lines. So is the rule that every record gets its entry in the end. That no entry is
-handed in twice is checked at run time.
+formatting the lines. So are the rules that every record gets its entry in the end, that a bad record
+costs three deaths at most, and that the lines don't depend on when a decoder flushes. That no entry
+is handed in twice is checked at run time.
 
 The tests in src/ use generated traces and crashes, and run the whole program on a simulated machine
 that kills and stalls decoders. The scripts in test/ use real processes and signals, and compare
-300,000 records, with damage and dying decoders, against a model in Python.
+300,000 records, with damage and dying decoders, against a model in Python. Both kinds of test have
+decoders that write each answer at once, and ones that hold their answers.
 
 ## Speed and memory
 With trivial decoders in C, 6 million records (240 MB) took about 3 seconds and under 15 MB of
