@@ -27,6 +27,8 @@
   decoder that exits badly after the trace's end, or has to be killed because it outstays the timeout.
 - A failure counts against the record whose answer was due next, even if the decoder was holding
   that answer, since nothing shows that it was. So that record is marked if it then fails once alone.
+- A definition that's marked because no decoder could be started or restored is still in force. If
+  it's a fatal one, it then costs three failed starts, on top of any death that it had caused before.
 - Neighboring skipped bytes are one range, whose reason is that of its first byte. It's printed when
   the next record is found, or the trace ends.
 - A record with good checksums and an unknown source or kind is skipped as damage.

@@ -394,8 +394,20 @@ test "however answers are held, a failed replay is blamed on the definition that
     rig.run(arrivals)
     expect rig.decoder.outcomes() == expected_outcomes(plan, missed.size)
 
-    // A chatty record costs one death when it's decoded, and may then fail three replays.
+    // A chatty record costs one death when it's decoded, and may then fail three replays. That can
+    // also bring into force one fatal definition that has cost a death already, as in the next
+    // test.
     fatal = plan.count(planned => planned.trouble is :fatal)
-    expect rig.deaths <= 3 * fatal + 4 * plan.count(planned => planned.trouble is :chatty)
+    chatty = plan.count(planned => planned.trouble is :chatty)
+    expect rig.deaths <= 3 * fatal + 4 * chatty + min(fatal, chatty)
   }
+}
+
+test "a definition that's marked unsent gets three replays, though it killed a process before" {
+  plan =
+    [Trouble.chatty, :fatal, :harmless].map(trouble => Planned { kind: :define, id: 0, trouble })
+  var rig = Rig { plan, holds_answers: true, read_size: 2 }
+  rig.run(arrivals: 3)
+  expect rig.decoder.outcomes() == expected_outcomes(plan)
+  expect rig.deaths == 2 * (1 + 3)
 }
