@@ -1,6 +1,11 @@
 # Notes
 
 ## Open questions about the spec
+- **Can the payload's checksum be made to cover the header too?** As it is, nothing ties a payload to
+  its header. If the bytes lost run from one record's payload to the payload of a later one of the
+  same size, what's left is an intact record, and it's decoded with no marker. A header also passes
+  for a payload of 16 bytes, which we only catch if the record that it starts is intact. Rule 2 can't
+  be kept in these cases without a change to the format.
 - **Whose fault is a stray line or a crash that comes after a definition's answer?** If a replayed
   definition's answer and a stray line arrive together, as when its text has a newline, we say that
   it couldn't be replayed. That costs four deaths in all, and the source's records are marked until
@@ -34,6 +39,9 @@
 - A record with good checksums and an unknown source or kind is skipped as damage.
 - A whole record inside another's payload is only data, unless the outer one is damaged. Then it's
   accepted, since nothing tells it from a real one.
+- A record whose payload is another's 16-byte header is taken to have lost its own, and is skipped
+  as a "bad payload checksum", if that other record is intact and none starts right after the first.
+  On a live trace, its line waits for the bytes that tell.
 - On a live trace, a record that lost part of its payload holds up the output until as many bytes
   have arrived as its header promised.
 - Time that's spent waiting for the output's reader doesn't count toward a decoder's timeout.

@@ -96,7 +96,8 @@ These hold for every input, in calls that return.
 - **Every byte is accounted for.** The records and skipped ranges that are found follow each other
   with no gap or overlap, up to the trace's last byte, however the bytes arrive.
 - **Only damage is skipped.** Each accepted record has the layout and the checksums above, and no
-  such record starts inside a skipped range.
+  such record starts inside a skipped range, except one that passes only by taking the header of
+  the intact record after it for its payload.
 - **Order is kept.** Whatever order entries are finished in, each is released only when it starts
   where the one before it ended, and none that's held is lost.
 - **The replay is right.** The list of definitions to replay has exactly those in force after the

@@ -1,5 +1,5 @@
 // Cuts a trace into records and skipped ranges, as its bytes arrive.
-import ./records { Damage, Record, starts_with_record }
+import ./records { Damage, Parsed, Record, is_beyond_repair, starts_with_record }
 
 // A run of bytes at none of which a record starts. `damage` is what was wrong at the first.
 pub data Skip { offset: Size, size: Size, damage: Damage }
@@ -35,8 +35,22 @@ pub type Scanner {
   claim if @damage is none { @position == @cursor } else { @position < @cursor }
 
 // No record starts with these bytes, and none would if the rest of the trace had arrived.
+spec fn is_ruled_out(bytes: [u8], has_ended: Bool) -> Bool {
+  not starts_with_record(bytes) and (has_ended or is_beyond_repair(bytes))
+}
+
+// A header is 16 bytes and their checksum, and so is a payload of 16 bytes. So a record that has
+// lost such a payload still passes its checksums, by taking the next record's header for it. That
+// shows when an intact record starts at the payload, and none starts after it.
+spec fn has_lost_payload(bytes: [u8], has_ended: Bool) -> Bool {
+  bytes.size >= 40
+    and bytes.le16(6) == 16
+    and starts_with_record(bytes[20..])
+    and is_ruled_out(bytes[40..], has_ended)
+}
+
 spec fn can_skip(bytes: [u8], has_ended: Bool) -> Bool {
-  not starts_with_record(bytes) and (has_ended or records.is_beyond_repair(bytes))
+  is_ruled_out(bytes, has_ended) or has_lost_payload(bytes, has_ended)
 }
 
 pub fn Scanner.new() -> Scanner { Scanner {} }
@@ -73,14 +87,14 @@ pub fn Scanner.next(edit self) -> Piece? {
   claim @position <= @received() and @received() == old @received() and @trace == old @trace
   claim if result is none and @has_ended { @position == @received() }
 
-  // Only intact records are accepted, and none starts inside a skipped range.
+  // Only intact records are accepted, and only damage is skipped.
   claim if result is some(:record(record)) { starts_with_record(@trace[record.offset..]) }
   claim if result is some(:skipped(skip)) {
-    every at in skip.offset..skip.offset + skip.size { not starts_with_record(@trace[at..]) }
+    every at in skip.offset..skip.offset + skip.size { can_skip(@trace[at..], @has_ended) }
   }
 
   while @cursor < @received() {
-    damage = match take records.parse(@buffer[@cursor - @buffer_offset..], @cursor) {
+    damage = match take examine(@buffer[@cursor - @buffer_offset..], @cursor, @has_ended) {
       :intact(record) => {
         // A skipped range comes out first, and the next call finds this record again.
         if @end_skip() is some(skip) { return skip }
@@ -88,8 +102,7 @@ pub fn Scanner.next(edit self) -> Piece? {
         @position = @cursor
         return :record(record)
       }
-      :incomplete if not @has_ended => return none
-      :incomplete => Damage.cut_short
+      :incomplete => return none
       :damaged(found) => found
     }
 
@@ -107,4 +120,34 @@ fn Scanner.end_skip(edit self) -> Piece? {
   skip = Skip { offset: @position, size: @cursor - @position, damage }
   @position = @cursor
   :skipped(skip)
+}
+
+// Decides whether to accept a record at the start of `bytes`, which run to the last byte received.
+fn examine(bytes: [u8], offset: Size, has_ended: Bool) -> Parsed {
+  parsed = records.parse(bytes, offset)
+  if parsed is :incomplete and has_ended { return :damaged(:cut_short) }
+  if parsed is :intact(record) and record.payload.size == 16 {
+    is_lost = is_payload_lost(bytes, has_ended) else return :incomplete
+    if is_lost { return :damaged(:bad_payload) }
+  }
+
+  parsed
+}
+
+// `bytes` start with a record that has a payload of 16 bytes. Returns none if it takes more to
+// tell.
+fn is_payload_lost(bytes: [u8], has_ended: Bool) -> Bool? {
+  is_at_payload = is_record(bytes[20..], has_ended)
+  if is_at_payload == false { return false }
+  is_after = try is_record(bytes[40..], has_ended)
+  if is_after { false } else { is_at_payload }
+}
+
+// Returns none if it takes more bytes to tell.
+fn is_record(bytes: [u8], has_ended: Bool) -> Bool? {
+  match records.parse(bytes, 0) {
+    :intact(_) => true
+    :incomplete if not has_ended => none
+    :incomplete | :damaged(_) => false
+  }
 }

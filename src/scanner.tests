@@ -39,6 +39,24 @@ test "a record inside an intact record's payload is only data" {
   expect outline(event(event("ab"))) == "0+50"
 }
 
+fn event_of_size(size: Size) -> List<u8> { event(List.filled(size, u8(0))) }
+
+test "a record that lost its whole payload doesn't take the next header for it" {
+  size = each(0..20)
+  trace = concat([event_of_size(16)[..20], event_of_size(size), event("")])
+  expect outline(trace) == "0+20 bad_payload, 20+{24 + size}, {44 + size}+24"
+  expect outline(trace[..44 + size]) == "0+20 bad_payload, 20+{24 + size}"
+  expect scan(trace, chunk_size: 1) == scan(trace)
+}
+
+test "a payload that really is a header is only data" {
+  carrier = event(event_of_size(each(0, 16, 99))[..16])
+  trace = carrier + event("ab")
+  expect outline(carrier) == "0+40" and outline(trace) == "0+40, 40+26"
+  expect outline(carrier + "noise".bytes) == "0+40, 40+5 no_sync"
+  expect scan(trace, chunk_size: 1) == scan(trace)
+}
+
 test "a record comes out as soon as its last byte is in, even after a damaged size" {
   var damaged = event("ab"), scanner = Scanner.new()
   damaged[7] = 0xFF
