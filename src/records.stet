@@ -70,17 +70,37 @@ pub spec fn starts_with_record(bytes: [u8]) -> Bool {
     and bytes.le32(20 + size) == crc.crc32(0, bytes[20..20 + size])
 }
 
+// The bytes start with this very record, field by field. The codes are spelled out again here, so
+// that a slip in the tables above shows.
+pub spec fn is_written_at(record: Record, bytes: [u8]) -> Bool {
+  source_code = match record.source {
+    :radio => 1
+    :scheduler => 2
+    :control => 3
+  }
+
+  kind_code = match record.kind {
+    :event => 1
+    :define => 2
+    :undefine => 3
+  }
+
+  starts_with_record(bytes)
+    and bytes[2] == source_code
+    and bytes[3] == kind_code
+    and bytes.le16(4) == record.id
+    and bytes.le16(6) is some(size)
+    and bytes.le64(8) == record.micros
+    and record.payload == bytes[20..20 + Int(size)]
+    and record.size() == 24 + Int(size)
+}
+
 // Reads the record at the start of `bytes`, which are at `offset` in the trace.
 pub fn parse(bytes: [u8], offset: Size) -> Parsed {
   // Every intact record is accepted, and nothing else is.
   claim (result is :intact(_)) == starts_with_record(bytes)
-  claim if result is :damaged(_) { is_beyond_repair(bytes) }
-  claim if result is :intact(record) {
-    record.offset == offset
-      and bytes.le16(6) is some(size)
-      and record.size() == 24 + Int(size)
-      and record.payload == bytes[20..20 + Int(size)]
-  }
+  claim (result is :damaged(_)) == is_beyond_repair(bytes)
+  claim if result is :intact(record) { record.offset == offset and is_written_at(record, bytes) }
 
   if not bytes.starts_with(sync.first_items(bytes.size)) { return :damaged(:no_sync) }
   if bytes.size < header_size { return :incomplete }

@@ -1,5 +1,5 @@
 // Cuts a trace into records and skipped ranges, as its bytes arrive.
-import ./records { Damage, Parsed, Record, is_beyond_repair, starts_with_record }
+import ./records { Damage, Parsed, Record, is_beyond_repair, is_written_at, starts_with_record }
 
 // A run of bytes at none of which a record starts. `damage` is what was wrong at the first.
 pub data Skip { offset: Size, size: Size, damage: Damage }
@@ -53,6 +53,12 @@ spec fn can_skip(bytes: [u8], has_ended: Bool) -> Bool {
   is_ruled_out(bytes, has_ended) or has_lost_payload(bytes, has_ended)
 }
 
+// A record starts with these bytes, and it's known not to have lost its payload in that way.
+spec fn can_accept(bytes: [u8], has_ended: Bool) -> Bool {
+  if not starts_with_record(bytes) { return false }
+  bytes.le16(6) != 16 or is_ruled_out(bytes[20..], has_ended) or starts_with_record(bytes[40..])
+}
+
 pub fn Scanner.new() -> Scanner { Scanner {} }
 
 // How many bytes have been added.
@@ -85,12 +91,30 @@ pub fn Scanner.next(edit self) -> Piece? {
   }
 
   claim @position <= @received() and @received() == old @received() and @trace == old @trace
+  claim @has_ended == old @has_ended
   claim if result is none and @has_ended { @position == @received() }
 
   // Only intact records are accepted, and only damage is skipped.
-  claim if result is some(:record(record)) { starts_with_record(@trace[record.offset..]) }
+  claim if result is some(:record(record)) {
+    is_written_at(record, @trace[record.offset..])
+      and can_accept(@trace[record.offset..], @has_ended)
+  }
+
   claim if result is some(:skipped(skip)) {
     every at in skip.offset..skip.offset + skip.size { can_skip(@trace[at..], @has_ended) }
+  }
+
+  // A skipped range runs up to the next record or the trace's end, so it's never split in two.
+  claim if result is some(:skipped(_)) {
+    can_accept(@trace[@position..], @has_ended) or (@has_ended and @position == @received())
+  }
+
+  // A record isn't held back once it has arrived, and the bytes before it are known to be damage.
+  claim every start in old @position..@received() {
+    if can_accept(@trace[start..], @has_ended)
+        and every at in old @position..start { can_skip(@trace[at..], @has_ended) } {
+      result is not none
+    }
   }
 
   while @cursor < @received() {
@@ -124,6 +148,10 @@ fn Scanner.end_skip(edit self) -> Piece? {
 
 // Decides whether to accept a record at the start of `bytes`, which run to the last byte received.
 fn examine(bytes: [u8], offset: Size, has_ended: Bool) -> Parsed {
+  claim (result is :intact(_)) == can_accept(bytes, has_ended)
+  claim (result is :damaged(_)) == can_skip(bytes, has_ended)
+  claim if result is :intact(record) { record.offset == offset and is_written_at(record, bytes) }
+
   parsed = records.parse(bytes, offset)
   if parsed is :incomplete and has_ended { return :damaged(:cut_short) }
   if parsed is :intact(record) and record.payload.size == 16 {
