@@ -2,7 +2,7 @@
 import ./records { Record }
 
 // A record that has left the backlog. It `was_fatal` if it kept killing its decoder.
-data Settled { record: Record, was_fatal: Bool }
+pub data Settled { record: Record, was_fatal: Bool }
 
 // The definition of `id` that's in force after `history`.
 spec fn in_force(history: [Settled], id: u16) -> Record? {
@@ -12,6 +12,21 @@ spec fn in_force(history: [Settled], id: u16) -> Record? {
   }
 
   if last.record.kind is :define and not last.was_fatal { last.record } else { none }
+}
+
+// Whether this is what a new decoder has to be told after `history`.
+pub spec fn is_replay(replay: [Record], history: [Settled]) -> Bool {
+  // Nothing stale, withdrawn or still to come is replayed, and nothing in force is left out.
+  (every definition in replay { in_force(history, definition.id) == definition })
+    and (every id: u16 {
+      if in_force(history, id) is some(definition) { replay.has(definition) }
+    })
+    // They're in the trace's order, and none is there twice.
+    and every later in 0..replay.size {
+      every at in 0..later {
+        replay[at].offset <= replay[later].offset and replay[at].id != replay[later].id
+      }
+    }
 }
 
 // The trace is read well ahead of its decoders. So a definition takes effect here when it's settled
@@ -54,13 +69,7 @@ pub fn Backlog.settle(edit self, was_fatal: Bool) -> Record {
 
 // What a new decoder has to be told before the first waiting record, in the trace's order.
 pub fn Backlog.definitions_to_replay(self) -> List<Record> {
-  // Nothing stale, withdrawn or still to come is replayed, and nothing in force is left out.
-  claim every definition in result { in_force(@history, definition.id) == definition }
-  claim every id: u16 {
-    if in_force(@history, id) is some(definition) { result.has(definition) }
-  }
-
-  claim every at in 1..result.size { result[at - 1].offset <= result[at].offset }
+  claim is_replay(result, @history)
 
   @definitions.values().sorted_by(definition => definition.offset)
 }
