@@ -6,8 +6,14 @@ import ./entries { Entry }
 pub type Weave {
   pub readonly position: Size = 0,  // The bytes before this offset have had their entries.
   held: Map<Size, Entry> = Map(),
+  pub readonly added: ProofOnly<List<Entry>> = proof_only([]),
+  pub readonly released: ProofOnly<List<Entry>> = proof_only([]),
 }
   claim every offset, entry in @held { entry.offset() == offset }
+  // Each entry that was added has been released or is still held, once, and no other is.
+  claim every entry: Entry {
+    @added.count_of(entry) == @released.count_of(entry) + Int(@held.get(entry.offset()) == entry)
+  }
 
 pub fn Weave.new() -> Weave { Weave {} }
 
@@ -15,7 +21,9 @@ pub fn Weave.add(edit self, take entry: Entry) {
   require entry.offset() >= @position and not @held.has(entry.offset())
   claim @position == old @position and @held.get((old entry).offset()) == old entry
   claim every offset, other in old @held { @held.get(offset) == other }
+  claim @added == old @added + [old entry] and @released == old @released
 
+  @added = proof_only(@added + [entry])
   @held[entry.offset()] = entry
 }
 
@@ -31,8 +39,11 @@ pub fn Weave.next(edit self) -> Entry? {
   }
 
   claim every offset, entry in old @held { offset == old @position or @held.get(offset) == entry }
+  claim @added == old @added
+  claim @released == if result is some(entry) { old @released + [entry] } else { old @released }
 
   entry = try @held.swap_remove(@position)
   @position += entry.size()
+  @released = proof_only(@released + [entry])
   entry
 }
