@@ -1,6 +1,7 @@
 // Decides what one source's decoder is sent, and what its answers and its failures mean. This
 // module has no process of its own: the caller starts one, and reports what it does.
 import ./backlog { Backlog }
+import ./blame { Blame }
 import ./entries { Entry }
 import ./protocol
 import ./records { Record }
@@ -27,17 +28,20 @@ pub data StrayLine {}
 
 pub type Decoder {
   backlog: Backlog = Backlog.new(),
+  blame: Blame = Blame.new(),
   phase: Phase = :stopped,
   replay: Deque<Record> = Deque(),  // The replayed definitions that haven't been answered yet.
   just_replayed: Record? = none,    // The one answered last, if nothing has been sent since.
   unanswered: Size = 0,             // How many of this phase's requests have been sent.
-  is_retrying: Bool = false,        // The first waiting record has already seen one process fail.
-  // How many of the first waiting records may be what a process failed on. It could be any that it
-  // hadn't answered, since the answers that it was holding died with it.
-  suspects: Size = 0,
   failed_starts: Size = 0,
   finished: List<Entry> = [],
 }
+  claim match @phase {
+    :stopped | :given_up(_) => @unanswered == 0
+    :starting => @unanswered <= 1
+    :restoring => @unanswered <= @replay.size
+    :decoding => @unanswered <= 1 or not @blame.is_first_suspect()
+  }
 
 pub fn Decoder.new() -> Decoder { Decoder {} }
 
@@ -95,8 +99,8 @@ fn Decoder.requests_due(self) -> Size {
     :starting => 1
     // After a failed start, each definition goes alone, so that the right one is blamed.
     :restoring => if @failed_starts > 0 { 1 } else { @replay.size }
-    // A suspect goes alone, so that another failure can't be the fault of a record behind it.
-    :decoding => if @suspects > 0 { 1 } else { min(@backlog.waiting.size, max_records_ahead) }
+    :decoding if @blame.is_first_suspect() => 1
+    :decoding => min(@backlog.waiting.size, max_records_ahead)
   }
 }
 
@@ -127,7 +131,7 @@ pub fn Decoder.receive(edit self, line: [u8]) {
     }
     :decoding => {
       answer = protocol.parse_answer(line, @backlog.waiting[0]) else fail StrayLine {}
-      record = @settle(was_fatal: false)
+      record = @settle()
       @finished.push(match take answer {
         :ok(text) => :decoded(record, text)
         :error(reason) => :failed(record, reason)
@@ -162,6 +166,8 @@ pub fn Decoder.process_failed(edit self, fault: Str) {
 }
 
 fn Decoder.count_failed_start(edit self, take obstacle: Obstacle) {
+  proved require @phase is :stopped
+
   @failed_starts += 1
   if @failed_starts < max_failed_starts { return }
   @failed_starts = 0
@@ -174,31 +180,22 @@ fn Decoder.count_failed_start(edit self, take obstacle: Obstacle) {
 fn Decoder.refuse_while_given_up(edit self) {
   while not @backlog.waiting.is_empty() {
     :given_up(obstacle) = copy @phase else return
-    record = @settle(was_fatal: false)
+    record = @settle()
     if record.kind is not :event and obstacle.definition_id == record.id { @phase = :stopped }
     @finished.push(:failed(record, obstacle.reason))
   }
 }
 
-// One failure may have nothing to do with the record, as when a decoder leaks memory.
 fn Decoder.blame_first_record(edit self, fault: Str, unanswered: Size) {
-  if not @is_retrying {
-    @is_retrying = true
+  proved require @phase is :stopped and (unanswered <= 1 or not @blame.is_first_suspect())
 
-    // Earlier suspects stay so, since this failure may not be the one that they're suspected of.
-    @suspects = max(@suspects, max(unanswered, 1))
-    return
-  }
-
-  record = @settle(was_fatal: true)
+  if not @blame.count_death(unanswered) { return }
+  record = @backlog.settle(was_fatal: true)
   consequence = if record.kind is :define { ", so this id is now undefined" } else { "" }
   @finished.push(:failed(record, "the decoder {fault}{consequence}"))
 }
 
-fn Decoder.settle(edit self, was_fatal: Bool) -> Record {
-  @is_retrying = false
-
-  // A fatal record explains the failure, which clears those behind it.
-  if was_fatal { @suspects = 0 } else if @suspects > 0 { @suspects -= 1 }
-  @backlog.settle(was_fatal)
+fn Decoder.settle(edit self) -> Record {
+  @blame.clear_first()
+  @backlog.settle(was_fatal: false)
 }
