@@ -35,7 +35,7 @@ pub spec fn is_replay(replay: [Record], history: [Settled]) -> Bool {
 pub type Backlog {
   pub readonly waiting: Deque<Record> = Deque(),
   definitions: Map<u16, Record> = Map(),
-  history: ProofOnly<List<Settled>> = proof_only([]),
+  pub readonly history: ProofOnly<List<Settled>> = proof_only([]),
 }
   claim every id: u16 { @definitions.get(id) == in_force(@history, id) }
   claim every id, definition in @definitions { definition.id == id }

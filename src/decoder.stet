@@ -3,8 +3,9 @@
 import ./backlog { Backlog }
 import ./blame { Blame }
 import ./entries { Entry }
-import ./protocol
+import ./protocol { text_in }
 import ./records { Record }
+import ./scanner { Piece }
 
 // How many processes in a row may fail before they get as far as a new record.
 const max_failed_starts = 3
@@ -42,16 +43,47 @@ pub type Decoder {
     :restoring => @unanswered <= @replay.size
     :decoding => @unanswered <= 1 or not @blame.is_first_suspect()
   }
+  // No record is left waiting for a process that won't be started.
+  claim @backlog.waiting.is_empty() or @phase is not :given_up(_)
+  // Each record gets exactly one entry, in order. Whatever a process does, none is lost or made up.
+  claim every method except [add, take_entries] { @owed() == (old self).owed() }
 
-pub fn Decoder.new() -> Decoder { Decoder {} }
+// The records that have been added, and whose entries haven't been taken yet.
+pub spec fn Decoder.owed(self) -> [Piece] {
+  @finished.map(entry => entry.piece())
+    + @backlog.waiting.items().map(record => Piece.record(record))
+}
+
+// Any entries that were finished since `earlier` are markers, and the others are as they were.
+spec fn Decoder.only_marked_since(self, earlier: Decoder) -> Bool {
+  earlier.finished.is_prefix_of(@finished)
+    and every at in earlier.finished.size..@finished.size { @finished[at] is :failed(_, _) }
+}
+
+pub fn Decoder.new() -> Decoder {
+  claim result.owed().size == 0
+
+  Decoder {}
+}
 
 pub fn Decoder.add(edit self, take record: Record) {
+  claim @owed() == (old self).owed() + [Piece.record(old record)]
+  claim if old @has_given_up() { @only_marked_since(old self) } else { @finished == old @finished }
+
   @backlog.add(record)
-  @refuse_while_given_up()
+  if copy @phase is :given_up(obstacle) {
+    @phase = :stopped
+    @give_up(obstacle)
+  }
 }
 
 // Returns the entries that have been finished since the last call.
-pub fn Decoder.take_entries(edit self) -> List<Entry> { replace(edit @finished, []) }
+pub fn Decoder.take_entries(edit self) -> List<Entry> {
+  claim result == old @finished
+  claim result.map(entry => entry.piece()) + @owed() == (old self).owed()
+
+  replace(edit @finished, [])
+}
 
 pub fn Decoder.needs_process(self) -> Bool {
   @phase is :stopped and not @backlog.waiting.is_empty()
@@ -104,8 +136,27 @@ fn Decoder.requests_due(self) -> Size {
   }
 }
 
+// The line answers this entry's record, and the entry says what the line does.
+spec fn is_entry_for(entry: Entry, line: [u8]) -> Bool {
+  match entry {
+    :decoded(record, text) => text_in(line, record, "ok") is some(raw) and text == raw.utf8_lossy()
+    :failed(record, text) =>
+      text_in(line, record, "error") is some(raw) and text == raw.utf8_lossy()
+    :skipped(_) => false
+  }
+}
+
 // Handles a line of the process's output. After a failure, the process has to be stopped.
 pub fn Decoder.receive(edit self, line: [u8]) {
+  // A line only makes an entry for the record that it answers, and the entry has that line's text.
+  claim if succeeds and old @phase is :decoding {
+    @finished.size == old @finished.size + 1
+      and (old @finished).is_prefix_of(@finished)
+      and is_entry_for(@finished[@finished.size - 1], line)
+  } else {
+    @finished == old @finished
+  }
+
   if not @owes_answer() {
     // A definition that draws a line after its answer would do so at every restart. So its replay
     // has failed, and the request that hasn't been sent yet isn't to blame.
@@ -131,7 +182,8 @@ pub fn Decoder.receive(edit self, line: [u8]) {
     }
     :decoding => {
       answer = protocol.parse_answer(line, @backlog.waiting[0]) else fail StrayLine {}
-      record = @settle()
+      @blame.clear_first()
+      record = @backlog.settle(was_fatal: false)
       @finished.push(match take answer {
         :ok(text) => :decoded(record, text)
         :error(reason) => :failed(record, reason)
@@ -146,6 +198,8 @@ pub fn Decoder.receive(edit self, line: [u8]) {
 // Handles the end of the process, once all of its lines have been received. `fault` completes a
 // sentence that starts with "the decoder".
 pub fn Decoder.process_failed(edit self, fault: Str) {
+  claim @only_marked_since(old self)
+
   unanswered = replace(edit @unanswered, 0)
   match replace(edit @phase, :stopped) {
     :stopped | :given_up(_) => panic("only a process can fail")
@@ -171,19 +225,27 @@ fn Decoder.count_failed_start(edit self, take obstacle: Obstacle) {
   @failed_starts += 1
   if @failed_starts < max_failed_starts { return }
   @failed_starts = 0
-  @phase = :given_up(obstacle)
-  @refuse_while_given_up()
+  @give_up(obstacle)
 }
 
 // Marks the waiting records as failed, since decoding them with some definitions missing could give
-// text that looks right and isn't. Their own definitions still take effect, for a later process.
-fn Decoder.refuse_while_given_up(edit self) {
+// text that looks right and isn't. Their own definitions still take effect, for a later process. It
+// stops early if one of them removes the obstacle.
+fn Decoder.give_up(edit self, take obstacle: Obstacle) {
+  proved require @phase is :stopped
+  claim @only_marked_since(old self)
+
   while not @backlog.waiting.is_empty() {
-    :given_up(obstacle) = copy @phase else return
-    record = @settle()
-    if record.kind is not :event and obstacle.definition_id == record.id { @phase = :stopped }
+    invariant @owed() == (old self).owed() and @only_marked_since(old self)
+
+    @blame.clear_first()
+    record = @backlog.settle(was_fatal: false)
+    removes_obstacle = record.kind is not :event and obstacle.definition_id == record.id
     @finished.push(:failed(record, obstacle.reason))
+    if removes_obstacle { return }
   }
+
+  @phase = :given_up(obstacle)
 }
 
 fn Decoder.blame_first_record(edit self, fault: Str, unanswered: Size) {
@@ -193,9 +255,4 @@ fn Decoder.blame_first_record(edit self, fault: Str, unanswered: Size) {
   record = @backlog.settle(was_fatal: true)
   consequence = if record.kind is :define { ", so this id is now undefined" } else { "" }
   @finished.push(:failed(record, "the decoder {fault}{consequence}"))
-}
-
-fn Decoder.settle(edit self) -> Record {
-  @blame.clear_first()
-  @backlog.settle(was_fatal: false)
 }

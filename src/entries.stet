@@ -1,9 +1,17 @@
 // The lines of the readable trace.
 import printf
 import ./records { Record }
-import ./scanner { Skip }
+import ./scanner { Piece, Skip }
 
 pub type Entry = decoded(Record, text: Text) | failed(Record, reason: Text) | skipped(Skip)
+
+// The part of the trace that this entry is for.
+pub spec fn Entry.piece(self) -> Piece {
+  match self {
+    :decoded(record, _) | :failed(record, _) => :record(record)
+    :skipped(skip) => :skipped(skip)
+  }
+}
 
 pub fn Entry.offset(self) -> Size {
   match self {
