@@ -19,6 +19,7 @@ type Phase =
   | starting   // The process hasn't answered the greeting yet.
   | restoring  // It's being told the definitions in `replay`.
   | decoding
+  | rejected(definition_id: u16)  // It wrote a stray line after answering this replayed definition.
   | given_up(Obstacle)
 
 // Why no process can be brought into service. If it's a definition, that may change later.
@@ -32,13 +33,13 @@ pub type Decoder {
   blame: Blame = Blame.new(),
   phase: Phase = :stopped,
   replay: Deque<Record> = Deque(),  // The replayed definitions that haven't been answered yet.
-  just_replayed: Record? = none,    // The one answered last, if nothing has been sent since.
-  unanswered: Size = 0,             // How many of this phase's requests have been sent.
+  just_replayed: u16? = none,  // The id of the one answered last, if nothing has been sent since.
+  unanswered: Size = 0,  // How many of this phase's requests have been sent.
   failed_starts: Size = 0,
   finished: List<Entry> = [],
 }
   claim match @phase {
-    :stopped | :given_up(_) => @unanswered == 0
+    :stopped | :rejected(_) | :given_up(_) => @unanswered == 0
     :starting => @unanswered <= 1
     :restoring => @unanswered <= @replay.size
     :decoding => @unanswered <= 1 or not @blame.is_first_suspect()
@@ -113,7 +114,7 @@ pub fn Decoder.take_requests(edit self) -> Text {
   due = @requests_due()
   for at in @unanswered..due {
     match @phase {
-      :stopped | :given_up(_) => panic("nothing is due without a process")
+      :stopped | :rejected(_) | :given_up(_) => panic("nothing is due without a working process")
       :starting => lines.add(protocol.greeting)
       :restoring => lines.add(protocol.request(@replay[at]))
       :decoding => lines.add(protocol.request(@backlog.waiting[at]))
@@ -127,7 +128,7 @@ pub fn Decoder.take_requests(edit self) -> Text {
 
 fn Decoder.requests_due(self) -> Size {
   match @phase {
-    :stopped | :given_up(_) => 0
+    :stopped | :rejected(_) | :given_up(_) => 0
     :starting => 1
     // After a failed start, each definition goes alone, so that the right one is blamed.
     :restoring => if @failed_starts > 0 { 1 } else { @replay.size }
@@ -160,16 +161,12 @@ pub fn Decoder.receive(edit self, line: [u8]) {
   if not @owes_answer() {
     // A definition that draws a line after its answer would do so at every restart. So its replay
     // has failed, and the request that hasn't been sent yet isn't to blame.
-    if @just_replayed.take() is some(definition) {
-      @replay.push_front(definition)
-      @phase = :restoring
-    }
-
+    if @just_replayed.take() is some(id) { @phase = :rejected(id) }
     fail StrayLine {}
   }
 
   match @phase {
-    :stopped | :given_up(_) => panic("nothing is owed without a process")
+    :stopped | :rejected(_) | :given_up(_) => panic("nothing is owed without a working process")
     :starting => {
       if not protocol.is_ready(line) { fail StrayLine {} }
       @replay = Deque.of(@backlog.definitions_to_replay())
@@ -178,7 +175,7 @@ pub fn Decoder.receive(edit self, line: [u8]) {
     :restoring => {
       // The definition has had its entry already, so this answer's text isn't needed.
       if protocol.parse_answer(line, @replay[0]) is none { fail StrayLine {} }
-      @just_replayed = @replay.pop_front()
+      @just_replayed = @replay.pop_front()?.id
     }
     :decoding => {
       answer = protocol.parse_answer(line, @backlog.waiting[0]) else fail StrayLine {}
@@ -201,22 +198,25 @@ pub fn Decoder.process_failed(edit self, fault: Str) {
   claim @only_marked_since(old self)
 
   unanswered = replace(edit @unanswered, 0)
+  @just_replayed = none
   match replace(edit @phase, :stopped) {
     :stopped | :given_up(_) => panic("only a process can fail")
     :starting => {
       reason = "the decoder couldn't be started: it {fault}"
       @count_failed_start(Obstacle { reason, definition_id: none })
     }
-    :restoring => {
-      id = @replay[0].id
-      reason = "the decoder couldn't be restored: given definition {id}, it {fault}"
-      @count_failed_start(Obstacle { reason, definition_id: id })
-    }
+    :restoring => @count_failed_start(failed_replay(@replay[0].id, fault))
+    :rejected(id) => @count_failed_start(failed_replay(id, fault))
     :decoding => {
       @failed_starts = 0
       if not @backlog.waiting.is_empty() { @blame_first_record(fault, unanswered) }
     }
   }
+}
+
+fn failed_replay(id: u16, fault: Str) -> Obstacle {
+  reason = "the decoder couldn't be restored: given definition {id}, it {fault}"
+  Obstacle { reason, definition_id: id }
 }
 
 fn Decoder.count_failed_start(edit self, take obstacle: Obstacle) {

@@ -104,6 +104,17 @@ test "a line that's out of turn is refused" {
   expect decoder.outcomes().is_empty()
 }
 
+test "a process that strays after a replayed definition is sent nothing more" {
+  var decoder = decoder_of([(:define, 1), (:event, 1)])
+  decoder.start()
+  decoder.exchange("0 define 1 -\n1 event 1 -\n", ["0 ok a"])
+  decoder.process_failed("crashed")
+  decoder.start()
+  decoder.exchange("0 define 1 -\n", ["0 ok a"])
+  expect decoder.receive("debug") fails StrayLine {}
+  expect decoder.take_requests() == ""
+}
+
 test "after three failed starts, records are marked without another try" {
   var decoder = decoder_of([(:event, 1)])
   for _ in 0..3 {
