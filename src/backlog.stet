@@ -40,6 +40,12 @@ pub type Backlog {
   claim every id: u16 { @definitions.get(id) == in_force(@history, id) }
   claim every id, definition in @definitions { definition.id == id }
 
+// The records that have been added, apart from the first `count`.
+pub spec fn Backlog.records_since(self, count: Int) -> [Record] {
+  records = @history.map(settled => settled.record) + @waiting.items()
+  if 0 <= count <= records.size { records[count..] } else { [] }
+}
+
 pub fn Backlog.new() -> Backlog { Backlog {} }
 
 pub fn Backlog.add(edit self, take record: Record) {

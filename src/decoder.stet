@@ -1,9 +1,9 @@
 // Decides what one source's decoder is sent, and what its answers and its failures mean. This
 // module has no process of its own: the caller starts one, and reports what it does.
-import ./backlog { Backlog }
+import ./backlog { Backlog, Settled, is_replay }
 import ./blame { Blame }
 import ./entries { Entry }
-import ./protocol { text_in }
+import ./protocol { request_line, text_in }
 import ./records { Record }
 import ./scanner { Piece }
 
@@ -28,6 +28,14 @@ data Obstacle { reason: Text, definition_id: u16? }
 // The process wrote a line that isn't the answer that was due.
 pub data StrayLine {}
 
+// What has passed between a Decoder and its latest process, after the greeting.
+spec data Session {
+  before: List<Settled>,  // The records that had their outcome before the process was started.
+  replay: List<Record>,
+  sent: List<Record>,
+  answered: Int,  // How many of those sent it has answered.
+}
+
 pub type Decoder {
   backlog: Backlog = Backlog.new(),
   blame: Blame = Blame.new(),
@@ -37,15 +45,38 @@ pub type Decoder {
   unanswered: Size = 0,  // How many of this phase's requests have been sent.
   failed_starts: Size = 0,
   finished: List<Entry> = [],
+  session: ProofOnly<Session> =
+    proof_only(Session { before: [], replay: [], sent: [], answered: 0 }),
 }
+  // A process is sent the definitions that were in force where it resumed, and then the records
+  // from there on, with none left out or repeated. It gets no record until it has answered them
+  // all.
+  claim if @phase is :restoring | :decoding {
+    is_replay(@session.replay, @session.before)
+      and @session.sent.is_prefix_of(@session.replay + @backlog.records_since(@session.before.size))
+      and (@session.sent.size <= @session.replay.size or @session.answered >= @session.replay.size)
+  }
+  // The real fields agree with the session.
   claim match @phase {
     :stopped | :rejected(_) | :given_up(_) => @unanswered == 0
     :starting => @unanswered <= 1
+      and @session == Session { before: @backlog.history, replay: [], sent: [], answered: 0 }
     :restoring => @unanswered <= @replay.size
-    :decoding => @unanswered <= 1 or not @blame.is_first_suspect()
+      and (@unanswered <= 1 or @failed_starts == 0)
+      and @session.before == @backlog.history
+      and 0 <= @session.answered < @session.replay.size
+      and @replay.items() == @session.replay[@session.answered..]
+      and @unanswered == @session.sent.size - @session.answered
+    :decoding => @unanswered <= min(@backlog.waiting.size, max_records_ahead)
+      and (@unanswered <= 1 or not @blame.is_first_suspect())
+      and @session.before.size <= @backlog.history.size
+      and @session.answered == @session.replay.size + @backlog.history.size - @session.before.size
+      and @unanswered == @session.sent.size - @session.answered
   }
   // No record is left waiting for a process that won't be started.
   claim @backlog.waiting.is_empty() or @phase is not :given_up(_)
+  // Only starting a process, sending and receiving change the session.
+  claim every method except [process_started, take_requests, receive] { @session == old @session }
   // Each record gets exactly one entry, in order. Whatever a process does, none is lost or made up.
   claim every method except [add, take_entries] { @owed() == (old self).owed() }
 
@@ -103,16 +134,39 @@ pub fn Decoder.try_again(edit self) {
 
 pub fn Decoder.process_started(edit self) {
   require @needs_process()
+  claim @phase is :starting and not @owes_answer()
 
   @phase = :starting
+  @session = proof_only(Session { before: @backlog.history, replay: [], sent: [], answered: 0 })
 }
 
 // Returns the lines to send now. Requests run ahead of their answers, but never into the next
 // phase.
 pub fn Decoder.take_requests(edit self) -> Text {
+  // The session is a true account of what's sent.
+  claim @session == Session { ..old @session, sent: @session.sent }
+  claim (old @session).sent.is_prefix_of(@session.sent)
+  claim if @phase is :starting and not old @owes_answer() {
+    result == "hello\n"
+  } else {
+    result.bytes == @session.sent[old @session.sent.size..].flat_map(record => request_line(record))
+  }
+
+  // A working process is never left idle while a record waits.
+  claim if @phase is :starting | :restoring | :decoding {
+    @owes_answer() or @backlog.waiting.is_empty()
+  }
+
   var lines = ""
   due = @requests_due()
+  spec queue = if @phase is :restoring { @replay.items() } else { @backlog.waiting.items() }
   for at in @unanswered..due {
+    invariant if @phase is :starting {
+      lines == if at == @unanswered { "" } else { "hello\n" }
+    } else {
+      lines.bytes == queue[@unanswered..at].flat_map(record => request_line(record))
+    }
+
     match @phase {
       :stopped | :rejected(_) | :given_up(_) => panic("nothing is due without a working process")
       :starting => lines.add(protocol.greeting)
@@ -121,12 +175,16 @@ pub fn Decoder.take_requests(edit self) -> Text {
     }
   }
 
+  spec batch = if @phase is :restoring | :decoding { queue[@unanswered..due] } else { [] }
+  @session = proof_only(Session { ..@session, sent: @session.sent + batch })
   @unanswered = due
   @just_replayed = none
   lines
 }
 
 fn Decoder.requests_due(self) -> Size {
+  claim result >= @unanswered
+
   match @phase {
     :stopped | :rejected(_) | :given_up(_) => 0
     :starting => 1
@@ -135,6 +193,10 @@ fn Decoder.requests_due(self) -> Size {
     :decoding if @blame.is_first_suspect() => 1
     :decoding => min(@backlog.waiting.size, max_records_ahead)
   }
+}
+
+spec fn answers(line: [u8], record: Record) -> Bool {
+  text_in(line, record, "ok") is not none or text_in(line, record, "error") is not none
 }
 
 // The line answers this entry's record, and the entry says what the line does.
@@ -149,10 +211,20 @@ spec fn is_entry_for(entry: Entry, line: [u8]) -> Bool {
 
 // Handles a line of the process's output. After a failure, the process has to be stopped.
 pub fn Decoder.receive(edit self, line: [u8]) {
+  // Answers are matched to requests in order, and the one that's due is never refused.
+  claim @session.sent == old @session.sent and @session.before == old @session.before
+  claim if old @phase is :restoring | :decoding {
+    @session.answered == old @session.answered + Int(succeeds)
+      and succeeds == (@session.sent.get(old @session.answered) is some(due) and answers(line, due))
+  }
+
+  claim if old @phase is :starting { succeeds == (old @owes_answer() and line == "ready".bytes) }
+
   // A line only makes an entry for the record that it answers, and the entry has that line's text.
   claim if succeeds and old @phase is :decoding {
     @finished.size == old @finished.size + 1
       and (old @finished).is_prefix_of(@finished)
+      and @finished[@finished.size - 1].piece() == :record(@session.sent[old @session.answered])
       and is_entry_for(@finished[@finished.size - 1], line)
   } else {
     @finished == old @finished
@@ -171,6 +243,7 @@ pub fn Decoder.receive(edit self, line: [u8]) {
       if not protocol.is_ready(line) { fail StrayLine {} }
       @replay = Deque.of(@backlog.definitions_to_replay())
       @phase = :restoring
+      @session = proof_only(Session { ..@session, replay: @replay.items() })
     }
     :restoring => {
       // The definition has had its entry already, so this answer's text isn't needed.
@@ -188,6 +261,8 @@ pub fn Decoder.receive(edit self, line: [u8]) {
     }
   }
 
+  spec answered = @session.answered + Int(old @phase is not :starting)
+  @session = proof_only(Session { ..@session, answered })
   @unanswered -= 1
   if @phase is :restoring and @replay.is_empty() { @phase = :decoding }
 }
