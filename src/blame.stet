@@ -31,7 +31,7 @@ pub type Blame {
   is_retrying: Bool = false,  // The first waiting record has already seen one process fail.
   // How many of the first waiting records may be what a process failed on. It could be any that it
   // hadn't answered, since the answers that it was holding died with it.
-  suspects: Size = 0,
+  pub readonly suspects: Size = 0,
   pub readonly history: ProofOnly<History> =
     proof_only(History { settled: 0, deaths: [], fatal: [] }),
 }
@@ -61,7 +61,7 @@ pub fn Blame.is_first_suspect(self) -> Bool { @suspects > 0 }
 // The first waiting record has had its outcome, without being fatal.
 pub fn Blame.clear_first(edit self) {
   claim @history == History { ..old @history, settled: old @history.settled + 1 }
-  claim old @is_first_suspect() or not @is_first_suspect()
+  claim @suspects == max(old @suspects - 1, 0)
 
   @is_retrying = false
   if @suspects > 0 { @suspects -= 1 }
@@ -78,6 +78,7 @@ pub fn Blame.count_death(edit self, unanswered: Size) -> Bool {
   claim @history.deaths == old @history.deaths + [death]
   claim @history.settled == first + Int(result)
   claim @history.fatal == if result { old @history.fatal + [first] } else { old @history.fatal }
+  claim @suspects == if result { 0 } else { max(old @suspects, max(unanswered, 1)) }
 
   @history = proof_only(History { ..@history, deaths: @history.deaths + [death] })
 

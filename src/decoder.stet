@@ -1,7 +1,7 @@
 // Decides what one source's decoder is sent, and what its answers and its failures mean. This
 // module has no process of its own: the caller starts one, and reports what it does.
 import ./backlog { Backlog, Settled, is_replay }
-import ./blame { Blame }
+import ./blame { Blame, Death, strikes }
 import ./entries { Entry }
 import ./protocol { request_line, text_in }
 import ./records { Record }
@@ -73,6 +73,13 @@ pub type Decoder {
       and @session.answered == @session.replay.size + @backlog.history.size - @session.before.size
       and @unanswered == @session.sent.size - @session.answered
   }
+  // The records that were settled as fatal are just those that Blame found, from real deaths.
+  claim @blame.history.settled == @backlog.history.size and @blame.suspects <= @backlog.waiting.size
+  claim every at, settled in @backlog.history { settled.was_fatal == @blame.history.fatal.has(at) }
+  claim every pub method except [process_failed] {
+    @blame.history.deaths == old @blame.history.deaths and @failed_starts == old @failed_starts
+  }
+  claim @failed_starts < 3
   // No record is left waiting for a process that won't be started.
   claim @backlog.waiting.is_empty() or @phase is not :given_up(_)
   // Only starting a process, sending and receiving change the session.
@@ -121,6 +128,8 @@ pub fn Decoder.needs_process(self) -> Bool {
   @phase is :stopped and not @backlog.waiting.is_empty()
 }
 
+pub fn Decoder.has_process(self) -> Bool { @phase is not :stopped | :given_up(_) }
+
 pub fn Decoder.owes_answer(self) -> Bool { @unanswered > 0 }
 
 pub fn Decoder.has_given_up(self) -> Bool { @phase is :given_up(_) }
@@ -143,6 +152,8 @@ pub fn Decoder.process_started(edit self) {
 // Returns the lines to send now. Requests run ahead of their answers, but never into the next
 // phase.
 pub fn Decoder.take_requests(edit self) -> Text {
+  claim never panics
+
   // The session is a true account of what's sent.
   claim @session == Session { ..old @session, sent: @session.sent }
   claim (old @session).sent.is_prefix_of(@session.sent)
@@ -211,6 +222,8 @@ spec fn is_entry_for(entry: Entry, line: [u8]) -> Bool {
 
 // Handles a line of the process's output. After a failure, the process has to be stopped.
 pub fn Decoder.receive(edit self, line: [u8]) {
+  claim never panics
+
   // Answers are matched to requests in order, and the one that's due is never refused.
   claim @session.sent == old @session.sent and @session.before == old @session.before
   claim if old @phase is :restoring | :decoding {
@@ -270,7 +283,30 @@ pub fn Decoder.receive(edit self, line: [u8]) {
 // Handles the end of the process, once all of its lines have been received. `fault` completes a
 // sentence that starts with "the decoder".
 pub fn Decoder.process_failed(edit self, fault: Str) {
+  require @has_process()
+  claim never panics
   claim @only_marked_since(old self)
+  claim @phase is :stopped | :given_up(_)
+
+  // A death while decoding counts against the first waiting record, which is marked at its second.
+  spec first = old @backlog.history.size
+  spec is_charged = old @phase is :decoding and not (old @backlog.waiting).is_empty()
+  spec death = Death { first, end: first + max(old @unanswered, 1) }
+  claim @blame.history.deaths == old @blame.history.deaths + if is_charged { [death] } else { [] }
+  claim if old @phase is :decoding {
+    @finished.size == old @finished.size + Int(strikes(@blame.history.deaths, first) == 2)
+      and @phase is :stopped
+      and @failed_starts == 0
+  }
+
+  // Any other death is a failed start, and only the third in a row costs records.
+  claim if old @phase is not :decoding {
+    if old @failed_starts < 2 {
+      @failed_starts == old @failed_starts + 1 and @finished == old @finished and @phase is :stopped
+    } else {
+      @failed_starts == 0 and (@has_given_up() or @finished.size > old @finished.size)
+    }
+  }
 
   unanswered = replace(edit @unanswered, 0)
   @just_replayed = none
@@ -325,6 +361,7 @@ fn Decoder.give_up(edit self, take obstacle: Obstacle) {
 
 fn Decoder.blame_first_record(edit self, fault: Str, unanswered: Size) {
   proved require @phase is :stopped and (unanswered <= 1 or not @blame.is_first_suspect())
+  proved require max(unanswered, 1) <= @backlog.waiting.size
 
   if not @blame.count_death(unanswered) { return }
   record = @backlog.settle(was_fatal: true)
