@@ -8,6 +8,7 @@ import ./decoder { Decoder }
 import ./entries { Entry }
 import ./protocol
 import ./records { Record, Source }
+import ./scanner { Piece }
 
 // A decoder that was given up on gets another chance after this long, since on a live trace the
 // cause may have passed.
@@ -45,8 +46,28 @@ pub type Pool {
   lanes: List<Lane>,  // One for each source, in their order.
   children: Children<Source>,
 }
+  claim @lanes.size == 3
+  // A decoder only ever has records from its own source.
+  claim every source: Source {
+    every piece in @owed_by(source) { piece is :record(record) and record.source == source }
+  }
+  // Whatever the processes do, no record is lost, repeated or moved.
+  claim every method except [add, take_entries] {
+    every source: Source { @owed_by(source) == (old self).owed_by(source) }
+  }
+
+// The records that this source's decoder has been given, and whose entries haven't been taken yet.
+pub spec fn Pool.owed_by(self, source: Source) -> [Piece] {
+  if @lanes.get(Int(source)) is some(lane) { lane.decoder.owed() } else { [] }
+}
+
+pub spec fn Pool.owed(self) -> [Piece] {
+  @owed_by(:radio) + @owed_by(:scheduler) + @owed_by(:control)
+}
 
 pub fn Pool.new(take commands: Commands, timeout: Duration) -> Pool {
+  claim result.owed().size == 0
+
   // The caller bounds what's queued for the decoders, by how far ahead of them it reads.
   Pool {
     commands,
@@ -57,6 +78,13 @@ pub fn Pool.new(take commands: Commands, timeout: Duration) -> Pool {
 }
 
 pub fn Pool.add(edit self, take record: Record) {
+  spec added = old record
+  claim every source: Source {
+    @owed_by(source)
+      == (old self).owed_by(source)
+        + if source == added.source { [Piece.record(added)] } else { [] }
+  }
+
   edit lane = @lanes[Int(record.source)]
   if lane.decoder.has_given_up() and lane.last_exit is some(exit) {
     if Clock.monotonic() - exit >= retry_after { lane.decoder.try_again() }
@@ -67,6 +95,11 @@ pub fn Pool.add(edit self, take record: Record) {
 
 // Returns the entries that have been finished since the last call.
 pub fn Pool.take_entries(edit self) -> List<Entry> {
+  claim every piece: Piece {
+    result.map(entry => entry.piece()).count_of(piece) + @owed().count_of(piece)
+      == (old self).owed().count_of(piece)
+  }
+
   var finished = List<Entry>()
   for edit lane in @lanes { finished.append(lane.decoder.take_entries()) }
   finished
@@ -141,6 +174,8 @@ pub fn Pool.receive(edit self) {
 // Returns the process's fault, if these bytes show one. A last line with no newline is never used,
 // since the process may have died partway through it.
 fn Lane.receive(edit self, take bytes: List<u8>) -> Text? {
+  claim @decoder.owed() == (old @decoder).owed()
+
   edit process = @process else panic("only a running process writes")
   if process.fault is not none { return none }
   loop {
