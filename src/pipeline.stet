@@ -1,8 +1,9 @@
 // The event loop. It reads the trace, feeds the decoders and writes entries, all as they're ready.
 import io
 import tasks
+import ./entries { Entry }
 import ./pool { Pool }
-import ./scanner { Scanner }
+import ./scanner { Piece, Scanner }
 import ./weave { Weave }
 
 // Reading pauses this far ahead of the output, so a slow decoder doesn't make the memory grow.
@@ -19,9 +20,19 @@ type Pipeline {
   weave: Weave = Weave.new(),
   summary: Summary = Summary {},
 }
+  // Each piece that has been found is with a decoder or has reached the weave, exactly once, and
+  // they have no others.
+  claim every piece: Piece {
+    @scanner.pieces.count_of(piece)
+      == @pool.owed().count_of(piece) + pieces_of(@weave.added).count_of(piece)
+  }
+
+spec fn pieces_of(entries: [Entry]) -> [Piece] { entries.map(entry => entry.piece()) }
 
 // Writes the whole trace as text. It only fails if that can't be written.
 pub fn run(take input: io.Reader, take pool: Pool) -> Summary {
+  proved require pool.owed().size == 0
+
   var pipeline = Pipeline { pool }
   while not pipeline.is_finished() {
     pipeline.pool.send()
@@ -70,7 +81,13 @@ fn Pipeline.route(edit self) {
 }
 
 fn Pipeline.write_entries(edit self) {
-  for entry in take @pool.take_entries() { @weave.add(entry) }
+  finished = @pool.take_entries()
+  spec all = finished
+  for at, entry in take finished {
+    invariant @weave.added == old @weave.added + all[..at]
+
+    @weave.add(entry)
+  }
 
   var text = ""
   while @weave.next() is some(entry) {

@@ -20,6 +20,17 @@ pub fn Piece.size(self) -> Int {
   }
 }
 
+// Where the piece at this index has to start, which is where the one before it ends.
+pub spec fn start_of(pieces: [Piece], index: Int) -> Int {
+  if pieces.get(index - 1) is some(piece) { piece.offset() + piece.size() } else { 0 }
+}
+
+// The pieces cover the bytes before `end`, with no gap or overlap.
+pub spec fn covers(pieces: [Piece], end: Int) -> Bool {
+  end == start_of(pieces, pieces.size)
+    and every at, piece in pieces { piece.offset() == start_of(pieces, at) and piece.size() > 0 }
+}
+
 pub type Scanner {
   pub readonly position: Size = 0,  // Where the next piece starts.
   pub readonly has_ended: Bool = false,
@@ -28,7 +39,10 @@ pub type Scanner {
   cursor: Size = 0,  // The next offset at which to look for a record.
   damage: Damage? = none,  // Why the bytes from `position` up to `cursor` are being skipped.
   trace: ProofOnly<List<u8>> = proof_only([]),  // Every byte that has been added.
+  pub readonly pieces: ProofOnly<List<Piece>> = proof_only([]),  // All that `next` has returned.
 }
+  claim covers(@pieces, @position)
+  claim every pub method except [next] { @pieces == old @pieces }
   claim @trace.size == @buffer_offset + @buffer.size and @buffer == @trace[@buffer_offset..]
   claim every at in @position..@cursor { at < @trace.size and can_skip(@trace[at..], @has_ended) }
   claim @buffer_offset <= @cursor <= @buffer_offset + @buffer.size
@@ -92,6 +106,7 @@ pub fn Scanner.next(edit self) -> Piece? {
 
   claim @position <= @received() and @received() == old @received() and @trace == old @trace
   claim @has_ended == old @has_ended
+  claim @pieces == if result is some(piece) { old @pieces + [piece] } else { old @pieces }
   claim if result is none and @has_ended { @position == @received() }
 
   // Only intact records are accepted, and only damage is skipped.
@@ -124,6 +139,7 @@ pub fn Scanner.next(edit self) -> Piece? {
         if @end_skip() is some(skip) { return skip }
         @cursor += record.size()
         @position = @cursor
+        @pieces = proof_only(@pieces + [Piece.record(record)])
         return :record(record)
       }
       :incomplete => return none
@@ -143,6 +159,7 @@ fn Scanner.end_skip(edit self) -> Piece? {
   damage = try @damage.take()
   skip = Skip { offset: @position, size: @cursor - @position, damage }
   @position = @cursor
+  @pieces = proof_only(@pieces + [Piece.skipped(skip)])
   :skipped(skip)
 }
 
