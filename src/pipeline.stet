@@ -3,7 +3,7 @@ import io
 import tasks
 import ./entries { Entry }
 import ./pool { Pool }
-import ./scanner { Piece, Scanner }
+import ./scanner { Piece, Scanner, only_piece_at, start_of }
 import ./weave { Weave }
 
 // Reading pauses this far ahead of the output, so a slow decoder doesn't make the memory grow.
@@ -26,6 +26,10 @@ type Pipeline {
     @scanner.pieces.count_of(piece)
       == @pool.owed().count_of(piece) + pieces_of(@weave.added).count_of(piece)
   }
+  // The entries that have been released are for the trace's first pieces, one each and in order.
+  claim pieces_of(@weave.released).is_prefix_of(@scanner.pieces)
+    and @weave.position == start_of(@scanner.pieces, @weave.released.size)
+  claim @summary.has_markers == any entry in @weave.released { entry is not :decoded(_, _) }
 
 spec fn pieces_of(entries: [Entry]) -> [Piece] { entries.map(entry => entry.piece()) }
 
@@ -48,6 +52,12 @@ pub fn run(take input: io.Reader, take pool: Pool) -> Summary {
 }
 
 fn Pipeline.is_finished(self) -> Bool {
+  // A run doesn't end until every byte is in a piece, and every piece has had its entry.
+  claim result
+    == (@scanner.has_ended
+      and @scanner.position == @scanner.received()
+      and pieces_of(@weave.released) == @scanner.pieces)
+
   @scanner.has_ended and @weave.position == @scanner.received()
 }
 
@@ -91,6 +101,12 @@ fn Pipeline.write_entries(edit self) {
 
   var text = ""
   while @weave.next() is some(entry) {
+    invariant pieces_of(@weave.released).is_prefix_of(@scanner.pieces)
+    invariant @weave.position == start_of(@scanner.pieces, @weave.released.size)
+
+    prove @weave.added.has(entry)
+    prove pieces_of(@weave.added).count_of(entry.piece()) > 0
+    proof only_piece_at(@scanner.pieces, @scanner.position, @weave.released.size - 1, entry.piece())
     if entry.is_marker() { @summary.has_markers = true }
     text.add(entry.line())
   }

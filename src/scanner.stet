@@ -31,6 +31,21 @@ pub spec fn covers(pieces: [Piece], end: Int) -> Bool {
     and every at, piece in pieces { piece.offset() == start_of(pieces, at) and piece.size() > 0 }
 }
 
+// A piece is identified by where it starts.
+pub proof fn only_piece_at(pieces: [Piece], end: Int, index: Int, piece: Piece) {
+  require covers(pieces, end) and pieces.has(piece) and 0 <= index <= pieces.size
+  claim (piece.offset() == start_of(pieces, index)) == (pieces.get(index) == piece)
+
+  starts_rise(pieces, end)
+}
+
+proof fn starts_rise(pieces: [Piece], end: Int) {
+  require covers(pieces, end)
+  claim every later in 0..=pieces.size {
+    every at in 0..later { start_of(pieces, at) < start_of(pieces, later) }
+  }
+}
+
 pub type Scanner {
   pub readonly position: Size = 0,  // Where the next piece starts.
   pub readonly has_ended: Bool = false,
