@@ -44,7 +44,7 @@ pub type Decoder {
   just_replayed: u16? = none,  // The id of the one answered last, if nothing has been sent since.
   unanswered: Size = 0,  // How many of this phase's requests have been sent.
   failed_starts: Size = 0,
-  finished: List<Entry> = [],
+  pub readonly finished: List<Entry> = [],
   session: ProofOnly<Session> =
     proof_only(Session { before: [], replay: [], sent: [], answered: 0 }),
 }

@@ -30,12 +30,15 @@ type Pipeline {
   claim pieces_of(@weave.released).is_prefix_of(@scanner.pieces)
     and @weave.position == start_of(@scanner.pieces, @weave.released.size)
   claim @summary.has_markers == any entry in @weave.released { entry is not :decoded(_, _) }
+  claim every method except [write_entries] { @weave.released == old @weave.released }
 
 spec fn pieces_of(entries: [Entry]) -> [Piece] { entries.map(entry => entry.piece()) }
 
 // Writes the whole trace as text. It only fails if that can't be written.
 pub fn run(take input: io.Reader, take pool: Pool) -> Summary {
   proved require pool.owed().size == 0
+  claim if succeeds { last Pipeline.is_finished returned true }
+  claim never uses Stdout except [Pipeline.write_entries]
 
   var pipeline = Pipeline { pool }
   while not pipeline.is_finished() {
@@ -63,6 +66,14 @@ fn Pipeline.is_finished(self) -> Bool {
 
 // Waits for a decoder, or for more of the trace if there's room for it.
 fn Pipeline.wait(edit self, edit input: io.Reader) {
+  // The scanner gets just the bytes that were read, and is only told of an end that's real.
+  claim io.Reader.next.calls.size <= 1 and Scanner.add.calls.size <= 1
+  claim before Scanner.add(_, bytes) { last io.Reader.next returned some(chunk) and chunk == bytes }
+  claim after io.Reader.next(_) returned some(_) { Scanner.add called }
+  claim before Scanner.end(_) {
+    io.Reader.next returned none or any io.Reader.next(_) failed e { e.reason is not :canceled }
+  }
+
   if @scanner.has_ended or @scanner.position - @weave.position >= read_ahead_bytes {
     @pool.wait()
     return
@@ -91,6 +102,15 @@ fn Pipeline.route(edit self) {
 }
 
 fn Pipeline.write_entries(edit self) {
+  claim any Pool.take_entries(_) returned taken { @weave.added == old @weave.added + taken }
+
+  // It prints the lines of the entries that it releases, and nothing else.
+  claim (old @weave.released).is_prefix_of(@weave.released)
+  claim if succeeds {
+    io.printed()
+      == @weave.released[old @weave.released.size..].flat_map(entry => entry.line().bytes)
+  }
+
   finished = @pool.take_entries()
   spec all = finished
   for at, entry in take finished {
@@ -103,6 +123,10 @@ fn Pipeline.write_entries(edit self) {
   while @weave.next() is some(entry) {
     invariant pieces_of(@weave.released).is_prefix_of(@scanner.pieces)
     invariant @weave.position == start_of(@scanner.pieces, @weave.released.size)
+
+    invariant (old @weave.released).is_prefix_of(@weave.released)
+    invariant text.bytes
+      == @weave.released[old @weave.released.size..].flat_map(each => each.line().bytes)
 
     prove @weave.added.has(entry)
     prove pieces_of(@weave.added).count_of(entry.piece()) > 0

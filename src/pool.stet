@@ -95,6 +95,7 @@ pub fn Pool.add(edit self, take record: Record) {
 
 // Returns the entries that have been finished since the last call.
 pub fn Pool.take_entries(edit self) -> List<Entry> {
+  claim result == (old @lanes).flat_map(lane => lane.decoder.finished)
   claim every piece: Piece {
     result.map(entry => entry.piece()).count_of(piece) + @owed().count_of(piece)
       == (old self).owed().count_of(piece)
