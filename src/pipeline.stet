@@ -3,7 +3,7 @@ import io
 import tasks
 import ./entries { Entry }
 import ./pool { Pool }
-import ./scanner { Piece, Scanner, only_piece_at, start_of }
+import ./scanner { Piece, Scanner, covers, no_piece_repeats, only_piece_at, start_of }
 import ./weave { Weave }
 
 // Reading pauses this far ahead of the output, so a slow decoder doesn't make the memory grow.
@@ -96,7 +96,10 @@ fn Pipeline.route(edit self) {
   while @scanner.next() is some(piece) {
     match take piece {
       :record(record) => @pool.add(record)
-      :skipped(skip) => @weave.add(:skipped(skip))
+      :skipped(skip) => {
+        proof weave_has_room(@scanner, @weave, :skipped(skip))
+        @weave.add(:skipped(skip))
+      }
     }
   }
 }
@@ -115,25 +118,45 @@ fn Pipeline.write_entries(edit self) {
   spec all = finished
   for at, entry in take finished {
     invariant @weave.added == old @weave.added + all[..at]
+    invariant @weave.released == old @weave.released and @weave.position == old @weave.position
 
+    prove all == all[..at] + [entry] + all[at + 1..]
+    proof weave_has_room(@scanner, @weave, entry.piece())
     @weave.add(entry)
   }
 
   var text = ""
+  spec var written = List<Entry>()
   while @weave.next() is some(entry) {
     invariant pieces_of(@weave.released).is_prefix_of(@scanner.pieces)
     invariant @weave.position == start_of(@scanner.pieces, @weave.released.size)
-
-    invariant (old @weave.released).is_prefix_of(@weave.released)
-    invariant text.bytes
-      == @weave.released[old @weave.released.size..].flat_map(each => each.line().bytes)
+    invariant @weave.released == old @weave.released + written
+    invariant text.bytes == written.flat_map(each => each.line().bytes)
 
     prove @weave.added.has(entry)
     prove pieces_of(@weave.added).count_of(entry.piece()) > 0
     proof only_piece_at(@scanner.pieces, @scanner.position, @weave.released.size - 1, entry.piece())
     if entry.is_marker() { @summary.has_markers = true }
     text.add(entry.line())
+    spec written += [entry]
   }
 
   if not text.is_empty() { io.write_stdout(text) }
+}
+
+// A piece that hasn't reached the weave yet is neither late nor in another's place.
+proof fn weave_has_room(scanner: Scanner, weave: Weave, piece: Piece) {
+  require pieces_of(weave.released).is_prefix_of(scanner.pieces)
+  require weave.position == start_of(scanner.pieces, weave.released.size)
+  require every other: Piece {
+    pieces_of(weave.added).count_of(other) <= scanner.pieces.count_of(other)
+  }
+
+  require pieces_of(weave.added).count_of(piece) < scanner.pieces.count_of(piece)
+  claim weave.has_room_at(piece.offset())
+
+  no_piece_repeats(scanner.pieces, scanner.position, piece)
+  only_piece_at(scanner.pieces, scanner.position, weave.released.size, piece)
+  prove every entry in weave.released { weave.added.has(entry) }
+  prove every entry in weave.added { pieces_of(weave.added).count_of(entry.piece()) > 0 }
 }

@@ -15,10 +15,15 @@ pub type Weave {
     @added.count_of(entry) == @released.count_of(entry) + Int(@held.get(entry.offset()) == entry)
   }
 
+pub spec fn Weave.has_room_at(self, offset: Size) -> Bool {
+  offset >= @position and every entry in @added { entry.offset() != offset }
+}
+
 pub fn Weave.new() -> Weave { Weave {} }
 
 pub fn Weave.add(edit self, take entry: Entry) {
   require entry.offset() >= @position and not @held.has(entry.offset())
+  proved require @has_room_at(entry.offset())
   claim @position == old @position and @held.get((old entry).offset()) == old entry
   claim every offset, other in old @held { @held.get(offset) == other }
   claim @added == old @added + [old entry] and @released == old @released
