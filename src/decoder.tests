@@ -104,15 +104,57 @@ test "a line that's out of turn is refused" {
   expect decoder.outcomes().is_empty()
 }
 
-test "a process that strays after a replayed definition is sent nothing more" {
-  var decoder = decoder_of([(:define, 1), (:event, 1)])
+// Its process has died after answering two definitions, and before answering two events.
+fn interrupted() -> Decoder {
+  var decoder = decoder_of([(:define, 1), (:define, 2), (:event, 1), (:event, 1)])
   decoder.start()
-  decoder.exchange("0 define 1 -\n1 event 1 -\n", ["0 ok a"])
+  _ = decoder.take_requests()
+  for answer in ["0 ok a", "1 ok b"] { decoder.receive(answer) }
   decoder.process_failed("crashed")
+  expect decoder.outcomes() == ["0 a", "1 b"]
+  decoder
+}
+
+test "a process that strays after a replayed definition is sent nothing more" {
+  var decoder = interrupted()
   decoder.start()
-  decoder.exchange("0 define 1 -\n", ["0 ok a"])
+  decoder.exchange("0 define 1 -\n1 define 2 -\n", ["0 ok", "1 ok"])
   expect decoder.receive("debug") fails StrayLine {}
   expect decoder.take_requests() == ""
+}
+
+test "a stray line isn't blamed on the replay once a record has been sent" {
+  var decoder = interrupted()
+  decoder.start()
+  decoder.exchange("0 define 1 -\n1 define 2 -\n", ["0 ok", "1 ok"])
+  decoder.exchange("2 event 1 -\n", ["2 ok c"])
+  expect decoder.receive("debug") fails StrayLine {}
+  decoder.process_failed("strayed")
+  expect decoder.failed_starts == 0
+}
+
+test "a stray line isn't blamed on an earlier process's replay" {
+  var decoder = interrupted()
+  decoder.start()
+  decoder.exchange("0 define 1 -\n1 define 2 -\n", ["0 ok"])
+  decoder.process_failed("crashed")
+  decoder.process_started()
+  expect decoder.receive("debug") fails StrayLine {}
+  expect decoder.phase is :starting
+}
+
+test "after a failed start, definitions go one at a time" {
+  var decoder = interrupted()
+  for _ in 0..each(1, 2) {
+    decoder.process_started()
+    expect decoder.take_requests() == "hello\n"
+    expect decoder.receive("hello") fails StrayLine {}
+    decoder.process_failed("strayed")
+  }
+
+  decoder.start()
+  decoder.exchange("0 define 1 -\n", ["0 ok"])
+  decoder.exchange("1 define 2 -\n", ["1 ok"])
 }
 
 test "after three failed starts, records are marked without another try" {

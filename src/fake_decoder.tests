@@ -10,7 +10,9 @@ pub fn run() -> u8 {
   if command == "missing" { return 127 }
   code = serve(if command == "slow" { 1s } else { 0s }) catch _ { 1 }
   if command == "clingy" { _ = tasks.sleep(24h) }
-  if command == "grumpy" { 5 } else { code }
+  if command != "grumpy" { return code }
+  io.write_stdout("goodbye\n") catch _ { return 1 }
+  5
 }
 
 fn serve(delay: Duration) -> u8 {
@@ -26,6 +28,7 @@ fn serve(delay: Duration) -> u8 {
     if delay > 0s { _ = tasks.sleep(delay) }
     if payload == "crash" { return 9 }
     if payload == "hang" { _ = tasks.sleep(24h) }
+    while payload == "dribble" and tasks.sleep(3s) is :woke { io.write_stdout("x") }
     if payload == "flood" { io.write_stdout("x".repeat(2 << 20)) }
     if payload == "babble" { io.write_stdout("debug: got here\n") }
     if payload == "half" {

@@ -85,6 +85,7 @@ table Misbehavior | payload: Str | fault: Str {
   crash           | "crash"      | "exited with code 9"
   half            | "half"       | "exited with code 9"
   hang            | "hang"       | "gave no answer in 10s"
+  dribble         | "dribble"    | "gave no answer in 10s"
   flood           | "flood"      | "wrote a line of more than 1048576 bytes"
   babble          | "babble"     | "wrote an unexpected line, \"debug: got here\""
 }
@@ -132,6 +133,44 @@ test "a missing decoder costs only its own records" with scenarios {
   })
 }
 
+test "each source is decoded by its own command" with scenarios {
+  broken = each(Source.all)
+  commands =
+    Source.all.map(source => "--{source.name} {if source == broken { "missing" } else { "ok" }}")
+  trace = Source.all.flat_map(source => record(source, :define, 1))
+  with_tool(() => {
+    lines = run_command(commands.join(" "), input: trace).stdout
+      .lines()
+      .map(line => line.starts_with("!"))
+    expect lines == Source.all.map(source => source == broken)
+  })
+}
+
+test "each hung decoder is killed on time, whatever the others are doing" with scenarios {
+  trace = concat([
+    record(:radio, :event, 1, "hang"),
+    record(:scheduler, :event, 1).repeat(3),
+    record(:scheduler, :event, 1, "hang"),
+  ])
+
+  with_tool(() => {
+    process = start_command("--radio ok --scheduler slow --control ok")
+    process.type_bytes(trace)
+    radio = "traceweave: the radio decoder gave no answer in 10s"
+    scheduler = "traceweave: the scheduler decoder gave no answer in 10s"
+    wait(9.5s)
+    expect process.stderr() == ""
+    wait(1s)
+    expect process.stderr().lines() == [radio]
+    wait(2s)
+    expect process.stderr().lines() == [radio]
+    wait(1s)
+    expect process.stderr().lines() == [radio, scheduler]
+    process.close_input()
+    expect process.wait_for_exit(1m) == 1
+  })
+}
+
 test "the timeout is for each answer, and not for the whole queue" with scenarios {
   trace = concat([record(:radio, :define, 1), record(:radio, :event, 1), record(:radio, :event, 1)])
   with_tool(() => {
@@ -174,8 +213,8 @@ test "a decoder that was given up on is tried again a minute later, with its def
     for _ in 0..3 { Exec.register_once("/bin/sh", Script { code: 1 }) }
     process = start_command(all_ok)
     process.type_bytes(record(:radio, :define, 1, "x"))
-    for payload in ["a", "b"] {
-      wait(40s)
+    for (pause, payload) in [(59s, "a"), (2s, "b")] {
+      wait(pause)
       process.type_bytes(record(:radio, :event, 1, payload))
     }
 

@@ -177,6 +177,11 @@ pub fn Pool.receive(edit self) {
 fn Lane.receive(edit self, take bytes: List<u8>) -> Text? {
   claim @decoder.owed() == (old @decoder).owed()
 
+  // A line that the decoder refuses is always a fault, and nothing after a fault is believed.
+  claim result is not none or Decoder.receive never failed
+  claim before Decoder.receive(_, _) { Decoder.receive never failed }
+  claim if (old @process)?.fault is not none { Decoder.receive never called }
+
   edit process = @process else panic("only a running process writes")
   if process.fault is not none { return none }
   loop {
