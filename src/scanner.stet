@@ -36,8 +36,6 @@ pub proof fn only_piece_at(pieces: [Piece], end: Int, index: Int, piece: Piece) 
   require covers(pieces, end) and pieces.has(piece) and 0 <= index <= pieces.size
   claim (piece.offset() == start_of(pieces, index)) == (pieces.get(index) == piece)
   claim piece.offset() >= start_of(pieces, index) or pieces[..index].has(piece)
-
-  starts_rise(pieces, end)
 }
 
 pub proof fn no_piece_repeats(pieces: [Piece], end: Int, piece: Piece) {
