@@ -32,6 +32,9 @@
   decoder that exits badly after the trace's end, or has to be killed because it outstays the timeout.
 - A failure counts against the record whose answer was due next, even if the decoder was holding
   that answer, since nothing shows that it was. So that record is marked if it then fails once alone.
+- Once a process has answered `hello` and its replay, its death counts against the first waiting
+  record even if that hadn't been sent yet. So a decoder that always exits right after `ready` costs
+  two deaths for each record, and isn't given up on.
 - A definition that's marked because no decoder could be started or restored is still in force. If
   it's a fatal one, it then costs three failed starts, on top of any death that it had caused before.
 - Neighboring skipped bytes are one range, whose reason is that of its first byte. It's printed when

@@ -92,23 +92,43 @@ line is killed, along with every process that it started, and restarted.
   their definitions one at a time.
 
 ## What's proved
-These hold for every input, in calls that return.
-- **Every byte is accounted for.** The records and skipped ranges that are found follow each other
-  with no gap or overlap, up to the trace's last byte, however the bytes arrive.
-- **Only damage is skipped.** Each accepted record has the layout and the checksums above, and no
-  such record starts inside a skipped range, except one that passes only by taking the header of
-  the intact record after it for its payload.
-- **Order is kept.** Whatever order entries are finished in, each is released only when it starts
-  where the one before it ended, and none that's held is lost.
-- **The replay is right.** The list of definitions to replay has exactly those in force after the
-  source's finished records, in the trace's order. Records that are still waiting don't affect it.
+These hold for every trace and whatever the decoders do, in calls that return.
+- **Every byte is accounted for.** Each byte that's read is scanned. The records and skipped ranges
+  that are found follow each other with no gap or overlap, up to the last byte, however they arrive.
+- **Only damage is skipped.** Each accepted record has the layout and the checksums above, and its
+  source, kind, id, time and payload are those in the trace. No such record starts inside a skipped
+  range, except one that passes only by taking the header of the intact record after it for its
+  payload. Some damage passes the checksums all the same, which is the first question in NOTES.md.
+- **The scanner doesn't hold a record back** once the bytes that have arrived show that it's next.
+- **Each record and skipped range gets one entry, in the trace's order.** A record goes to the queue
+  of its own source, and none is lost, repeated or made up on the way to the output. What's printed
+  is those entries' lines, and the run only finishes when all have been, unless writing fails.
+- **A record's text is its own.** Answers are matched to requests in order. Text only comes from a
+  line that has that record's offset, and the answer that's due is never refused. After a stray
+  line, nothing more from that process is used.
+- **A new process gets the whole replay first.** That's exactly the definitions in force where it
+  resumes, once each and in the trace's order. It gets no record until it has answered them all, and
+  then gets those from that point on, with none left out, as the lines shown above.
+- **A record is marked as fatal at its second death, and not before.** Both count only if it was the
+  first one waiting, and at one of them no other record was unanswered. Otherwise, only its own
+  `error` answer or three failed starts in a row can mark a record.
+- **Fatal records cost three deaths each at most.** The deaths at which a fatal record was unanswered
+  come to no more than three for each such record. Failed starts aren't counted in this.
+
+The proofs stop at the processes. They're about the lines that are made for a source's decoder, and
+the lines and deaths that are reported from it.
 
 ## What's only tested
-The code that joins those parts: reading a record's source, kind, id and time, routing it, sending
-the replay to the new process, matching answers to records, retries, timeouts, killing processes and
-formatting the lines. So are the rules that every record gets its entry in the end, that a bad record
-costs three deaths at most, and that the lines don't depend on when a decoder flushes. That no entry
-is handed in twice is checked at run time.
+- Running the right command for each source, carrying bytes to and from it, cutting its output into
+  lines, timeouts, killing it, and trying it again a minute later.
+- That the run makes progress, so that a live trace's lines come promptly and every run ends, and
+  that reading pauses for a slow decoder.
+- Which definition is blamed for a failed replay, that full speed resumes after a fatal record, and
+  that the lines don't depend on when a decoder flushes.
+- How a line is formatted, the reason that a marker gives, the options and the exit codes.
+
+That a process is only started when one is needed, and only writes or dies while it's running, is
+checked at run time.
 
 The tests in src/ use generated traces and crashes, and run the whole program on a simulated machine
 that kills and stalls decoders. The scripts in test/ use real processes and signals, and compare
