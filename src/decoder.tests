@@ -143,6 +143,39 @@ test "a stray line isn't blamed on an earlier process's replay" {
   expect decoder.phase is :starting
 }
 
+test "a failed start isn't blamed on a definition that wasn't sent" {
+  var decoder = interrupted()
+  replayed = each(0, 1)
+  strays = each(false, true)
+  for attempt in 0..3 {
+    decoder.start()
+    if attempt > 0 and replayed == 1 { decoder.exchange("0 define 1 -\n", ["0 ok"]) }
+    if strays { expect decoder.receive("debug") fails StrayLine {} }
+    decoder.process_failed("crashed")
+  }
+
+  step = if replayed == 0 { "started:" } else { "restored: given definition 1," }
+  reason = "the decoder couldn't be {step} it crashed"
+  expect decoder.outcomes() == ["2 failed: {reason}", "3 failed: {reason}"]
+}
+
+test "a record isn't marked for one crash, after a death from before it was sent" {
+  var decoder = decoder_of([(:event, 1)])
+  decoder.start()
+  decoder.exchange("0 event 1 -\n", ["0 ok a"])
+  decoder.add(samples.record(:radio, :event, 1, offset: 1))
+  if each(false, true) {
+    expect decoder.receive("debug") fails StrayLine {}
+    _ = decoder.take_requests()  // The pool asks for these while the process is being killed.
+  }
+
+  decoder.process_failed("crashed")
+  decoder.start()
+  decoder.exchange("1 event 1 -\n", [])
+  decoder.process_failed("crashed")
+  expect decoder.outcomes() == ["0 a"]
+}
+
 test "after a failed start, definitions go one at a time" {
   var decoder = interrupted()
   for _ in 0..each(1, 2) {

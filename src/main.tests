@@ -229,6 +229,28 @@ test "a decoder that was given up on is tried again a minute later, with its def
   })
 }
 
+test "a decoder that prints a banner after `ready` hasn't started, and costs no definition"
+    with scenarios {
+  with_tool(() => {
+    for _ in 0..3 {
+      Exec.register_once("/bin/sh", Script { steps: [:stdout("ready\nv1.0\n"), :sleep(1h)] })
+    }
+
+    process = start_command(all_ok)
+    process.type_bytes(record(:radio, :define, 1, "x") + record(:radio, :event, 1, "a"))
+    wait(61s)
+    process.type_bytes(record(:radio, :event, 1, "b"))
+    process.close_input()
+    expect process.wait_for_exit(1s) == 1
+    failed = "FAILED: the decoder couldn't be started: it wrote an unexpected line, \"v1.0\""
+    expect brief(process.stdout()) == [
+      "! 0+25 radio define 1 {failed}",
+      "! 25+25 radio event 1 {failed}",
+      "50+25 radio event 1 x=b",
+    ]
+  })
+}
+
 test "wherever decoders are killed or hang, each line is the right one or a marker" with scenarios {
   trace = concat([
     record(:radio, :define, 1, "old"),
