@@ -233,6 +233,9 @@ pub fn Decoder.receive(edit self, line: [u8]) {
 
   claim if old @phase is :starting { succeeds == (old @owes_answer() and line == "ready".bytes) }
 
+  // A process that writes out of turn is sent nothing more, so no later request gets the blame.
+  claim if old @has_process() and not old @owes_answer() { fails and @requests_due() == 0 }
+
   // A line only makes an entry for the record that it answers, and the entry has that line's text.
   claim if succeeds and old @phase is :decoding {
     @finished.size == old @finished.size + 1
@@ -287,6 +290,19 @@ pub fn Decoder.process_failed(edit self, fault: Str) {
   claim never panics
   claim @only_marked_since(old self)
   claim @phase is :stopped | :given_up(_)
+
+  // Only what a process was sent can be blamed for its death. If it wasn't sent a record, it never
+  // started, so a command that can't get that far is given up on.
+  claim @blame.history.deaths == old @blame.history.deaths
+    or @session.sent.size > max(@session.answered, @session.replay.size)
+
+  claim if @phase is :given_up(obstacle) and obstacle.definition_id is some(id) {
+    any definition in @session.sent { definition.id == id }
+  }
+
+  claim if @session.sent.size <= @session.replay.size {
+    @failed_starts == (old @failed_starts + 1) % 3
+  }
 
   // A death while decoding counts against the first waiting record, which is marked at its second.
   spec first = old @backlog.history.size
