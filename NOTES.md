@@ -1,6 +1,11 @@
 # Notes
 
 ## Open questions about the spec
+- **Should a decoder that fails on every record be given up on?** One that answers `hello` and then
+  exits, or never flushes again, looks like a run of bad records. Each costs two deaths, which is 20s
+  for a hang, and each definition among them is dropped. So on a long trace, rule 6 is kept only in
+  name. We could give up after some number of fatal records in a row, as after three failed starts,
+  but the good records after a real run of bad ones would then lose their text.
 - **Can the payload's checksum be made to cover the header too?** As it is, nothing ties a payload to
   its header. If the bytes lost run from one record's payload to the payload of a later one of the
   same size, what's left is an intact record, and it's decoded with no marker. A header also passes
@@ -32,9 +37,8 @@
   decoder that exits badly after the trace's end, or has to be killed because it outstays the timeout.
 - A failure counts against the record whose answer was due next, even if the decoder was holding
   that answer, since nothing shows that it was. So that record is marked if it then fails once alone.
-- Once a process has answered `hello` and its replay, its death counts against the first waiting
-  record even if that hadn't been sent yet. So a decoder that always exits right after `ready` costs
-  two deaths for each record, and isn't given up on.
+- A failure while no answer is due counts against no record. If the process had only answered `hello`
+  or a replayed definition, it's a failed start, and the last of those is blamed.
 - A definition that's marked because no decoder could be started or restored is still in force. If
   it's a fatal one, it then costs three failed starts, on top of any death that it had caused before.
 - Neighboring skipped bytes are one range, whose reason is that of its first byte. It's printed when

@@ -86,7 +86,7 @@ line is killed, along with every process that it started, and restarted.
   due, and decoding resumes after it at full speed. So a bad record costs two deaths, or three if
   the decoder was holding answers. A definition that's marked this way isn't in force, so it isn't
   replayed, and its id is undefined from there on.
-- If three processes in a row fail at `hello` or during the replay, that source's records are marked
+- If three processes in a row fail before they're sent a record, that source's records are marked
   without being sent. It's tried again a minute later, or sooner if the trace replaces or withdraws
   the definition that couldn't be replayed. To tell which that is, the second and third are given
   their definitions one at a time.
@@ -109,9 +109,11 @@ These hold for every trace and whatever the decoders do, in calls that return.
 - **A new process gets the whole replay first.** That's exactly the definitions in force where it
   resumes, once each and in the trace's order. It gets no record until it has answered them all, and
   then gets those from that point on, with none left out, as the lines shown above.
-- **A record is marked as fatal at its second death, and not before.** Both count only if it was the
-  first one waiting, and at one of them no other record was unanswered. Otherwise, only its own
-  `error` answer or three failed starts in a row can mark a record.
+- **A record is marked as fatal at its second death, and not before.** Both count only if the process
+  had been sent it and its answer was due next, and at one of them no other record was unanswered.
+  Otherwise, only its own `error` answer or three failed starts in a row can mark a record.
+- **A process that was sent no record is a failed start.** A definition is only blamed for that if
+  the process had been sent it.
 - **Fatal records cost three deaths each at most.** The deaths at which a fatal record was unanswered
   come to no more than three for each such record. Failed starts aren't counted in this.
 
@@ -123,8 +125,8 @@ the lines and deaths that are reported from it.
   lines, timeouts, killing it, and trying it again a minute later.
 - That the run makes progress, so that a live trace's lines come promptly and every run ends, and
   that reading pauses for a slow decoder.
-- Which definition is blamed for a failed replay, that full speed resumes after a fatal record, and
-  that the lines don't depend on when a decoder flushes.
+- Which of the definitions that were sent is blamed for a failed replay, that full speed resumes
+  after a fatal record, and that the lines don't depend on when a decoder flushes.
 - How a line is formatted, the reason that a marker gives, the options and the exit codes.
 
 That a process is only started when one is needed, and only writes or dies while it's running, is

@@ -1,8 +1,8 @@
 // Works out which record keeps killing a source's decoder. To the claims here, a record is its
 // position among that source's records.
 
-// A process died while the answers to the records in `first..end` were due. It's at least one, as a
-// death always counts against the first waiting record.
+// A process died while the answers to the records in `first..end` were due, of which there's at
+// least one.
 pub spec data Death { first: Int, end: Int }
 
 // All that a Blame has been told, and all that it has decided.
@@ -71,14 +71,14 @@ pub fn Blame.clear_first(edit self) {
 // Counts a death with this many requests unanswered. Returns true if that makes the first waiting
 // record fatal, which settles it.
 pub fn Blame.count_death(edit self, unanswered: Size) -> Bool {
-  proved require unanswered <= 1 or not @is_first_suspect()
+  proved require unanswered == 1 or (unanswered > 1 and not @is_first_suspect())
   spec first = old @history.settled
-  spec death = Death { first, end: first + max(unanswered, 1) }
+  spec death = Death { first, end: first + unanswered }
   claim result == (strikes(@history.deaths, first) == 2)
   claim @history.deaths == old @history.deaths + [death]
   claim @history.settled == first + Int(result)
   claim @history.fatal == if result { old @history.fatal + [first] } else { old @history.fatal }
-  claim @suspects == if result { 0 } else { max(old @suspects, max(unanswered, 1)) }
+  claim @suspects == if result { 0 } else { max(old @suspects, unanswered) }
 
   @history = proof_only(History { ..@history, deaths: @history.deaths + [death] })
 
@@ -87,7 +87,7 @@ pub fn Blame.count_death(edit self, unanswered: Size) -> Bool {
     @is_retrying = true
 
     // Earlier suspects stay so, since this failure may not be the one that they're suspected of.
-    @suspects = max(@suspects, max(unanswered, 1))
+    @suspects = max(@suspects, unanswered)
     return false
   }
 

@@ -19,8 +19,11 @@ type Phase =
   | starting   // The process hasn't answered the greeting yet.
   | restoring  // It's being told the definitions in `replay`.
   | decoding
-  | rejected(definition_id: u16)  // It wrote a stray line after answering this replayed definition.
+  | rejected  // It wrote a line while it owed none, and is being stopped.
   | given_up(Obstacle)
+
+// The kinds of request, in the order that a process gets them.
+type Request = greeting | replayed(definition_id: u16) | record
 
 // Why no process can be brought into service. If it's a definition, that may change later.
 data Obstacle { reason: Text, definition_id: u16? }
@@ -40,9 +43,9 @@ pub type Decoder {
   backlog: Backlog = Backlog.new(),
   blame: Blame = Blame.new(),
   phase: Phase = :stopped,
-  replay: Deque<Record> = Deque(),  // The replayed definitions that haven't been answered yet.
-  just_replayed: u16? = none,  // The id of the one answered last, if nothing has been sent since.
-  unanswered: Size = 0,  // How many of this phase's requests have been sent.
+  replay: Deque<Record> = Deque(),     // The replayed definitions that haven't been answered yet.
+  last_answered: Request = :greeting,  // It's also the greeting until that has been answered.
+  unanswered: Size = 0,                // How many of this phase's requests have been sent.
   failed_starts: Size = 0,
   pub readonly finished: List<Entry> = [],
   session: ProofOnly<Session> =
@@ -58,7 +61,8 @@ pub type Decoder {
   }
   // The real fields agree with the session.
   claim match @phase {
-    :stopped | :rejected(_) | :given_up(_) => @unanswered == 0
+    :stopped | :given_up(_) => @unanswered == 0
+    :rejected => @unanswered == 0 and @session.answered == @session.sent.size
     :starting => @unanswered <= 1
       and @session == Session { before: @backlog.history, replay: [], sent: [], answered: 0 }
     :restoring => @unanswered <= @replay.size
@@ -72,6 +76,16 @@ pub type Decoder {
       and @session.before.size <= @backlog.history.size
       and @session.answered == @session.replay.size + @backlog.history.size - @session.before.size
       and @unanswered == @session.sent.size - @session.answered
+  }
+  // `last_answered` agrees with it too.
+  claim if @has_process() {
+    match @last_answered {
+      :greeting => @session.answered == 0
+      :replayed(id) => @session.answered <= @session.replay.size
+        and @session.sent.get(@session.answered - 1) is some(definition)
+        and definition.id == id
+      :record => @session.replay.size < @session.answered <= @session.sent.size
+    }
   }
   // The records that were settled as fatal are just those that Blame found, from real deaths.
   claim @blame.history.settled == @backlog.history.size and @blame.suspects <= @backlog.waiting.size
@@ -146,6 +160,7 @@ pub fn Decoder.process_started(edit self) {
   claim @phase is :starting and not @owes_answer()
 
   @phase = :starting
+  @last_answered = :greeting
   @session = proof_only(Session { before: @backlog.history, replay: [], sent: [], answered: 0 })
 }
 
@@ -179,7 +194,7 @@ pub fn Decoder.take_requests(edit self) -> Text {
     }
 
     match @phase {
-      :stopped | :rejected(_) | :given_up(_) => panic("nothing is due without a working process")
+      :stopped | :rejected | :given_up(_) => panic("nothing is due without a working process")
       :starting => lines.add(protocol.greeting)
       :restoring => lines.add(protocol.request(@replay[at]))
       :decoding => lines.add(protocol.request(@backlog.waiting[at]))
@@ -189,7 +204,6 @@ pub fn Decoder.take_requests(edit self) -> Text {
   spec batch = if @phase is :restoring | :decoding { queue[@unanswered..due] } else { [] }
   @session = proof_only(Session { ..@session, sent: @session.sent + batch })
   @unanswered = due
-  @just_replayed = none
   lines
 }
 
@@ -197,7 +211,7 @@ fn Decoder.requests_due(self) -> Size {
   claim result >= @unanswered
 
   match @phase {
-    :stopped | :rejected(_) | :given_up(_) => 0
+    :stopped | :rejected | :given_up(_) => 0
     :starting => 1
     // After a failed start, each definition goes alone, so that the right one is blamed.
     :restoring => if @failed_starts > 0 { 1 } else { @replay.size }
@@ -222,6 +236,7 @@ spec fn is_entry_for(entry: Entry, line: [u8]) -> Bool {
 
 // Handles a line of the process's output. After a failure, the process has to be stopped.
 pub fn Decoder.receive(edit self, line: [u8]) {
+  require @has_process()
   claim never panics
 
   // Answers are matched to requests in order, and the one that's due is never refused.
@@ -234,7 +249,7 @@ pub fn Decoder.receive(edit self, line: [u8]) {
   claim if old @phase is :starting { succeeds == (old @owes_answer() and line == "ready".bytes) }
 
   // A process that writes out of turn is sent nothing more, so no later request gets the blame.
-  claim if old @has_process() and not old @owes_answer() { fails and @requests_due() == 0 }
+  claim if not old @owes_answer() { fails and @requests_due() == 0 }
 
   // A line only makes an entry for the record that it answers, and the entry has that line's text.
   claim if succeeds and old @phase is :decoding {
@@ -247,14 +262,12 @@ pub fn Decoder.receive(edit self, line: [u8]) {
   }
 
   if not @owes_answer() {
-    // A definition that draws a line after its answer would do so at every restart. So its replay
-    // has failed, and the request that hasn't been sent yet isn't to blame.
-    if @just_replayed.take() is some(id) { @phase = :rejected(id) }
+    @phase = :rejected
     fail StrayLine {}
   }
 
   match @phase {
-    :stopped | :rejected(_) | :given_up(_) => panic("nothing is owed without a working process")
+    :stopped | :rejected | :given_up(_) => panic("nothing is owed without a working process")
     :starting => {
       if not protocol.is_ready(line) { fail StrayLine {} }
       @replay = Deque.of(@backlog.definitions_to_replay())
@@ -264,10 +277,12 @@ pub fn Decoder.receive(edit self, line: [u8]) {
     :restoring => {
       // The definition has had its entry already, so this answer's text isn't needed.
       if protocol.parse_answer(line, @replay[0]) is none { fail StrayLine {} }
-      @just_replayed = @replay.pop_front()?.id
+      @last_answered = :replayed(@replay[0].id)
+      _ = @replay.pop_front()
     }
     :decoding => {
       answer = protocol.parse_answer(line, @backlog.waiting[0]) else fail StrayLine {}
+      @last_answered = :record
       @blame.clear_first()
       record = @backlog.settle(was_fatal: false)
       @finished.push(match take answer {
@@ -291,8 +306,7 @@ pub fn Decoder.process_failed(edit self, fault: Str) {
   claim @only_marked_since(old self)
   claim @phase is :stopped | :given_up(_)
 
-  // Only what a process was sent can be blamed for its death. If it wasn't sent a record, it never
-  // started, so a command that can't get that far is given up on.
+  // Only what a process was sent can be blamed for its death.
   claim @blame.history.deaths == old @blame.history.deaths
     or @session.sent.size > max(@session.answered, @session.replay.size)
 
@@ -300,23 +314,20 @@ pub fn Decoder.process_failed(edit self, fault: Str) {
     any definition in @session.sent { definition.id == id }
   }
 
-  claim if @session.sent.size <= @session.replay.size {
-    @failed_starts == (old @failed_starts + 1) % 3
-  }
-
-  // A death while decoding counts against the first waiting record, which is marked at its second.
+  // A death counts against the record whose answer was due next, which is marked at its second.
+  spec had_started = old @session.sent.size > old @session.replay.size
+  spec is_charged = had_started and old @owes_answer()
   spec first = old @backlog.history.size
-  spec is_charged = old @phase is :decoding and not (old @backlog.waiting).is_empty()
-  spec death = Death { first, end: first + max(old @unanswered, 1) }
+  spec death = Death { first, end: first + old @unanswered }
   claim @blame.history.deaths == old @blame.history.deaths + if is_charged { [death] } else { [] }
-  claim if old @phase is :decoding {
+  claim if had_started {
     @finished.size == old @finished.size + Int(strikes(@blame.history.deaths, first) == 2)
       and @phase is :stopped
       and @failed_starts == 0
   }
 
-  // Any other death is a failed start, and only the third in a row costs records.
-  claim if old @phase is not :decoding {
+  // A process that was sent no record is a failed start. Only the third in a row costs records.
+  claim if not had_started {
     if old @failed_starts < 2 {
       @failed_starts == old @failed_starts + 1 and @finished == old @finished and @phase is :stopped
     } else {
@@ -324,26 +335,33 @@ pub fn Decoder.process_failed(edit self, fault: Str) {
     }
   }
 
+  request = @current_request()
   unanswered = replace(edit @unanswered, 0)
-  @just_replayed = none
-  match replace(edit @phase, :stopped) {
-    :stopped | :given_up(_) => panic("only a process can fail")
-    :starting => {
+  @phase = :stopped
+  match request {
+    :greeting => {
       reason = "the decoder couldn't be started: it {fault}"
       @count_failed_start(Obstacle { reason, definition_id: none })
     }
-    :restoring => @count_failed_start(failed_replay(@replay[0].id, fault))
-    :rejected(id) => @count_failed_start(failed_replay(id, fault))
-    :decoding => {
+    :replayed(id) => {
+      reason = "the decoder couldn't be restored: given definition {id}, it {fault}"
+      @count_failed_start(Obstacle { reason, definition_id: id })
+    }
+    :record => {
       @failed_starts = 0
-      if not @backlog.waiting.is_empty() { @blame_first_record(fault, unanswered) }
+      if unanswered > 0 { @blame_first_record(fault, unanswered) }
     }
   }
 }
 
-fn failed_replay(id: u16, fault: Str) -> Obstacle {
-  reason = "the decoder couldn't be restored: given definition {id}, it {fault}"
-  Obstacle { reason, definition_id: id }
+// The request whose answer is due next, or the last one if the process has answered them all. A
+// greeting or a definition that causes trouble after its answer would do so at every restart.
+fn Decoder.current_request(self) -> Request {
+  match @phase {
+    :restoring if @owes_answer() => :replayed(@replay[0].id)
+    :decoding if @owes_answer() => :record
+    else => @last_answered
+  }
 }
 
 fn Decoder.count_failed_start(edit self, take obstacle: Obstacle) {
@@ -377,7 +395,7 @@ fn Decoder.give_up(edit self, take obstacle: Obstacle) {
 
 fn Decoder.blame_first_record(edit self, fault: Str, unanswered: Size) {
   proved require @phase is :stopped and (unanswered <= 1 or not @blame.is_first_suspect())
-  proved require max(unanswered, 1) <= @backlog.waiting.size
+  proved require 1 <= unanswered <= @backlog.waiting.size
 
   if not @blame.count_death(unanswered) { return }
   record = @backlog.settle(was_fatal: true)

@@ -140,7 +140,7 @@ test "a stray line isn't blamed on an earlier process's replay" {
   decoder.process_failed("crashed")
   decoder.process_started()
   expect decoder.receive("debug") fails StrayLine {}
-  expect decoder.phase is :starting
+  expect decoder.current_request() is :greeting
 }
 
 test "a failed start isn't blamed on a definition that wasn't sent" {
