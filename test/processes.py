@@ -1,6 +1,7 @@
 #!/usr/bin/env python3
 """Tries the built program with real processes, pipes and signals."""
 import os
+import select
 import signal
 import subprocess
 import sys
@@ -25,10 +26,10 @@ done
 """
 
 
-def start(*arguments, radio=DECODER):
+def start(*arguments, radio=DECODER, trace=subprocess.PIPE):
     command = [os.environ["PROGRAM"], "--radio", radio, "--scheduler", DECODER, "--control", DECODER]
     pipe = subprocess.PIPE
-    return subprocess.Popen(command + list(arguments), stdin=pipe, stdout=pipe, stderr=pipe)
+    return subprocess.Popen(command + list(arguments), stdin=trace, stdout=pipe, stderr=pipe)
 
 
 def events(*ids):
@@ -97,6 +98,18 @@ def test_a_stalled_reader_is_not_a_timeout():
     output, errors = program.communicate()
     assert (program.returncode, errors) == (0, b""), errors
     assert texts(output) == ["fine"] * 20_000
+
+
+def test_a_hang_is_found_on_time_while_damage_is_scanned():
+    with open("hang", "wb") as file:
+        file.write(events(4))
+    feeder = subprocess.Popen(["cat", "hang", "/dev/zero"], stdout=subprocess.PIPE)
+    program = start("--timeout", "2s", trace=feeder.stdout)
+    is_reported = select.select([program.stderr], [], [], 6)[0]
+    for process in [program, feeder]:
+        process.kill()
+        process.wait()
+    assert is_reported and b"gave no answer in 2s" in program.stderr.readline()
 
 
 def test_reading_pauses_for_a_stuck_decoder():
