@@ -1,11 +1,13 @@
 #!/usr/bin/env python3
 """Tries the built program with real processes, pipes and signals."""
 import os
+import random
 import select
 import signal
 import subprocess
 import sys
 import time
+from subprocess import PIPE
 
 sys.path.insert(0, os.path.join(os.path.dirname(os.path.abspath(__file__)), "..", "demo"))
 from make_trace import record
@@ -26,10 +28,9 @@ done
 """
 
 
-def start(*arguments, radio=DECODER, trace=subprocess.PIPE):
+def start(*arguments, radio=DECODER, trace=PIPE):
     command = [os.environ["PROGRAM"], "--radio", radio, "--scheduler", DECODER, "--control", DECODER]
-    pipe = subprocess.PIPE
-    return subprocess.Popen(command + list(arguments), stdin=trace, stdout=pipe, stderr=pipe)
+    return subprocess.Popen(command + list(arguments), stdin=trace, stdout=PIPE, stderr=PIPE)
 
 
 def events(*ids):
@@ -100,16 +101,36 @@ def test_a_stalled_reader_is_not_a_timeout():
     assert texts(output) == ["fine"] * 20_000
 
 
-def test_a_hang_is_found_on_time_while_damage_is_scanned():
-    with open("hang", "wb") as file:
-        file.write(events(4))
-    feeder = subprocess.Popen(["cat", "hang", "/dev/zero"], stdout=subprocess.PIPE)
-    program = start("--timeout", "2s", trace=feeder.stdout)
-    is_reported = select.select([program.stderr], [], [], 6)[0]
-    for process in [program, feeder]:
-        process.kill()
-        process.wait()
-    assert is_reported and b"gave no answer in 2s" in program.stderr.readline()
+def seconds_to_find_a_hang(load):
+    """The trace is a record that hangs its decoder, and then `load` over and over."""
+    for name, contents in [("hang", events(4)), ("load", load * ((1 << 22) // len(load)))]:
+        with open(name, "wb") as file:
+            file.write(contents)
+    feeder = subprocess.Popen("cat hang; while cat load; do :; done", shell=True, stdout=PIPE)
+    began = time.monotonic()
+    program = start("--timeout", "1s", trace=feeder.stdout)
+    feeder.stdout.close()
+    select.select([program.stderr], [], [], 10)
+    seconds = time.monotonic() - began
+    program.kill()
+    feeder.wait()
+    report = program.stderr.readline()
+    return seconds if report == b"traceweave: the radio decoder gave no answer in 1s\n" else None
+
+
+def test_a_hang_is_found_on_time_whatever_follows_it():
+    largest = record("control", "event", 0, bytes(65_535))
+    loads = {
+        "zeros": b"\0",
+        "noise": random.Random(1).randbytes(1 << 16),
+        "bad headers": largest[:2],
+        "bad payloads": largest[:20],
+        "its own records": events(0),
+        "another's records": record("control", "event", 0),
+        "large records": largest,
+    }
+    seconds = {name: seconds_to_find_a_hang(load) for name, load in loads.items()}
+    assert all(each and 1 <= each < 4 for each in seconds.values()), seconds
 
 
 def test_reading_pauses_for_a_stuck_decoder():
