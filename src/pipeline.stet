@@ -45,7 +45,12 @@ pub fn run(take input: io.Reader, take pool: Pool) -> Summary {
     pipeline.pool.send()
     pipeline.wait(edit input)
     pipeline.pool.receive()
+
+    // A long stretch of damage is scanned with hardly a wait, and timeouts have to run meanwhile.
+    began = Clock.monotonic()
     pipeline.route()
+    pipeline.pool.count_silence_since(began)
+
     pipeline.write_entries()
   }
 

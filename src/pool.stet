@@ -29,8 +29,8 @@ type Process {
   lines: LineReader = LineReader.new_fail_fast(protocol.max_line_bytes),
   // Why it's being killed. Nothing that it writes from then on is believed.
   fault: Text? = none,
-  // How long `Pool.wait` has spent on the answer that it owes. Other time doesn't count, because
-  // while this program is blocked on its own output, as under a pager, no decoder can go on.
+  // How long it has had for the answer that it owes. Time spent on this program's own output
+  // doesn't count, because while that's blocked, as under a pager, no decoder can go on.
   silence: Duration = 0s,
 }
 
@@ -135,14 +135,19 @@ fn start(command: Str) -> exec.StartResult {
 // canceled.
 pub fn Pool.wait(edit self) {
   longest_silence = @lanes.filter_map(lane => lane.silence()).max()
-  time_left = if longest_silence is some(silence) { @timeout - silence } else { forever }
+  time_left = if longest_silence is some(silence) { max(@timeout - silence, 0s) } else { forever }
   began = Clock.monotonic()
   tasks.limit_waits(time_left, () => @children.wait())
+  @count_silence_since(began)
+}
 
-  waited = Clock.monotonic() - began
+// Counts this time against each process that owes an answer. `wait` has to come before the next
+// `receive`, so that an answer that was written meanwhile isn't taken for a timeout.
+pub fn Pool.count_silence_since(edit self, began: MonotonicTime) {
+  elapsed = Clock.monotonic() - began
   for edit lane in @lanes {
     if lane.silence() is not none and edit lane.process is some(process) {
-      process.silence += waited
+      process.silence += elapsed
     }
   }
 }
