@@ -94,6 +94,11 @@ pub type Decoder {
     @blame.history.deaths == old @blame.history.deaths and @failed_starts == old @failed_starts
   }
   claim @failed_starts < 3
+  // Only an answer or a death makes an entry, apart from `add` once a death has led to giving up.
+  claim every pub method except [process_failed] { old @has_given_up() or not @has_given_up() }
+  claim every pub method except [add, take_entries, receive, process_failed] {
+    @finished == old @finished
+  }
   // No record is left waiting for a process that won't be started.
   claim @backlog.waiting.is_empty() or @phase is not :given_up(_)
   // Only starting a process, sending and receiving change the session.
@@ -132,7 +137,7 @@ pub fn Decoder.add(edit self, take record: Record) {
 
 // Returns the entries that have been finished since the last call.
 pub fn Decoder.take_entries(edit self) -> List<Entry> {
-  claim result == old @finished
+  claim result == old @finished and @finished.is_empty()
   claim result.map(entry => entry.piece()) + @owed() == (old self).owed()
 
   replace(edit @finished, [])

@@ -31,6 +31,7 @@ type Pipeline {
     and @weave.position == start_of(@scanner.pieces, @weave.released.size)
   claim @summary.has_markers == any entry in @weave.released { entry is not :decoded(_, _) }
   claim every method except [write_entries] { @weave.released == old @weave.released }
+  claim every method except [route, write_entries] { @weave.added == old @weave.added }
 
 spec fn pieces_of(entries: [Entry]) -> [Piece] { entries.map(entry => entry.piece()) }
 
@@ -98,6 +99,13 @@ fn Pipeline.wait(edit self, edit input: io.Reader) {
 }
 
 fn Pipeline.route(edit self) {
+  // Each record goes to the pool before the next piece is found, and never straight to the weave.
+  claim before Pool.add(_, record) {
+    last Scanner.next returned some(:record(found)) and found == record
+  }
+
+  claim before Weave.add(_, entry) { entry is :skipped(_) }
+
   while @scanner.next() is some(piece) {
     match take piece {
       :record(record) => @pool.add(record)
