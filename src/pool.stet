@@ -162,51 +162,52 @@ fn Lane.silence(self) -> Duration? {
 pub fn Pool.receive(edit self) {
   while @children.next() is some(event) {
     match take event {
-      :output(source, bytes) => {
-        if @lanes[Int(source)].receive(bytes) is some(fault) { @kill(source, fault) }
-      }
+      :output(source, bytes) => if @lanes[Int(source)].receive(bytes) { @children.stop(source) }
       :exited(source, result) => @handle_exit(source, result.status)
       :error(_, _) | :writable(_) => panic("errors aren't piped, and the queue is never full")
     }
   }
 
   for source in Source.all {
-    if @lanes[Int(source)].silence() is some(silence) and silence >= @timeout {
-      @kill(source, "gave no answer in {@timeout}")
+    edit lane = @lanes[Int(source)]
+    if lane.silence() is some(silence) and silence >= @timeout {
+      edit process = lane.process else panic("only a running process is waited on")
+      process.fault = "gave no answer in {@timeout}"
+      @children.stop(source)
     }
   }
 }
 
-// Returns the process's fault, if these bytes show one. A last line with no newline is never used,
-// since the process may have died partway through it.
-fn Lane.receive(edit self, take bytes: List<u8>) -> Text? {
+// Returns true if these bytes show a fault, so that the process has to be killed. A last line with
+// no newline is never used, since the process may have died partway through it.
+fn Lane.receive(edit self, take bytes: List<u8>) -> Bool {
   claim @decoder.owed() == (old @decoder).owed()
 
   // A line that the decoder refuses is always a fault, and nothing after a fault is believed.
-  claim result is not none or Decoder.receive never failed
+  claim result or Decoder.receive never failed
+  claim @has_fault() == (result or (old self).has_fault())
   claim before Decoder.receive(_, _) { Decoder.receive never failed }
-  claim if (old @process)?.fault is not none { Decoder.receive never called }
+  claim if (old self).has_fault() { Decoder.receive never called }
 
+  if @has_fault() { return false }
   edit process = @process else panic("only a running process writes")
-  if process.fault is not none { return none }
   loop {
     has_line = process.lines.next_from_buffer(edit bytes, false) catch _ {
-      return "wrote a line of more than {protocol.max_line_bytes} bytes"
+      process.fault = "wrote a line of more than {protocol.max_line_bytes} bytes"
+      return true
     }
 
-    if not has_line { return none }
+    if not has_line { return false }
     process.silence = 0s
     @decoder.receive(process.lines.line()) catch _ {
-      return "wrote an unexpected line, \"{process.lines.line().first_items(60).utf8_lossy()}\""
+      line = process.lines.line().first_items(60).utf8_lossy()
+      process.fault = "wrote an unexpected line, \"{line}\""
+      return true
     }
   }
 }
 
-fn Pool.kill(edit self, source: Source, take fault: Text) {
-  edit process = @lanes[Int(source)].process else panic("only a running process is killed")
-  process.fault = fault
-  @children.stop(source)
-}
+fn Lane.has_fault(self) -> Bool { @process is some(process) and process.fault is not none }
 
 fn Pool.handle_exit(edit self, source: Source, status: exec.ExitStatus) {
   edit lane = @lanes[Int(source)]
