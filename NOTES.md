@@ -6,11 +6,26 @@
   for a hang, and each definition among them is dropped. So on a long trace, rule 6 is kept only in
   name. We could give up after some number of fatal records in a row, as after three failed starts,
   but the good records after a real run of bad ones would then lose their text.
+- **Should a fatal definition be dropped if it was never tried?** One that arrives while its decoder
+  is given up on comes into force unsent. It then fails every replay, so all of that source's records
+  are marked until it's replaced, and a live trace pays three more deaths each minute. We could drop
+  it after three failed replays, as a definition that kills its decoder isn't in force. But its line
+  has been printed by then, so it wouldn't say that the id is undefined.
+- **Should a slow decoder that holds its answers be sent less at a time?** The timeout runs from one
+  answer to the next, so it has to cover all that the decoder does between two flushes. At 5ms a
+  record and 3,000 records a read, a sound decoder is killed about once in 8,192 records. The lines
+  are right, but each kill wastes a timeout. We could send fewer records ahead after a timeout, but
+  decoding wouldn't then be as fast as before once a hang is past.
+- **Should the decoded text that's held have a limit?** Reading pauses by the trace's bytes. While
+  one decoder was stalled, 1 MB of short events with 20 KB of text each took 1.1 GB. We could stop
+  reading the other decoders' answers at some size, which would leave them idle sooner.
 - **Can the payload's checksum be made to cover the header too?** As it is, nothing ties a payload to
   its header. If the bytes lost run from one record's payload to the payload of a later one of the
   same size, what's left is an intact record, and it's decoded with no marker. A header also passes
-  for a payload of 16 bytes, which we only catch if the record that it starts is intact. Rule 2 can't
-  be kept in these cases without a change to the format.
+  for a payload of 16 bytes, which we only catch if the record that it starts is intact. A payload of
+  4 bytes passes if it and its checksum are overwritten with `FF`, as in erased flash. And if a record
+  loses its last byte and that was `B5`, it takes the next record's first, and that one is skipped.
+  Rule 2 can't be kept in these cases without a change to the format.
 - **Whose fault is a stray line or a crash that comes after a definition's answer?** If a replayed
   definition's answer and a stray line arrive together, as when its text has a newline, we say that
   it couldn't be replayed. That costs four deaths in all, and the source's records are marked until
@@ -39,8 +54,9 @@
   that answer, since nothing shows that it was. So that record is marked if it then fails once alone.
 - A failure while no answer is due counts against no record. If the process had only answered `hello`
   or a replayed definition, it's a failed start, and the last of those is blamed.
-- A definition that's marked because no decoder could be started or restored is still in force. If
-  it's a fatal one, it then costs three failed starts, on top of any death that it had caused before.
+- A definition that's marked because no decoder could be started or restored is still in force.
+- An answer that's followed by a stray line keeps its text and gets no marker. So text with a newline
+  in it is cut there, and only standard error tells.
 - Neighboring skipped bytes are one range, whose reason is that of its first byte. It's printed when
   the next record is found, or the trace ends.
 - A record with good checksums and an unknown source or kind is skipped as damage.

@@ -30,7 +30,8 @@ still knew definition 1. Each death is also reported on standard error.
 
 Each decoder is a line for `/bin/sh`. Name the trace as a last argument, or send it to standard
 input. From a pipe, it's decoded as it arrives. `--timeout 30s` changes how long a decoder may take
-over one answer, which is 10s by default.
+over one answer, which is 10s by default. If it holds its answers, that has to cover all of its work
+between two flushes.
 
 | Exit code | Meaning |
 |-|-|
@@ -69,8 +70,8 @@ its output before it waits for more input. demo/decoder.py is a whole one.
 | `hello`, once | `ready` |
 | `OFFSET KIND ID PAYLOAD`, such as `169 event 1 02b9` | `OFFSET ok TEXT` or `OFFSET error TEXT` |
 
-PAYLOAD is in hex, or is `-` if it's empty. TEXT may be left out, and a line may have up to 1 MiB.
-Debug prints belong on standard error, and TEXT mustn't have a newline in it.
+PAYLOAD is in hex, or is `-` if it's empty. TEXT may be left out, and a line may have up to 1 MiB
+with its newline. Debug prints belong on standard error, and TEXT mustn't have a newline in it.
 
 A restarted decoder gets its definitions as ordinary `define` lines, in the trace's order. It gets no
 earlier events, and no definitions that were replaced or withdrawn. So keep no other state, and look
@@ -98,7 +99,7 @@ These hold for every trace and whatever the decoders do, in calls that return.
 - **Only damage is skipped.** Each accepted record has the layout and the checksums above, and its
   source, kind, id, time and payload are those in the trace. No such record starts inside a skipped
   range, except one that passes only by taking the header of the intact record after it for its
-  payload. Some damage passes the checksums all the same, which is the first question in NOTES.md.
+  payload. Some damage passes the checksums all the same, which is a question in NOTES.md.
 - **The scanner doesn't hold a record back** once the bytes that have arrived show that it's next.
 - **Each record and skipped range gets one entry, in the trace's order.** A record goes to the queue
   of its own source, and none is lost, repeated or made up on the way to the output. What's printed
@@ -112,10 +113,10 @@ These hold for every trace and whatever the decoders do, in calls that return.
 - **A record is marked as fatal at its second death, and not before.** Both count only if the process
   had been sent it and its answer was due next, and at one of them no other record was unanswered.
   Otherwise, only its own `error` answer or three failed starts in a row can mark a record.
-- **A process that was sent no record is a failed start.** A definition is only blamed for that if
-  the process had been sent it.
-- **Fatal records cost three deaths each at most.** The deaths at which a fatal record was unanswered
-  come to no more than three for each such record. Failed starts aren't counted in this.
+- **A process that was sent no record is a failed start.** If a source is left given up on because of
+  a definition, the last process had been sent that one.
+- **A source's fatal records cost at most three times their number in deaths.** That counts the
+  deaths at which one of them was unanswered, and not failed starts.
 
 The proofs stop at the processes. They're about the lines that are made for a source's decoder, and
 the lines and deaths that are reported from it.
