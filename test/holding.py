@@ -47,7 +47,10 @@ while chunk := os.read(0, 65536):
             os.write(1, b"debug\n")
         if kind == "define":
             known[id] = word
-        held += f"{offset} ok {known.get(id)}\n"
+        if kind == "undefine":
+            known.pop(id, None)
+        answer = "error refused" if word == "refuse" else f"ok {known.get(id)}"
+        held += f"{offset} {answer}\n"
         if not holds:
             os.write(1, held.encode())
             held = ""
@@ -55,10 +58,15 @@ while chunk := os.read(0, 65536):
 """
 
 CRASHED = "FAILED: the decoder exited with code 9"
+UNTRIED = "FAILED: not tried, since the decoder keeps failing"
 
 
 def define(word, text=None, id=1, source="radio"):
     return [(record(source, "define", id, word.encode()), text or word)]
+
+
+def undefine(id):
+    return [(record("radio", "undefine", id, b"gone"), "None")]
 
 
 def event(text, word="v", id=1, source="radio"):
@@ -129,6 +137,45 @@ def test_a_definition_whose_answer_has_two_lines():
     failed = f"FAILED: the decoder couldn't be restored: given definition 2, it {fault}"
     steps = define("old") + define("one\ntwo", "one", id=2) + event(failed) * 50
     check(steps + define("new", failed, id=2) + event("old") + event("new", id=2), 4, 4)
+
+
+def test_a_decoder_that_fails_on_every_event():
+    radio = define("power") + event(CRASHED, "die") * 7
+    for stretch in [8, 16, 32, 64, 128, 256, 512]:
+        radio += event(CRASHED, "die") + event(UNTRIED, "die") * stretch
+    steps = define("grant", source="scheduler") + define("link", source="control")
+    for step in radio[:1001]:
+        steps += [step] + event("grant", source="scheduler") + event("link", source="control")
+    check(steps, 28, 29)
+
+
+def test_an_error_answer_breaks_the_row():
+    row = event(CRASHED, "die") * 7
+    steps = define("power") + row + event("FAILED: refused", "refuse") + row + event("power") * 2
+    check(steps, 28, 30)
+
+
+def test_an_answer_puts_the_stretch_back_to_8():
+    row = event(CRASHED, "die") * 8
+    steps = define("power") + row + event(UNTRIED, "die") * 8 + event(CRASHED, "die")
+    steps += event(UNTRIED) * 16 + event("power") + row + event(UNTRIED) * 8 + event("power")
+    check(steps, 34, 36)
+
+
+def test_definitions_in_a_row_and_in_a_stretch():
+    fatal, undefined = event(CRASHED, "die"), f"{CRASHED}, so this id is now undefined"
+    steps = define("power") + fatal * 4 + define("noise", id=2) + define("die", undefined, id=3)
+    steps += fatal * 3 + event("power") + fatal * 4 + define("gain", id=4) + fatal * 4
+    steps += event(UNTRIED) * 3 + define("heat") + undefine(2) + define("die", undefined, id=4)
+    steps += event(UNTRIED) * 5 + event("heat") + event("None", id=2) + event("None", id=4)
+    check(steps, 34, 39)
+
+
+def test_each_source_has_its_own_row():
+    steps = define("power") + define("grant", source="scheduler")
+    steps += (event(CRASHED, "die") + event(CRASHED, "die", source="scheduler")) * 5
+    steps += event(CRASHED, "die") * 3 + (event("grant", source="scheduler") + event(UNTRIED)) * 8
+    check(steps + event("power"), 16, 17)
 
 
 for name, test in list(globals().items()):
