@@ -388,31 +388,62 @@ fn Rig.read(edit self, request: Str) -> Trouble {
   @plan[offset].trouble
 }
 
-// What each record should come to, if no process could be started for the first `missed`. It knows
-// nothing of restarts, or of when a process flushes.
-fn expected_outcomes(plan: [Planned], missed: Size = 0) -> List<Text> {
-  var outcomes = List<Text>(), in_force = Map<u16, Int>()
+const not_tried = "failed: not tried, since the decoder keeps failing"
+
+// What each record should come to, if no process could be started for those from `outage` up to
+// `outage_end`. It knows nothing of restarts, or of when a process flushes.
+fn expected_outcomes(plan: [Planned], outage: Size = 0, outage_end: Size = 0) -> List<Text> {
+  var outcomes = List<Text>(), in_force = Map<u16, Int>(), has_given_up = false
+  var fatal_in_row = 0, untried_left = 0
   for at, Planned { kind, id, trouble } in plan {
+    if kind is :event and untried_left > 0 and not has_given_up {
+      untried_left -= 1
+      outcomes.push("{at} {not_tried}")
+      continue
+    }
+
     obstacle = in_force.values().filter(offset => plan[offset].trouble is :fatal | :chatty).min()
     if kind is not :event { in_force.swap_remove(id) }
-    if at < missed {
+    if outage <= at < outage_end {
+      has_given_up = at + 1 < outage_end
       outcomes.push("{at} failed: the decoder couldn't be started: it crashed")
     } else if obstacle is some(offset) {
+      has_given_up = in_force.has(plan[offset].id)
       reason = "given definition {plan[offset].id}, it crashed"
       outcomes.push("{at} failed: the decoder couldn't be restored: {reason}")
     } else if trouble is :fatal {
       consequence = if kind is :define { ", so this id is now undefined" } else { "" }
       outcomes.push("{at} failed: the decoder crashed{consequence}")
+      if kind is :event {
+        fatal_in_row += 1
+        if fatal_in_row >= 8 { untried_left = 8 << (fatal_in_row - 8) }
+      }
+
       continue
     } else {
       definition = if kind is :define { at } else { in_force.get(id) }
       outcomes.push(if definition is some(offset) { "{at} {offset}" } else { "{at} undefined" })
+      if kind is :event { fatal_in_row = 0 }
     }
 
     if kind is :define { in_force[id] = at }
   }
 
   outcomes
+}
+
+// How many records that have this trouble should be given to a process.
+fn count_tried(plan: [Planned], trouble: Trouble) -> Int {
+  var count = 0
+  for at, outcome in expected_outcomes(plan) {
+    if plan[at].trouble == trouble and not outcome.ends_with(not_tried) { count += 1 }
+  }
+
+  count
+}
+
+fn events(count: Size, trouble: Trouble) -> List<Planned> {
+  List.filled(count, Planned { kind: :event, id: 0, trouble })
 }
 
 // Puts a run of good events before each record, since it's their number that mustn't matter.
@@ -435,8 +466,10 @@ test "however answers are held, the lines are the same and only bad records cost
   arrivals: Burst,
 ) {
   plan = padded(steps)
-  fatal = plan.count(planned => planned.trouble is :fatal)
-  passing = plan.count(planned => planned.trouble is :fatal_once)
+  fatal = count_tried(plan, :fatal)
+  passing = count_tried(plan, :fatal_once)
+  later = expected_outcomes(plan + events(16, :harmless))
+  rest_of_stretch = later[plan.size..].count(outcome => outcome.ends_with(not_tried))
   for holds_answers in [false, true] {
     var rig = Rig { plan, holds_answers, read_size }
     rig.run(arrivals)
@@ -445,7 +478,7 @@ test "however answers are held, the lines are the same and only bad records cost
     expect 2 * fatal + passing <= rig.deaths <= most_each * fatal + passing
 
     // The trouble is past, so records are sent ahead of their answers again.
-    for offset in 0..3 {
+    for offset in 0..rest_of_stretch + 3 {
       rig.decoder.add(samples.record(:radio, :event, 0, offset: plan.size + offset))
     }
 
@@ -478,7 +511,7 @@ test "however answers are held, a failed replay is blamed on the definition that
     rig.add(1)
     rig.fail_greetings(failed_greetings)
     rig.run(arrivals)
-    expect rig.decoder.outcomes() == expected_outcomes(plan, missed.size)
+    expect rig.decoder.outcomes() == expected_outcomes(plan, outage_end: missed.size)
 
     // A chatty record costs one death when it's decoded, and may then fail three replays. That can
     // also bring into force one fatal definition that has cost a death already, as in the next
@@ -496,4 +529,75 @@ test "a definition that's marked unsent gets three replays, though it killed a p
   rig.run(arrivals: 3)
   expect rig.decoder.outcomes() == expected_outcomes(plan)
   expect rig.deaths == 2 * (1 + 3)
+}
+
+// Fatal events come in runs here, so that rows are long enough to start stretches.
+type Run = bad(Burst) | good(Burst) | one(Quiet)
+type Runs = List<Run> where it.size <= 8
+
+fn plan_of(runs: [Run]) -> List<Planned> {
+  runs.flat_map(run => match run {
+    :bad(count) => events(count, :fatal)
+    :good(count) => events(count, :harmless)
+    :one(planned) => [planned]
+  })
+}
+
+test "however answers are held, the same events go untried, and they cost no death" (
+  runs: Runs,
+  read_size: Burst,
+  arrivals: Burst,
+) {
+  plan = plan_of(runs)
+  fatal = count_tried(plan, :fatal)
+  passing = count_tried(plan, :fatal_once)
+  for holds_answers in [false, true] {
+    var rig = Rig { plan, holds_answers, read_size }
+    rig.run(arrivals)
+    expect rig.decoder.outcomes() == expected_outcomes(plan)
+    most_each = if holds_answers { 3 } else { 2 }
+    expect 2 * fatal + passing <= rig.deaths <= most_each * fatal + passing
+  }
+}
+
+test "events that are marked for failed starts count toward neither a row nor a stretch" (
+  burst: Burst,
+  missed: Stretch,
+  later: Runs,
+  read_size: Burst,
+  arrivals: Burst,
+) {
+  for holds_answers in [false, true] {
+    var rig = Rig { plan: events(burst, :fatal), holds_answers, read_size }
+    rig.run(arrivals)
+    for planned in missed { rig.plan.push(planned) }
+    rig.add(missed.size)
+    if rig.decoder.needs_process() {
+      rig.fail_greetings(3)
+      rig.decoder.try_again()
+    }
+
+    rig.plan.append(plan_of(later))
+    rig.run(arrivals)
+    expect rig.decoder.outcomes() == expected_outcomes(rig.plan, burst, burst + missed.size)
+  }
+}
+
+type LongBurst = Int where 8 <= it <= 600
+
+test "a burst costs one more fatal event as it doubles, and no more good events than its length" (
+  burst: LongBurst,
+  holds_answers: Bool,
+  read_size: Burst,
+  arrivals: Burst,
+) {
+  define = Planned { kind: :define, id: 0, trouble: :harmless }
+  plan = [define] + events(burst, :fatal) + [define] + events(burst + 1, :harmless)
+  var rig = Rig { plan, holds_answers, read_size }
+  rig.run(arrivals)
+
+  fatal = rig.decoder.finished.count(was_fatal)
+  expect fatal >= 8 and 8 << (fatal - 8) <= burst
+  expect rig.deaths <= 2 * fatal + 1
+  expect rig.decoder.outcomes().last() == "{plan.size - 1} {burst + 1}"
 }
