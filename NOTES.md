@@ -1,11 +1,10 @@
 # Notes
 
 ## Open questions about the spec
-- **Should a decoder that fails on every record be given up on?** One that answers `hello` and then
-  exits, or never flushes again, looks like a run of bad records. Each costs two deaths, which is 20s
-  for a hang, and each definition among them is dropped. So on a long trace, rule 6 is kept only in
-  name. We could give up after some number of fatal records in a row, as after three failed starts,
-  but the good records after a real run of bad ones would then lose their text.
+- **Is one bad event at the end of a stretch part of the burst before it?** We say so, since no
+  event was answered in between, and the next stretch doubles. So 8 bad events, 8 good ones and one
+  more bad one cost 24 good ones, which is more than rule 10 allows if those are two bursts. Only
+  trying the events in a stretch would tell them from one long burst.
 - **Should a fatal definition be dropped if it was never tried?** One that arrives while its decoder
   is given up on comes into force unsent. It then fails every replay, so all of that source's records
   are marked until it's replaced, and a live trace pays three more deaths each minute. We could drop
@@ -45,6 +44,10 @@
 7. What one bad record costs me in restarts doesn't grow with the number of good records around it.
 8. With a decoder that always fails on the same records, I get the same lines whether it flushes
    after each answer or only before it waits.
+9. Past the first 8, a decoder that fails on every event costs me only one more fatal event each time
+   the trace doubles in length.
+10. After a burst of fatal events, I lose no more good events than the burst was long, and the next
+    one is decoded with the definitions in force there.
 
 ## Other rules that a user would notice
 - A decoder is only started when its source has a record, so a wrong command goes unnoticed until then.
@@ -55,6 +58,8 @@
 - A failure while no answer is due counts against no record. If the process had only answered `hello`
   or a replayed definition, it's a failed start, and the last of those is blamed.
 - A definition that's marked because no decoder could be started or restored is still in force.
+- While a decoder is given up on, its events get the marker for failed starts even within a stretch.
+  The rest of the stretch comes once the decoder may be tried again.
 - An answer that's followed by a stray line keeps its text and gets no marker. So text with a newline
   in it is cut there, and only standard error tells.
 - Neighboring skipped bytes are one range, whose reason is that of its first byte. It's printed when

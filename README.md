@@ -91,6 +91,14 @@ line is killed, along with every process that it started, and restarted.
   without being sent. It's tried again a minute later, or sooner if the trace replaces or withdraws
   the definition that couldn't be replayed. To tell which that is, the second and third are given
   their definitions one at a time.
+- An event that's marked because it failed twice is *fatal*. Once 8 of a source's events in a row
+  have been fatal, its next 8 are marked `not tried, since the decoder keeps failing`, and cost no
+  start or timeout. The one after that *stretch* is tried. If it's fatal too, the next stretch is 16,
+  then 32, and so on. An event that's answered, with `ok` or `error`, puts both numbers back to 8.
+  Definitions, `undefine` records and events that are marked for failed starts don't count.
+
+**Good events in a stretch lose their text.** A `define` or `undefine` is always tried, also within a
+stretch, so **each fatal definition still costs its own deaths.**
 
 ## What's proved
 These hold for every trace and whatever the decoders do, in calls that return.
@@ -109,10 +117,11 @@ These hold for every trace and whatever the decoders do, in calls that return.
   line, nothing more from that process is used.
 - **A new process gets the whole replay first.** That's exactly the definitions in force where it
   resumes, once each and in the trace's order. It gets no record until it has answered them all, and
-  then gets those from that point on, with none left out, as the lines shown above.
+  then gets those from that point on, with none left out but the events in a stretch, as the lines
+  shown above.
 - **A record is marked as fatal at its second death, and not before.** Both count only if the process
   had been sent it and its answer was due next, and at one of them no other record was unanswered.
-  Otherwise, only its own `error` answer or three failed starts in a row can mark a record.
+  Otherwise, only its own `error` answer, three failed starts in a row or a stretch can mark a record.
 - **A process that was sent no record is a failed start.** If a source is left given up on because of
   a definition, the last process had been sent that one.
 - **A source's fatal records cost at most three times their number in deaths.** That counts the

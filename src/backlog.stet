@@ -1,8 +1,9 @@
 // One source's records that are waiting to be decoded, and the definitions that they rely on.
+import ./backoff { Backoff, Outcome }
 import ./records { Record }
 
-// A record that has left the backlog. It `was_fatal` if it kept killing its decoder.
-pub data Settled { record: Record, was_fatal: Bool }
+// A record that has left the backlog.
+pub data Settled { record: Record, outcome: Outcome }
 
 // The definition of `id` that's in force after `history`.
 spec fn in_force(history: [Settled], id: u16) -> Record? {
@@ -11,7 +12,7 @@ spec fn in_force(history: [Settled], id: u16) -> Record? {
     return in_force(history[..history.size - 1], id)
   }
 
-  if last.record.kind is :define and not last.was_fatal { last.record } else { none }
+  if last.record.kind is :define and last.outcome is not :fatal { last.record } else { none }
 }
 
 // Whether this is what a new decoder has to be told after `history`.
@@ -30,20 +31,34 @@ pub spec fn is_replay(replay: [Record], history: [Settled]) -> Bool {
 }
 
 // The trace is read well ahead of its decoders. So a definition takes effect here when it's settled
-// and not when it's read, and `definitions` is always as it was just before the first waiting
-// record.
+// and not when it's read, and `definitions` and `backoff` are always as they were just before the
+// first waiting record.
 pub type Backlog {
   pub readonly waiting: Deque<Record> = Deque(),
   definitions: Map<u16, Record> = Map(),
+  backoff: Backoff = Backoff.new(),
+  added: Size = 0,  // No stretch is longer than this, so doubling one can't overflow.
   pub readonly history: ProofOnly<List<Settled>> = proof_only([]),
 }
   claim every id: u16 { @definitions.get(id) == in_force(@history, id) }
   claim every id, definition in @definitions { definition.id == id }
+  claim @added == @history.size + @waiting.size and @backoff.events.size <= @history.size
 
-// The records that have been added, apart from the first `count`.
-pub spec fn Backlog.records_since(self, count: Int) -> [Record] {
-  records = @history.map(settled => settled.record) + @waiting.items()
-  if 0 <= count <= records.size { records[count..] } else { [] }
+// The records that have been settled, apart from the first `count` and the untried events.
+pub spec fn Backlog.tried_since(self, count: Int) -> [Record] {
+  if not (0 <= count <= @history.size) { return [] }
+  @history[count..].filter(settled => settled.outcome is not :untried).map(each => each.record)
+}
+
+// All that has changed since `earlier` is that some of the first waiting records went untried.
+pub spec fn Backlog.only_untried_since(self, earlier: Backlog) -> Bool {
+  count = @history.size - earlier.history.size
+  records = earlier.waiting.items()
+  0 <= count <= records.size
+    and @waiting.items() == records[count..]
+    and @history
+      == earlier.history + records[..count].map(record => Settled { record, outcome: :untried })
+    and every from in 0..=earlier.history.size { @tried_since(from) == earlier.tried_since(from) }
 }
 
 pub fn Backlog.new() -> Backlog { Backlog {} }
@@ -54,22 +69,33 @@ pub fn Backlog.add(edit self, take record: Record) {
   claim every at in 0..old @waiting.size { @waiting[at] == (old @waiting)[at] }
 
   @waiting.push_back(record)
+  @added += 1
+}
+
+// Whether this waiting record is an event, with a stretch under way.
+pub fn Backlog.is_event_in_stretch(self, at: Size) -> Bool {
+  @backoff.is_in_stretch() and @waiting.get(at) is some(record) and record.kind is :event
 }
 
 // Removes and returns the first waiting record, now that its outcome is known.
-pub fn Backlog.settle(edit self, was_fatal: Bool) -> Record {
+pub fn Backlog.settle(edit self, outcome: Outcome) -> Record {
+  proved require outcome is :no_process or (outcome is :untried) == @is_event_in_stretch(0)
   claim result == (old @waiting)[0] and @waiting.size == old @waiting.size - 1
   claim every at in 0..@waiting.size { @waiting[at] == (old @waiting)[at + 1] }
-  claim @history == old @history + [Settled { record: result, was_fatal }]
+  claim @history == old @history + [Settled { record: result, outcome }]
+  claim every count in 0..=old @history.size {
+    @tried_since(count)
+      == (old self).tried_since(count) + if outcome is :untried { [] } else { [result] }
+  }
 
   record = @waiting.pop_front() else panic("a record is waiting")
   match record.kind {
-    :event => {}
-    :define if not was_fatal => @definitions[record.id] = record
+    :event => @backoff.count_event(outcome)
+    :define if outcome is not :fatal => @definitions[record.id] = record
     :define | :undefine => { @definitions.swap_remove(record.id) }
   }
 
-  @history = proof_only(@history + [Settled { record, was_fatal }])
+  @history = proof_only(@history + [Settled { record, outcome }])
   record
 }
 

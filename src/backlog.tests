@@ -15,26 +15,26 @@ fn Backlog.replayed(self) -> List<Int> {
 test "definitions that are still waiting aren't in force" {
   var backlog = backlog_of([(:define, 1), (:event, 1), (:define, 1), (:define, 2)])
   expect backlog.replayed() == []
-  _ = backlog.settle(was_fatal: false)
+  _ = backlog.settle(:answered)
   expect backlog.replayed() == [0]
 }
 
 test "only the latest definition of each id is replayed, in the trace's order" {
   var backlog = backlog_of([(:define, 1), (:define, 2), (:define, 3), (:define, 1), (:undefine, 3)])
-  for _ in 0..5 { _ = backlog.settle(was_fatal: false) }
+  for _ in 0..5 { _ = backlog.settle(:answered) }
   expect backlog.replayed() == [1, 3]
 }
 
 test "a fatal definition isn't replayed, and doesn't bring back the one that it replaced" {
   var backlog = backlog_of([(:define, 1), (:define, 1)])
-  _ = backlog.settle(was_fatal: false)
-  _ = backlog.settle(was_fatal: true)
+  _ = backlog.settle(:answered)
+  _ = backlog.settle(:fatal)
   expect backlog.replayed() == []
 }
 
 test "a fatal event leaves its definition in force" {
   var backlog = backlog_of([(:define, 1), (:event, 1)])
-  _ = backlog.settle(was_fatal: false)
-  _ = backlog.settle(was_fatal: true)
+  _ = backlog.settle(:answered)
+  _ = backlog.settle(:fatal)
   expect backlog.replayed() == [0]
 }

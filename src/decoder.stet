@@ -1,7 +1,7 @@
 // Decides what one source's decoder is sent, and what its answers and its failures mean. This
 // module has no process of its own: the caller starts one, and reports what it does.
 import ./backlog { Backlog, Settled, is_replay }
-import ./blame { Blame, Death, strikes }
+import ./blame { Blame, Death, History, strikes }
 import ./entries { Entry }
 import ./protocol { request_line, text_in }
 import ./records { Record }
@@ -13,6 +13,8 @@ const max_failed_starts = 3
 // How far records are sent ahead of their answers. That's enough of the shortest requests to refill
 // the pipe while the decoder works on a pipeful. After a failure, they may all have to go alone.
 const max_records_ahead = 8192
+
+const untried_reason = "not tried, since the decoder keeps failing"
 
 type Phase =
   | stopped
@@ -52,11 +54,13 @@ pub type Decoder {
     proof_only(Session { before: [], replay: [], sent: [], answered: 0 }),
 }
   // A process is sent the definitions that were in force where it resumed, and then the records
-  // from there on, with none left out or repeated. It gets no record until it has answered them
-  // all.
+  // from there on, with none repeated and only the untried events left out. It gets no record until
+  // it has answered them all.
   claim if @phase is :restoring | :decoding {
     is_replay(@session.replay, @session.before)
-      and @session.sent.is_prefix_of(@session.replay + @backlog.records_since(@session.before.size))
+      and @session.sent.is_prefix_of(
+        @session.replay + @backlog.tried_since(@session.before.size) + @backlog.waiting.items()
+      )
       and (@session.sent.size <= @session.replay.size or @session.answered >= @session.replay.size)
   }
   // The real fields agree with the session.
@@ -64,17 +68,21 @@ pub type Decoder {
     :stopped | :given_up(_) => @unanswered == 0
     :rejected => @unanswered == 0 and @session.answered == @session.sent.size
     :starting => @unanswered <= 1
+      and not @backlog.waiting.is_empty()
       and @session == Session { before: @backlog.history, replay: [], sent: [], answered: 0 }
     :restoring => @unanswered <= @replay.size
       and (@unanswered <= 1 or @failed_starts == 0)
+      and not @backlog.waiting.is_empty()
       and @session.before == @backlog.history
       and 0 <= @session.answered < @session.replay.size
       and @replay.items() == @session.replay[@session.answered..]
       and @unanswered == @session.sent.size - @session.answered
     :decoding => @unanswered <= min(@backlog.waiting.size, max_records_ahead)
       and (@unanswered <= 1 or not @blame.is_first_suspect())
+      and (every at in 0..@unanswered { not @backlog.is_event_in_stretch(at) })
       and @session.before.size <= @backlog.history.size
-      and @session.answered == @session.replay.size + @backlog.history.size - @session.before.size
+      and @session.answered
+        == @session.replay.size + @backlog.tried_since(@session.before.size).size
       and @unanswered == @session.sent.size - @session.answered
   }
   // `last_answered` agrees with it too.
@@ -89,33 +97,56 @@ pub type Decoder {
   }
   // The records that were settled as fatal are just those that Blame found, from real deaths.
   claim @blame.history.settled == @backlog.history.size and @blame.suspects <= @backlog.waiting.size
-  claim every at, settled in @backlog.history { settled.was_fatal == @blame.history.fatal.has(at) }
+  claim every at, settled in @backlog.history {
+    (settled.outcome is :fatal) == @blame.history.fatal.has(at)
+  }
   claim every pub method except [process_failed] {
     @blame.history.deaths == old @blame.history.deaths and @failed_starts == old @failed_starts
   }
   claim @failed_starts < 3
-  // Only an answer or a death makes an entry, apart from `add` once a death has led to giving up.
+  // Only an answer or a death makes an entry, apart from `add` once deaths have led to giving up or
+  // to a stretch.
   claim every pub method except [process_failed] { old @has_given_up() or not @has_given_up() }
   claim every pub method except [add, take_entries, receive, process_failed] {
     @finished == old @finished
   }
   // No record is left waiting for a process that won't be started.
   claim @backlog.waiting.is_empty() or @phase is not :given_up(_)
+  // Nor is an event that won't be tried, and no process is started or kept waiting for one.
+  claim @phase is :stopped or not @backlog.is_event_in_stretch(0)
+  claim every pub method {
+    old @backlog.is_event_in_stretch(0) or not @backlog.is_event_in_stretch(0)
+  }
   // Only starting a process, sending and receiving change the session.
   claim every method except [process_started, take_requests, receive] { @session == old @session }
   // Each record gets exactly one entry, in order. Whatever a process does, none is lost or made up.
   claim every method except [add, take_entries] { @owed() == (old self).owed() }
 
 // The records that have been added, and whose entries haven't been taken yet.
-pub spec fn Decoder.owed(self) -> [Piece] {
-  @finished.map(entry => entry.piece())
-    + @backlog.waiting.items().map(record => Piece.record(record))
+pub spec fn Decoder.owed(self) -> [Piece] { owed(@finished, @backlog) }
+
+spec fn owed(finished: [Entry], backlog: Backlog) -> [Piece] {
+  finished.map(entry => entry.piece()) + backlog.waiting.items().map(record => Piece.record(record))
 }
 
 // Any entries that were finished since `earlier` are markers, and the others are as they were.
 spec fn Decoder.only_marked_since(self, earlier: Decoder) -> Bool {
   earlier.finished.is_prefix_of(@finished)
     and every at in earlier.finished.size..@finished.size { @finished[at] is :failed(_, _) }
+}
+
+// Since `earlier`, `count` records have had their entries, and then only the events of a stretch.
+spec fn Decoder.finished_just(self, count: Int, earlier: Decoder) -> Bool {
+  first = earlier.backlog.history.size
+  settled = @backlog.history.size - first
+  earlier.finished.is_prefix_of(@finished)
+    and 0 <= count <= settled
+    and @finished.size == earlier.finished.size + settled
+    and every at in count..settled {
+      @backlog.history[first + at].outcome is :untried
+        and @finished[earlier.finished.size + at] is :failed(_, reason)
+        and reason == untried_reason
+    }
 }
 
 pub fn Decoder.new() -> Decoder {
@@ -126,13 +157,15 @@ pub fn Decoder.new() -> Decoder {
 
 pub fn Decoder.add(edit self, take record: Record) {
   claim @owed() == (old self).owed() + [Piece.record(old record)]
-  claim if old @has_given_up() { @only_marked_since(old self) } else { @finished == old @finished }
+  claim if old @has_given_up() { @only_marked_since(old self) } else { @finished_just(0, old self) }
 
   @backlog.add(record)
   if copy @phase is :given_up(obstacle) {
     @phase = :stopped
     @give_up(obstacle)
   }
+
+  mark_untried(edit @backlog, edit @blame, edit @finished)
 }
 
 // Returns the entries that have been finished since the last call.
@@ -144,7 +177,7 @@ pub fn Decoder.take_entries(edit self) -> List<Entry> {
 }
 
 pub fn Decoder.needs_process(self) -> Bool {
-  @phase is :stopped and not @backlog.waiting.is_empty()
+  @phase is :stopped and not @backlog.waiting.is_empty() and not @backlog.is_event_in_stretch(0)
 }
 
 pub fn Decoder.has_process(self) -> Bool { @phase is not :stopped | :given_up(_) }
@@ -221,7 +254,18 @@ fn Decoder.requests_due(self) -> Size {
     // After a failed start, each definition goes alone, so that the right one is blamed.
     :restoring => if @failed_starts > 0 { 1 } else { @replay.size }
     :decoding if @blame.is_first_suspect() => 1
-    :decoding => min(@backlog.waiting.size, max_records_ahead)
+    :decoding => {
+      most = min(@backlog.waiting.size, max_records_ahead)
+      var due = @unanswered
+      while due < most and not @backlog.is_event_in_stretch(due) {
+        invariant @unanswered <= due <= most
+          and every at in 0..due { not @backlog.is_event_in_stretch(at) }
+
+        due += 1
+      }
+
+      due
+    }
   }
 }
 
@@ -258,10 +302,9 @@ pub fn Decoder.receive(edit self, line: [u8]) {
 
   // A line only makes an entry for the record that it answers, and the entry has that line's text.
   claim if succeeds and old @phase is :decoding {
-    @finished.size == old @finished.size + 1
-      and (old @finished).is_prefix_of(@finished)
-      and @finished[@finished.size - 1].piece() == :record(@session.sent[old @session.answered])
-      and is_entry_for(@finished[@finished.size - 1], line)
+    @finished_just(1, old self)
+      and @finished[old @finished.size].piece() == :record(@session.sent[old @session.answered])
+      and is_entry_for(@finished[old @finished.size], line)
   } else {
     @finished == old @finished
   }
@@ -289,7 +332,7 @@ pub fn Decoder.receive(edit self, line: [u8]) {
       answer = protocol.parse_answer(line, @backlog.waiting[0]) else fail StrayLine {}
       @last_answered = :record
       @blame.clear_first()
-      record = @backlog.settle(was_fatal: false)
+      record = @backlog.settle(:answered)
       @finished.push(match take answer {
         :ok(text) => :decoded(record, text)
         :error(reason) => :failed(record, reason)
@@ -301,6 +344,7 @@ pub fn Decoder.receive(edit self, line: [u8]) {
   @session = proof_only(Session { ..@session, answered })
   @unanswered -= 1
   if @phase is :restoring and @replay.is_empty() { @phase = :decoding }
+  mark_untried(edit @backlog, edit @blame, edit @finished)
 }
 
 // Handles the end of the process, once all of its lines have been received. `fault` completes a
@@ -326,7 +370,7 @@ pub fn Decoder.process_failed(edit self, fault: Str) {
   spec death = Death { first, end: first + old @unanswered }
   claim @blame.history.deaths == old @blame.history.deaths + if is_charged { [death] } else { [] }
   claim if had_started {
-    @finished.size == old @finished.size + Int(strikes(@blame.history.deaths, first) == 2)
+    @finished_just(Int(strikes(@blame.history.deaths, first) == 2), old self)
       and @phase is :stopped
       and @failed_starts == 0
   }
@@ -357,6 +401,8 @@ pub fn Decoder.process_failed(edit self, fault: Str) {
       if unanswered > 0 { @blame_first_record(fault, unanswered) }
     }
   }
+
+  mark_untried(edit @backlog, edit @blame, edit @finished)
 }
 
 // The request whose answer is due next, or the last one if the process has answered them all. A
@@ -371,6 +417,13 @@ fn Decoder.current_request(self) -> Request {
 
 fn Decoder.count_failed_start(edit self, take obstacle: Obstacle) {
   proved require @phase is :stopped
+  claim @only_marked_since(old self) and @blame.history.deaths == old @blame.history.deaths
+  claim @phase is :stopped or @phase == :given_up(old obstacle)
+  claim if old @failed_starts < 2 {
+    identical(self, Decoder { ..old self, failed_starts: old @failed_starts + 1 })
+  } else {
+    @failed_starts == 0 and (@has_given_up() or @finished.size > old @finished.size)
+  }
 
   @failed_starts += 1
   if @failed_starts < max_failed_starts { return }
@@ -389,7 +442,7 @@ fn Decoder.give_up(edit self, take obstacle: Obstacle) {
     invariant @owed() == (old self).owed() and @only_marked_since(old self)
 
     @blame.clear_first()
-    record = @backlog.settle(was_fatal: false)
+    record = @backlog.settle(:no_process)
     removes_obstacle = record.kind is not :event and obstacle.definition_id == record.id
     @finished.push(:failed(record, obstacle.reason))
     if removes_obstacle { return }
@@ -398,12 +451,49 @@ fn Decoder.give_up(edit self, take obstacle: Obstacle) {
   @phase = :given_up(obstacle)
 }
 
+// Marks the first waiting records for as long as they're events in a stretch. A definition among
+// them has to have its outcome before those behind it, since it may end in three failed starts.
+fn mark_untried(edit backlog: Backlog, edit blame: Blame, edit finished: List<Entry>) {
+  proved require blame.history.settled == backlog.history.size
+  proved require blame.suspects <= backlog.waiting.size
+  spec first = old backlog.history.size
+  spec records = (old backlog).waiting.items()
+  claim never panics
+  claim not backlog.is_event_in_stretch(0)
+  claim if not old backlog.is_event_in_stretch(0) {
+    identical(backlog, old backlog) and finished == old finished
+  }
+
+  claim owed(finished, backlog) == owed(old finished, old backlog)
+  claim backlog.only_untried_since(old backlog)
+  claim finished == old finished + records[..backlog.history.size - first].map(untried_entry)
+  claim blame.history == History { ..old blame.history, settled: backlog.history.size }
+  claim blame.suspects <= min(old blame.suspects, backlog.waiting.size)
+
+  while backlog.is_event_in_stretch(0) {
+    invariant if not old backlog.is_event_in_stretch(0) {
+      identical(backlog, old backlog) and finished == old finished
+    }
+
+    invariant owed(finished, backlog) == owed(old finished, old backlog)
+    invariant backlog.only_untried_since(old backlog)
+    invariant finished == old finished + records[..backlog.history.size - first].map(untried_entry)
+    invariant blame.history == History { ..old blame.history, settled: backlog.history.size }
+    invariant blame.suspects <= min(old blame.suspects, backlog.waiting.size)
+
+    blame.clear_first()
+    finished.push(untried_entry(backlog.settle(:untried)))
+  }
+}
+
+fn untried_entry(take record: Record) -> Entry { :failed(record, untried_reason) }
+
 fn Decoder.blame_first_record(edit self, fault: Str, unanswered: Size) {
   proved require @phase is :stopped and (unanswered <= 1 or not @blame.is_first_suspect())
-  proved require 1 <= unanswered <= @backlog.waiting.size
+  proved require 1 <= unanswered <= @backlog.waiting.size and not @backlog.is_event_in_stretch(0)
 
   if not @blame.count_death(unanswered) { return }
-  record = @backlog.settle(was_fatal: true)
+  record = @backlog.settle(:fatal)
   consequence = if record.kind is :define { ", so this id is now undefined" } else { "" }
   @finished.push(:failed(record, "the decoder {fault}{consequence}"))
 }

@@ -44,10 +44,12 @@ for line in map(bytes.decode, requests):
 def make_trace(count):
     rng = random.Random(1)
     trace = bytearray()
-    for _ in range(count):
+    for number in range(count):
         size = 65_535 if rng.random() < 0.0002 else rng.randrange(1, 40)
         payload = b"die" if rng.random() < 0.0001 else rng.randbytes(size)
         kind = rng.choices(list(KINDS), [90, 8, 2])[0]
+        if 0 < number % 100_000 < 150 and kind == "event":  # A burst, for every source.
+            payload = b"die"
         written = bytearray(record(rng.choice(list(SOURCES)), kind, rng.randrange(300), payload))
         if rng.random() < 0.01:
             at = rng.randrange(len(written))
@@ -70,6 +72,7 @@ def record_at(trace, at):
 def expected_lines(trace):
     """Yields the first words of each line."""
     in_force = {source: {} for source in SOURCES}
+    fatal_in_row, untried_left = dict.fromkeys(SOURCES, 0), dict.fromkeys(SOURCES, 0)
     at = 0
     while at < len(trace):
         start = at
@@ -84,9 +87,18 @@ def expected_lines(trace):
         if kind != "event":
             known.pop(definition_id, None)
         heading = [f"{at}+{24 + len(payload)}", "0.000000", source, kind, str(definition_id)]
-        if payload == b"die":
-            yield ["!", *heading, "FAILED:"]
+        if kind == "event" and untried_left[source] > 0:
+            untried_left[source] -= 1
+            yield ["!", *heading, "FAILED:", "not", "tried,"]
+        elif payload == b"die":
+            if kind == "event":
+                fatal_in_row[source] += 1
+                if fatal_in_row[source] >= 8:
+                    untried_left[source] = 8 << (fatal_in_row[source] - 8)
+            yield ["!", *heading, "FAILED:", "the", "decoder"]
         else:
+            if kind == "event":
+                fatal_in_row[source] = 0
             if kind == "define":
                 known[definition_id] = at
             yield [*heading, f"{known.get(definition_id)}/{len(known)}/{2 * len(payload)}"]
@@ -106,4 +118,5 @@ for habit in ["writes", "holds"]:
     for line, words in zip(lines, expected):
         assert line.split()[:len(words)] == words, (habit, line, words)
     assert len(lines) == len(expected)
-    assert any("FAILED" in line for line in lines) and any("SKIPPED" in line for line in lines)
+    for marker in ["FAILED: the decoder", "FAILED: not tried", "SKIPPED"]:
+        assert any(marker in line for line in lines), marker

@@ -1,0 +1,58 @@
+// Decides which of a source's events go untried, once its decoder has failed on many in a row.
+
+// How many events in a row have to be fatal before any go untried.
+const fatal_row = 8
+const first_stretch = 8
+
+// What became of a record.
+pub type Outcome =
+  | answered    // With `ok` or `error`.
+  | fatal       // It failed twice.
+  | untried     // It's an event in a stretch.
+  | no_process  // Three starts in a row had failed.
+
+// How many of these events have had this outcome since the last one that was answered.
+spec fn since_answer(events: [Outcome], outcome: Outcome) -> Int {
+  claim 0 <= result <= events.size
+
+  last = events.last() else return 0
+  if last is :answered { return 0 }
+  since_answer(events[..events.size - 1], outcome) + Int(last == outcome)
+}
+
+pub type Backoff {
+  row: Size = 0,  // How many events have been fatal since the last one that was answered.
+  stretch_left: Int = 0,
+  next_stretch: Int = first_stretch,
+  pub readonly events: ProofOnly<List<Outcome>> = proof_only([]),
+}
+  claim @row == since_answer(@events, :fatal)
+  claim 0 <= @stretch_left
+    and @next_stretch == first_stretch + since_answer(@events, :untried) + @stretch_left
+
+pub fn Backoff.new() -> Backoff { Backoff {} }
+
+// Whether the next event goes untried.
+pub fn Backoff.is_in_stretch(self) -> Bool { @stretch_left > 0 }
+
+pub fn Backoff.count_event(edit self, outcome: Outcome) {
+  proved require outcome is :no_process or (outcome is :untried) == @is_in_stretch()
+  claim @events == old @events + [outcome]
+
+  @events = proof_only(@events + [outcome])
+  match outcome {
+    :answered => {
+      @row = 0
+      @next_stretch = first_stretch
+    }
+    :fatal => {
+      @row += 1
+      if @row >= fatal_row {
+        @stretch_left = @next_stretch
+        @next_stretch *= 2
+      }
+    }
+    :untried => @stretch_left -= 1
+    :no_process => {}
+  }
+}
