@@ -126,6 +126,9 @@ These hold for every trace and whatever the decoders do, in calls that return.
   a definition, the last process had been sent that one.
 - **A source's fatal records cost at most three times their number in deaths.** That counts the
   deaths at which one of them was unanswered, and not failed starts.
+- **Just the events in a stretch go untried,** by the rule above, and none is sent once its stretch
+  has begun. So with no event answered, it takes at least 16 events for 9 to be fatal, 32 for 10, and
+  so on. And no more go untried after a burst than there were from its first fatal event to its last.
 
 The proofs stop at the processes. They're about the lines that are made for a source's decoder, and
 the lines and deaths that are reported from it.

@@ -1,5 +1,5 @@
 // One source's records that are waiting to be decoded, and the definitions that they rely on.
-import ./backoff { Backoff, Outcome }
+import ./backoff { Backoff, Outcome, is_stretch_due }
 import ./records { Record }
 
 // A record that has left the backlog.
@@ -30,6 +30,10 @@ pub spec fn is_replay(replay: [Record], history: [Settled]) -> Bool {
     }
 }
 
+spec fn event_outcomes(history: [Settled]) -> [Outcome] {
+  history.filter(settled => settled.record.kind is :event).map(settled => settled.outcome)
+}
+
 // The trace is read well ahead of its decoders. So a definition takes effect here when it's settled
 // and not when it's read, and `definitions` and `backoff` are always as they were just before the
 // first waiting record.
@@ -42,13 +46,21 @@ pub type Backlog {
 }
   claim every id: u16 { @definitions.get(id) == in_force(@history, id) }
   claim every id, definition in @definitions { definition.id == id }
-  claim @added == @history.size + @waiting.size and @backoff.events.size <= @history.size
+  claim @added == @history.size + @waiting.size and @backoff.events == event_outcomes(@history)
+  // Failed starts aside, just the events in a stretch go untried, and never any other record.
+  claim every at, settled in @history {
+    settled.outcome is :no_process
+      or (settled.outcome is :untried)
+        == (settled.record.kind is :event and is_stretch_due(event_outcomes(@history[..at])))
+  }
 
 // The records that have been settled, apart from the first `count` and the untried events.
 pub spec fn Backlog.tried_since(self, count: Int) -> [Record] {
   if not (0 <= count <= @history.size) { return [] }
   @history[count..].filter(settled => settled.outcome is not :untried).map(each => each.record)
 }
+
+pub spec fn Backlog.answered(self) -> Int { @history.count(each => each.outcome is :answered) }
 
 // All that has changed since `earlier` is that some of the first waiting records went untried.
 pub spec fn Backlog.only_untried_since(self, earlier: Backlog) -> Bool {
@@ -58,6 +70,7 @@ pub spec fn Backlog.only_untried_since(self, earlier: Backlog) -> Bool {
     and @waiting.items() == records[count..]
     and @history
       == earlier.history + records[..count].map(record => Settled { record, outcome: :untried })
+    and @answered() == earlier.answered()
     and every from in 0..=earlier.history.size { @tried_since(from) == earlier.tried_since(from) }
 }
 

@@ -110,6 +110,8 @@ pub type Decoder {
   claim every pub method except [add, take_entries, receive, process_failed] {
     @finished == old @finished
   }
+  // A row of fatal events is only broken by an answer.
+  claim every method except [receive] { @backlog.answered() == (old @backlog).answered() }
   // No record is left waiting for a process that won't be started.
   claim @backlog.waiting.is_empty() or @phase is not :given_up(_)
   // Nor is an event that won't be tried, and no process is started or kept waiting for one.
@@ -303,6 +305,7 @@ pub fn Decoder.receive(edit self, line: [u8]) {
   // A line only makes an entry for the record that it answers, and the entry has that line's text.
   claim if succeeds and old @phase is :decoding {
     @finished_just(1, old self)
+      and @backlog.history[old @backlog.history.size].outcome is :answered
       and @finished[old @finished.size].piece() == :record(@session.sent[old @session.answered])
       and is_entry_for(@finished[old @finished.size], line)
   } else {
@@ -440,6 +443,7 @@ fn Decoder.give_up(edit self, take obstacle: Obstacle) {
 
   while not @backlog.waiting.is_empty() {
     invariant @owed() == (old self).owed() and @only_marked_since(old self)
+    invariant @backlog.answered() == (old @backlog).answered()
 
     @blame.clear_first()
     record = @backlog.settle(:no_process)
