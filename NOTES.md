@@ -15,9 +15,6 @@
   record and 3,000 records a read, a sound decoder is killed about once in 8,192 records. The lines
   are right, but each kill wastes a timeout. We could send fewer records ahead after a timeout, but
   decoding wouldn't then be as fast as before once a hang is past.
-- **Should the decoded text that's held have a limit?** Reading pauses by the trace's bytes. While
-  one decoder was stalled, 1 MB of short events with 20 KB of text each took 1.1 GB. We could stop
-  reading the other decoders' answers at some size, which would leave them idle sooner.
 - **Can the payload's checksum be made to cover the header too?** As it is, nothing ties a payload to
   its header. If the bytes lost run from one record's payload to the payload of a later one of the
   same size, what's left is an intact record, and it's decoded with no marker. A header also passes
@@ -48,6 +45,8 @@
    the trace doubles in length.
 10. After a burst of fatal events, I lose no more good events than the burst was long, and the next
     one is decoded with the definitions in force there.
+11. However long one decoder stalls, the text that waits for it stays within a fixed size, and no
+    other decoder is timed out for it.
 
 ## Other rules that a user would notice
 - A decoder is only started when its source has a record, so a wrong command goes unnoticed until then.
@@ -73,6 +72,8 @@
 - On a live trace, a record that lost part of its payload holds up the output until as many bytes
   have arrived as its header promised.
 - Time that's spent waiting for the output's reader doesn't count toward a decoder's timeout.
+- A decoder that hangs or writes a stray line while it's made to wait is only dealt with once the wait
+  is over. One that exits is reported at once, and restarted then.
 - In a decoder's text, a tab becomes a space, and other control characters and invalid UTF-8 become
   U+FFFD.
 - If reading fails partway, the bytes before that still get their entries.

@@ -138,6 +138,8 @@ the lines and deaths that are reported from it.
   lines, timeouts, killing it, and trying it again a minute later.
 - That the run makes progress, so that a live trace's lines come promptly and every run ends, and
   that reading pauses for a slow decoder.
+- That a decoder that's ahead is made to wait, with no timeout and no change to the lines. Only the
+  count of its text that's held is proved.
 - Which of the definitions that were sent is blamed for a failed replay, that full speed resumes
   after a fatal record, and that the lines don't depend on when a decoder flushes.
 - How a line is formatted, the reason that a marker gives, the options and the exit codes.
@@ -153,8 +155,13 @@ decoders that write each answer at once, and ones that hold their answers.
 ## Speed and memory
 With trivial decoders in C, 6 million records (240 MB) took about 3 seconds and under 15 MB of
 memory. Reading pauses 1 MiB ahead of the output, so memory doesn't grow with the trace's length. It
-does hold the decoded text of that stretch, and the definitions in force, which take about six times
-their size during a replay.
+does hold the definitions in force, which take about six times their size during a replay.
+
+**Each decoder is made to wait once 8 MiB of its text is held** for earlier lines. The wait doesn't
+count toward its timeout, and changes no line. With the answers that were on their way, that comes to
+under 10 MiB of answers, or 14 MiB if they're invalid UTF-8, and at most two decoders can be ahead.
+While one decoder was stalled, 43,000 texts of 20 KB took 19 MB of memory, and answers of 1 MiB took
+under 80 MB.
 
 A decoder is sent up to 8,192 records ahead of its answers. After a crash that doesn't come again,
 those all go one at a time, which took 0.1 to 0.5 seconds.

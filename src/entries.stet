@@ -1,6 +1,6 @@
 // The lines of the readable trace.
 import printf
-import ./records { Record }
+import ./records { Record, Source }
 import ./scanner { Piece, Skip }
 
 pub type Entry = decoded(Record, text: Text) | failed(Record, reason: Text) | skipped(Skip)
@@ -24,6 +24,14 @@ pub fn Entry.size(self) -> Int {
   match self {
     :decoded(record, _) | :failed(record, _) => record.size()
     :skipped(skip) => skip.size
+  }
+}
+
+// How many bytes of text this has for a record of this source.
+pub fn Entry.text_size(self, source: Source) -> Size {
+  match self {
+    :decoded(record, text) | :failed(record, text) if record.source == source => text.size
+    else => 0
   }
 }
 

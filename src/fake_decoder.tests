@@ -4,21 +4,21 @@ import codec
 import io
 import tasks
 
-// The shell command is "ok", "slow", "missing", "grumpy" or "clingy".
+// The shell command is "ok", "slow", "missing", "grumpy", "clingy" or "impatient".
 pub fn run() -> u8 {
   [_, command] = Env.args() else panic("it's run as sh -c COMMAND")
   if command == "missing" { return 127 }
-  code = serve(if command == "slow" { 1s } else { 0s }) catch _ { 1 }
+  patience = if command == "impatient" { 1s } else { forever }
+  code = serve(if command == "slow" { 1s } else { 0s }, patience) catch _ { 1 }
   if command == "clingy" { _ = tasks.sleep(24h) }
   if command != "grumpy" { return code }
   io.write_stdout("goodbye\n") catch _ { return 1 }
   5
 }
 
-fn serve(delay: Duration) -> u8 {
+fn serve(delay: Duration, patience: Duration) -> u8 {
   var input = io.stdin(), known = Map<Text, Text>()
-  while input.read_line() is some(line) {
-    request = line.utf8_lossy()
+  while tasks.limit_waits(patience, () => input.read_line()?.utf8_lossy()) is some(request) {
     [offset, kind, id, hex] = request.words().list() else {
       io.write_stdout("ready\n")
       continue

@@ -3,11 +3,18 @@ import io
 import tasks
 import ./entries { Entry }
 import ./pool { Pool }
+import ./records { Source }
 import ./scanner { Piece, Scanner, covers, no_piece_repeats, only_piece_at, start_of }
 import ./weave { Weave }
 
 // Reading pauses this far ahead of the output, so a slow decoder doesn't make the memory grow.
 const read_ahead_bytes = 1 << 20
+
+// A short record can have a long text, so each decoder also pauses once this much of its text is
+// waiting for earlier entries.
+const max_text_held = 8 << 20
+
+type TextLimit = Size where it > 0
 
 pub data Summary {
   has_markers: Bool = false,
@@ -36,7 +43,11 @@ type Pipeline {
 spec fn pieces_of(entries: [Entry]) -> [Piece] { entries.map(entry => entry.piece()) }
 
 // Writes the whole trace as text. It only fails if that can't be written.
-pub fn run(take input: io.Reader, take pool: Pool) -> Summary {
+pub fn run(
+  take input: io.Reader,
+  take pool: Pool,
+  text_limit: TextLimit = max_text_held,
+) -> Summary {
   proved require pool.owed().size == 0
   claim if succeeds { last Pipeline.is_finished returned true }
   claim never uses Stdout except [Pipeline.write_entries]
@@ -53,6 +64,7 @@ pub fn run(take input: io.Reader, take pool: Pool) -> Summary {
     pipeline.pool.count_silence_since(began)
 
     pipeline.write_entries()
+    pipeline.pause_decoders_ahead(text_limit)
   }
 
   Pipeline { pool: idle_pool, summary, .. } = take pipeline
@@ -155,6 +167,14 @@ fn Pipeline.write_entries(edit self) {
   }
 
   if not text.is_empty() { io.write_stdout(text) }
+}
+
+// The decoder that the output is waiting for is never paused, since its entries come in order, and
+// so it has none waiting.
+fn Pipeline.pause_decoders_ahead(edit self, text_limit: TextLimit) {
+  for source in Source.all {
+    @pool.set_paused(source, @weave.text_held(source) >= text_limit)
+  }
 }
 
 // A piece that hasn't reached the weave yet is neither late nor in another's place.

@@ -30,7 +30,8 @@ type Process {
   // Why it's being killed. Nothing that it writes from then on is believed.
   fault: Text? = none,
   // How long it has had for the answer that it owes. Time spent on this program's own output
-  // doesn't count, because while that's blocked, as under a pager, no decoder can go on.
+  // doesn't count, because while that's blocked, as under a pager, no decoder can go on. Nor does
+  // time while its lane is paused.
   silence: Duration = 0s,
 }
 
@@ -38,6 +39,7 @@ type Lane {
   decoder: Decoder = Decoder.new(),
   process: Process? = none,
   last_exit: MonotonicTime? = none,
+  is_paused: Bool = false,
 }
 
 pub type Pool {
@@ -106,10 +108,19 @@ pub fn Pool.take_entries(edit self) -> List<Entry> {
   finished
 }
 
+// A paused decoder isn't started, sent anything, read from or timed out. If it exits, what's left
+// in its pipe is still read.
+pub fn Pool.set_paused(edit self, source: Source, is_paused: Bool) {
+  if replace(edit @lanes[Int(source)].is_paused, is_paused) != is_paused {
+    @children.pause(source, :output, is_paused)
+  }
+}
+
 // Starts the processes that are needed, and queues their requests for `wait` to write.
 pub fn Pool.send(edit self) {
   for source in Source.all {
     edit lane = @lanes[Int(source)]
+    if lane.is_paused { continue }
     if lane.decoder.needs_process() {
       if not @children.add(source, start(@commands.of(source))) { panic("its last process ended") }
       lane.process = Process {}
@@ -154,6 +165,7 @@ pub fn Pool.count_silence_since(edit self, began: MonotonicTime) {
 
 // Returns none unless the process is being waited on for an answer.
 fn Lane.silence(self) -> Duration? {
+  if @is_paused { return none }
   process = try @process
   if @decoder.owes_answer() and process.fault is none { process.silence } else { none }
 }

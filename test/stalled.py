@@ -13,7 +13,7 @@ from subprocess import PIPE
 sys.path.insert(0, os.path.join(os.path.dirname(os.path.abspath(__file__)), "..", "demo"))
 from make_trace import SOURCES, record
 
-MOST_HELD = 64 << 20
+MOST_HELD = 2 * (10 << 20)  # Two decoders may be ahead, each by as much as README.md allows.
 LONGEST = 0xFFFF
 
 # An event's id is the length of its answer's line. The decoders note how much they write. At the
