@@ -5,42 +5,24 @@
   event was answered in between, and the next stretch doubles. So 8 bad events, 8 good ones and one
   more bad one cost 24 good ones, which is more than rule 10 allows if those are two bursts. Only
   trying the events in a stretch would tell them from one long burst.
-- **Should a fatal definition be dropped if it was never tried?** One that arrives while its decoder
-  is given up on comes into force unsent. It then fails every replay, so all of that source's records
-  are marked until it's replaced, and a live trace pays three more deaths each minute. We could drop
-  it after three failed replays, as a definition that kills its decoder isn't in force. But its line
-  has been printed by then, so it wouldn't say that the id is undefined.
-- **Should a slow decoder that holds its answers be sent less at a time?** The timeout runs from one
-  answer to the next, so it has to cover all that the decoder does between two flushes. At 5ms a
-  record and 3,000 records a read, a sound decoder is killed about once in 8,192 records. The lines
-  are right, but each kill wastes a timeout. We could send fewer records ahead after a timeout, but
-  decoding wouldn't then be as fast as before once a hang is past.
-- **Can the payload's checksum be made to cover the header too?** As it is, nothing ties a payload to
-  its header. If the bytes lost run from one record's payload to the payload of a later one of the
-  same size, what's left is an intact record, and it's decoded with no marker. A header also passes
-  for a payload of 16 bytes, which we only catch if the record that it starts is intact. A payload of
-  4 bytes passes if it and its checksum are overwritten with `FF`, as in erased flash. And if a record
-  loses its last byte and that was `B5`, it takes the next record's first, and that one is skipped.
-  Rule 2 can't be kept in these cases without a change to the format.
-- **Whose fault is a stray line or a crash that comes after a definition's answer?** If a replayed
-  definition's answer and a stray line arrive together, as when its text has a newline, we say that
-  it couldn't be replayed. That costs four deaths in all, and the source's records are marked until
-  it's replaced. If the trouble only shows once the next request has been sent, nothing tells it from
-  that request's own fault. Then each later record may cost two deaths and be marked, so rules 7 and
-  8 can't be kept for such a decoder without a change to the protocol.
 
 ## Rules that must always hold
 1. Every byte of my trace is in exactly one accepted record or one reported skipped range.
 2. Damage costs me only the records that it touched: a record that fails its checksums is never
-   decoded, and an intact one after it is never skipped.
+   decoded, and an intact one after it is never skipped. This doesn't cover damage that passes the
+   checksums: a header joined to a later payload of the same size, a payload of 4 bytes that's erased
+   to `FF` with its checksum, a lost last byte of `B5`, or a lost payload of 16 bytes that's followed
+   by a damaged record's intact header. The format stays as it is, since old traces must still decode.
 3. Entries come out in the trace's order, whichever decoder is quickest.
 4. A restarted decoder gets the definitions that were in force where it resumes, and no older or
    later ones, before it gets anything else.
 5. Each accepted record gets one line: its own decoder's text for that very record, or a marker.
 6. A decoder that crashes, hangs or talks nonsense can't stop the run, or spoil another's entries.
 7. What one bad record costs me in restarts doesn't grow with the number of good records around it.
+   This covers a decoder that fails before it answers the record at fault.
 8. With a decoder that always fails on the same records, I get the same lines whether it flushes
-   after each answer or only before it waits.
+   after each answer or only before it waits. This too covers a decoder that fails before it answers
+   the record at fault.
 9. Past the first 8, a decoder that fails on every event costs me only one more fatal event each time
    the trace doubles in length.
 10. After a burst of fatal events, I lose no more good events than the burst was long, and the next
@@ -56,7 +38,8 @@
   that answer, since nothing shows that it was. So that record is marked if it then fails once alone.
 - A failure while no answer is due counts against no record. If the process had only answered `hello`
   or a replayed definition, it's a failed start, and the last of those is blamed.
-- A definition that's marked because no decoder could be started or restored is still in force.
+- A definition that's marked because no decoder could be started or restored is still in force. It
+  stays so even if it fails every replay, and the markers then name it.
 - While a decoder is given up on, its events get the marker for failed starts even within a stretch.
   The rest of the stretch comes once the decoder may be tried again.
 - An answer that's followed by a stray line keeps its text and gets no marker. So text with a newline
@@ -73,7 +56,7 @@
   have arrived as its header promised.
 - Time that's spent waiting for the output's reader doesn't count toward a decoder's timeout.
 - A decoder that hangs or writes a stray line while it's made to wait is only dealt with once the wait
-  is over. One that exits is reported at once, and restarted then.
+  is over. One that exits is reported at once, but isn't restarted until then.
 - In a decoder's text, a tab becomes a space, and other control characters and invalid UTF-8 become
   U+FFFD.
 - If reading fails partway, the bytes before that still get their entries.

@@ -61,6 +61,14 @@ Each source has its own ids. A definition is in force from its `define` until th
 **Take care with text after a skipped range.** Only accepted records change the definitions, so it
 may rest on a definition that the lost bytes replaced or withdrew. The skip marker is the only warning.
 
+**Some damage passes the checksums.** These are decoded as if they were intact, with no marker:
+- A header and a later record's payload of the same size, if all the bytes between them are lost.
+- A payload of 4 bytes that's overwritten with `FF` along with its checksum, as in erased flash.
+- A record that loses its last byte, if that was `B5`. It takes the next record's first byte, and
+  that record is skipped.
+- A record that loses a payload of 16 bytes and its checksum, if the next record is damaged after its
+  header. That header is taken for the payload.
+
 ## Writing a decoder
 A decoder reads lines on standard input, and answers each with one line, in order. It has to flush
 its output before it waits for more input. demo/decoder.py is a whole one.
@@ -87,6 +95,10 @@ line is killed, along with every process that it started, and restarted.
   due, and decoding resumes after it at full speed. So a bad record costs two deaths, or three if
   the decoder was holding answers. A definition that's marked this way isn't in force, so it isn't
   replayed, and its id is undefined from there on.
+- That limit of three deaths covers a decoder that fails before it answers the record at fault. A
+  stray line or a crash that comes after the answer is blamed on the next request, if one has been
+  sent. So a definition that does this can cost each later record two deaths and its text. If its
+  stray line comes with its answer, it costs four deaths, and counts as one that can't be replayed.
 - If three processes in a row fail before they're sent a record, that source's records are marked
   without being sent. It's tried again a minute later, or sooner if the trace replaces or withdraws
   the definition that couldn't be replayed. To tell which that is, the second and third are given
@@ -107,7 +119,7 @@ These hold for every trace and whatever the decoders do, in calls that return.
 - **Only damage is skipped.** Each accepted record has the layout and the checksums above, and its
   source, kind, id, time and payload are those in the trace. No such record starts inside a skipped
   range, except one that passes only by taking the header of the intact record after it for its
-  payload. Some damage passes the checksums all the same, which is a question in NOTES.md.
+  payload. Some damage passes the checksums all the same, as listed above.
 - **The scanner doesn't hold a record back** once the bytes that have arrived show that it's next.
 - **Each record and skipped range gets one entry, in the trace's order.** A record goes to the queue
   of its own source, and none is lost, repeated or made up on the way to the output. What's printed
@@ -159,7 +171,7 @@ does hold the definitions in force, which take about six times their size during
 
 **Each decoder is made to wait once 8 MiB of its text is held** for earlier lines. The wait doesn't
 count toward its timeout, and changes no line. With the answers that were on their way, that comes to
-under 10 MiB of answers, or 14 MiB if they're invalid UTF-8, and at most two decoders can be ahead.
+under 10 MiB, or 14 MiB if they're invalid UTF-8, and at most two decoders can be ahead.
 While one decoder was stalled, 43,000 texts of 20 KB took 19 MB of memory, and answers of 1 MiB took
 under 80 MB.
 
