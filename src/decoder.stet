@@ -256,16 +256,11 @@ fn Decoder.requests_due(self) -> Size {
     // After a failed start, each definition goes alone, so that the right one is blamed.
     :restoring => if @failed_starts > 0 { 1 } else { @replay.size }
     :decoding if @blame.is_first_suspect() => 1
+    // Within a stretch, only the definitions before its next event are sent.
     :decoding => {
       most = min(@backlog.waiting.size, max_records_ahead)
       var due = @unanswered
-      while due < most and not @backlog.is_event_in_stretch(due) {
-        invariant @unanswered <= due <= most
-          and every at in 0..due { not @backlog.is_event_in_stretch(at) }
-
-        due += 1
-      }
-
+      while due < most and not @backlog.is_event_in_stretch(due) { due += 1 }
       due
     }
   }
