@@ -578,9 +578,32 @@ test "events that are marked for failed starts count toward neither a row nor a 
     }
 
     rig.plan.append(plan_of(later))
+    expected = expected_outcomes(rig.plan, burst, burst + missed.size)
+
+    // A definition that's marked unsent would have its one crash in a replay, as in the next test.
+    // The model knows nothing of those, so that crash counts as past.
+    for at, outcome in expected {
+      if outcome.contains("couldn't be restored") { rig.seen.add(at) }
+    }
+
     rig.run(arrivals)
-    expect rig.decoder.outcomes() == expected_outcomes(rig.plan, burst, burst + missed.size)
+    expect rig.decoder.outcomes() == expected
   }
+}
+
+test "three definitions that each fail their first replay are three failed starts" {
+  var plan: List<Planned> = [Planned { kind: :define, id: 0, trouble: :fatal }]
+  for id in [2, 1, 0] {
+    plan.push(Planned { kind: :define, id: u16(id), trouble: :fatal_once })
+  }
+
+  var rig = Rig { plan: plan + events(1, :harmless), holds_answers: false, read_size: 1 }
+  rig.add(1)
+  rig.fail_greetings(3)
+  rig.decoder.try_again()
+  rig.run(arrivals: 1)
+  reason = "the decoder couldn't be restored: given definition 0, it crashed"
+  expect rig.decoder.outcomes().last() == "4 failed: {reason}" and rig.deaths == 3 + 3
 }
 
 type LongBurst = Int where 8 <= it <= 600
