@@ -1,13 +1,11 @@
 # Notes
 
 ## Open questions about the spec
-- **Is one bad event at the end of a stretch part of the burst before it?** We say so, since no
-  event was answered in between, and the next stretch doubles. So 8 bad events, 8 good ones and one
-  more bad one cost 24 good ones, which is more than rule 10 allows if those are two bursts. Only
-  trying the events in a stretch would tell them from one long burst.
+None.
 
 ## Rules that must always hold
-1. Every byte of my trace is in exactly one accepted record or one reported skipped range.
+1. Every byte of my trace is in exactly one accepted record or one skipped range. Each of those
+   either has its own line or is counted once as left out.
 2. Damage costs me only the records that it touched: a record that fails its checksums is never
    decoded, and an intact one after it is never skipped. This doesn't cover damage that passes the
    checksums: a header joined to a later payload of the same size, a payload of 4 bytes that's erased
@@ -16,7 +14,8 @@
 3. Entries come out in the trace's order, whichever decoder is quickest.
 4. A restarted decoder gets the definitions that were in force where it resumes, and no older or
    later ones, before it gets anything else.
-5. Each accepted record gets one line: its own decoder's text for that very record, or a marker.
+5. Each record that I chose gets one line: its own decoder's text for that very record, or a marker.
+   Any other is left out, unless it's a listed source's `define` or `undefine` that gets a marker.
 6. A decoder that crashes, hangs or talks nonsense can't stop the run, or spoil another's entries.
 7. What one bad record costs me in restarts doesn't grow with the number of good records around it.
    This covers a decoder that fails before it answers the record at fault.
@@ -26,12 +25,21 @@
 9. Past the first 8, a decoder that fails on every event costs me only one more fatal event each time
    the trace doubles in length.
 10. After a burst of fatal events, I lose no more good events than the burst was long, and the next
-    one is decoded with the definitions in force there.
+    one is decoded with the definitions in force there. A burst lasts until an event is answered, so
+    a fatal event just after a stretch is part of the burst before it, and so is that stretch.
 11. However long one decoder stalls, the text that waits for it stays within a fixed size, and no
     other decoder is timed out for it.
+12. A chosen record is decoded with the definitions in force at its place in the whole trace, however
+    much was left out, and also after a restart.
+13. An event that I didn't choose never reaches a decoder.
+14. No text follows damage without a marker in between.
+15. Memory doesn't grow with what's left out.
 
 ## Other rules that a user would notice
-- A decoder is only started when its source has a record, so a wrong command goes unnoticed until then.
+- A decoder is only started when it has a record to try, so a wrong command goes unnoticed until then.
+- `--only` may name a source twice. Names are in lower case, with no spaces around the commas.
+- The count of what was left out is written even if the options ask for everything, as `--from 0` does.
+- A `LEFT OUT` marker is only printed along with the line after it, also on a live trace.
 - A restart that loses no record leaves no marker, and doesn't change the exit code. Nor does a
   decoder that exits badly after the trace's end, or has to be killed because it outstays the timeout.
 - A failure counts against the record whose answer was due next, even if the decoder was holding
@@ -59,7 +67,8 @@
   is over. One that exits is reported at once, but isn't restarted until then.
 - In a decoder's text, a tab becomes a space, and other control characters and invalid UTF-8 become
   U+FFFD.
-- If reading fails partway, the bytes before that still get their entries.
+- If reading fails partway, the bytes before that are handled as if the trace ended there. But the run
+  hasn't finished the trace, so it writes no count of what was left out.
 - A file that grows is read up to the size that it had at the start. To follow one, pipe it from
   `tail -c +1 -f`.
 - A signal ends the run at once, along with the decoders. Entries that weren't printed yet are lost.
