@@ -276,7 +276,7 @@ spec fn is_entry_for(entry: Entry, line: [u8]) -> Bool {
     :decoded(record, text) => text_in(line, record, "ok") is some(raw) and text == raw.utf8_lossy()
     :failed(record, text) =>
       text_in(line, record, "error") is some(raw) and text == raw.utf8_lossy()
-    :skipped(_) => false
+    :unwanted(_) | :skipped(_) => false
   }
 }
 

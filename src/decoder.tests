@@ -24,7 +24,7 @@ fn Decoder.outcomes(edit self) -> List<Text> {
   @take_entries().map(entry => match entry {
     :decoded(record, text) => "{record.offset} {text}"
     :failed(record, reason) => "{record.offset} failed: {reason}"
-    :skipped(_) => panic("a decoder skips nothing")
+    :unwanted(_) | :skipped(_) => panic("a decoder skips nothing")
   })
 }
 

@@ -3,26 +3,30 @@ import printf
 import ./records { Record, Source }
 import ./scanner { Piece, Skip }
 
-pub type Entry = decoded(Record, text: Text) | failed(Record, reason: Text) | skipped(Skip)
+pub type Entry =
+  | decoded(Record, text: Text)
+  | failed(Record, reason: Text)
+  | unwanted(Record)  // The options keep it from its decoder, and it has no line.
+  | skipped(Skip)
 
 // The part of the trace that this entry is for.
 pub spec fn Entry.piece(self) -> Piece {
   match self {
-    :decoded(record, _) | :failed(record, _) => :record(record)
+    :decoded(record, _) | :failed(record, _) | :unwanted(record) => :record(record)
     :skipped(skip) => :skipped(skip)
   }
 }
 
 pub fn Entry.offset(self) -> Size {
   match self {
-    :decoded(record, _) | :failed(record, _) => record.offset
+    :decoded(record, _) | :failed(record, _) | :unwanted(record) => record.offset
     :skipped(skip) => skip.offset
   }
 }
 
 pub fn Entry.size(self) -> Int {
   match self {
-    :decoded(record, _) | :failed(record, _) => record.size()
+    :decoded(record, _) | :failed(record, _) | :unwanted(record) => record.size()
     :skipped(skip) => skip.size
   }
 }
@@ -35,7 +39,7 @@ pub fn Entry.text_size(self, source: Source) -> Size {
   }
 }
 
-pub fn Entry.is_marker(self) -> Bool { self is not :decoded(_, _) }
+pub fn Entry.is_marker(self) -> Bool { self is :failed(_, _) | :skipped(_) }
 
 // Only a marker's line starts with "!", so a decoder's text can't pass for one.
 pub fn Entry.line(self) -> Text {
@@ -44,6 +48,7 @@ pub fn Entry.line(self) -> Text {
   details = match self {
     :decoded(record, text) => "{heading(record)} {printable(text)}"
     :failed(record, reason) => "{heading(record)} FAILED: {printable(reason)}"
+    :unwanted(_) => return ""
     :skipped(skip) => "SKIPPED {skip.size.with_noun("byte", "bytes")}: {skip.damage.message}"
   }
 

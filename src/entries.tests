@@ -20,8 +20,13 @@ test "a decoder's text can't forge a marker or reach the terminal" {
   expect line.ends_with("a b\u{fffd}! 0+1\u{fffd}[2J\n")
 }
 
-test "every entry is one line" (entry: Entry) {
+test "every entry is one line, but an unwanted record has none" (entry: Entry) {
   line = entry.line()
-  expect line.count("\n") == 1 and line.ends_with("\n")
+  if entry is :unwanted(_) {
+    expect line == ""
+  } else {
+    expect line.count("\n") == 1 and line.ends_with("\n")
+  }
+
   expect line.starts_with("!") == (entry is :failed(_, _) | :skipped(_))
 }

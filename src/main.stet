@@ -1,18 +1,23 @@
-// traceweave --radio COMMAND --scheduler COMMAND --control COMMAND [--timeout DURATION] [TRACE]
+// traceweave --radio COMMAND --scheduler COMMAND --control COMMAND [--timeout DURATION]
+//   [--only SOURCES] [TRACE]
 //
-// Exits with 0 if every byte was decoded, 1 if the output has markers, 2 if the options are wrong
+// Exits with 0 if the output has no markers, 1 if it has some, 2 if the options are wrong
 // or the trace can't be read, and 3 if the output can't be written.
 import cli
 import io
+import system
 import ./pipeline
 import ./pool { Commands, Pool }
+import ./selection { Selection, Sources }
 
 // Sends each record of a binary trace to its decoder, and prints their text in the trace's order.
 data Options {
-  radio: Text,             // the shell command that decodes radio records
-  scheduler: Text,         // the same for scheduler records
-  control: Text,           // the same for control records
+  radio: Text?,            // the shell command that decodes radio records
+  scheduler: Text?,        // the same for scheduler records
+  control: Text?,          // the same for control records
   timeout: Timeout = 10s,  // how long a decoder may take over one answer
+  // the sources wanted, such as radio,control, which each need a command (all by default)
+  only: Sources?,
   trace: cli.FileOrDash?,  // the trace, which is standard input by default
 }
 
@@ -21,24 +26,32 @@ Options is cli.Cli {
   scheduler as "--scheduler COMMAND"
   control as "--control COMMAND"
   timeout as "--timeout DURATION"
+  only as "--only SOURCES"
   trace as "TRACE"
 }
 
 type Timeout = Duration where it > 0s, "has to be more than 0s"
 
 fn main() -> u8 {
-  Options { radio, scheduler, control, timeout, trace } = cli.read<Options>("traceweave") catch e {
-    return cli.report(e)
+  options = cli.read<Options>("traceweave") catch e { return cli.report(e) }
+  Options { radio, scheduler, control, timeout, only, trace } = options
+  commands = Commands { radio, scheduler, control }
+  wanted = Selection { sources: only else Sources {} }
+  if wanted.sources.listed.first_where(source => commands.of(source) is none) is some(source) {
+    return cli.report(cli.invalid("traceweave", "--{source.name} is needed"))
   }
 
   input = io.reader_or_stdin(trace?.path()) catch e { return io.report(2, "traceweave: {e}") }
-  decoders = Pool.new(Commands { radio, scheduler, control }, timeout)
-  summary = pipeline.run(input, decoders) catch e {
+  summary = pipeline.run(input, Pool.new(commands, timeout), wanted) catch e {
     // A reader such as `head` has seen enough, which isn't worth a message.
     if e.reason is :closed { return 3 }
     return io.report(3, "traceweave: output was lost: {e}")
   }
 
   if summary.read_error is some(e) { return io.report(2, "traceweave: {e}") }
+  if only is not none {
+    Log.line("traceweave: left out {system.unquoted_line(summary.left_out.text())}")
+  }
+
   if summary.has_markers { 1 } else { 0 }
 }

@@ -300,3 +300,37 @@ test "wherever decoders are killed or hang, each line is the right one or a mark
     }
   })
 }
+
+test "only a listed source's decoder is needed or started" with scenarios {
+  trace = concat([
+    record(:radio, :define, 1, "a"),
+    record(:control, :define, 1, "b"),
+    record(:scheduler, :event, 1, "c"),
+    record(:control, :event, 1, "d"),
+  ])
+
+  with_tool(() => {
+    result = run_command("--only control --control ok" + each("", " --radio missing"), input: trace)
+    expect brief(result.stdout) == ["25+25 control define 1 b", "75+25 control event 1 b=d"]
+    expect result.stderr == "traceweave: left out 2 records and 0 skipped ranges\n"
+    expect result.exit_code == 0
+  })
+}
+
+test "a listed source with no command exits with 2" with scenarios {
+  with_tool(() => {
+    stderr = "traceweave: --scheduler is needed (see --help)\n"
+    options = "--radio ok" + each("", " --only scheduler", " --only radio,scheduler")
+    expect run_command(options, input: "noise") == CommandResult { exit_code: 2, stderr }
+  })
+}
+
+test "the count of what's left out comes after the decoders have ended" with scenarios {
+  trace = record(:radio, :define, 1) + record(:control, :event, 1).repeat(1204)
+  with_tool(() => {
+    expect run_command("--only radio --radio grumpy", input: trace).stderr.lines() == [
+      "traceweave: the radio decoder exited with code 5",
+      "traceweave: left out 1,204 records and 0 skipped ranges",
+    ]
+  })
+}

@@ -2,9 +2,11 @@
 import io
 import tasks
 import ./entries { Entry }
+import ./listing { Listing, Tally }
 import ./pool { Pool }
 import ./records { Source }
 import ./scanner { Piece, Scanner, covers, no_piece_repeats, only_piece_at, start_of }
+import ./selection { Selection }
 import ./weave { Weave }
 
 // Reading pauses this far ahead of the output, so a slow decoder doesn't make the memory grow.
@@ -17,15 +19,17 @@ const max_text_held = 8 << 20
 type TextLimit = Size where it > 0
 
 pub data Summary {
-  has_markers: Bool = false,
-  read_error: io.Error? = none,  // The bytes that came before it have all had their entries.
+  has_markers: Bool,
+  left_out: Tally,
+  read_error: io.Error?,  // The bytes that came before it have all had their entries.
 }
 
 type Pipeline {
   pool: Pool,
+  listing: Listing,
   scanner: Scanner = Scanner.new(),
   weave: Weave = Weave.new(),
-  summary: Summary = Summary {},
+  read_error: io.Error? = none,
 }
   // Each piece that has been found is with a decoder or has reached the weave, exactly once, and
   // they have no others.
@@ -36,23 +40,25 @@ type Pipeline {
   // The entries that have been released are for the trace's first pieces, one each and in order.
   claim pieces_of(@weave.released).is_prefix_of(@scanner.pieces)
     and @weave.position == start_of(@scanner.pieces, @weave.released.size)
-  claim @summary.has_markers == any entry in @weave.released { entry is not :decoded(_, _) }
+  claim @listing.has_markers
+    == any entry in @weave.released { entry is :failed(_, _) | :skipped(_) }
   claim every method except [write_entries] { @weave.released == old @weave.released }
   claim every method except [route, write_entries] { @weave.added == old @weave.added }
 
 spec fn pieces_of(entries: [Entry]) -> [Piece] { entries.map(entry => entry.piece()) }
 
-// Writes the whole trace as text. It only fails if that can't be written.
+// Writes the chosen parts of the trace as text. It only fails if that can't be written.
 pub fn run(
   take input: io.Reader,
   take pool: Pool,
+  take wanted: Selection,
   text_limit: TextLimit = max_text_held,
 ) -> Summary {
   proved require pool.owed().size == 0
   claim if succeeds { last Pipeline.is_finished returned true }
   claim never uses Stdout except [Pipeline.write_entries]
 
-  var pipeline = Pipeline { pool }
+  var pipeline = Pipeline { pool, listing: Listing.new(wanted) }
   while not pipeline.is_finished() {
     pipeline.pool.send()
     pipeline.wait(edit input)
@@ -67,9 +73,9 @@ pub fn run(
     pipeline.pause_decoders_ahead(text_limit)
   }
 
-  Pipeline { pool: idle_pool, summary, .. } = take pipeline
+  Pipeline { pool: idle_pool, listing: written, read_error, .. } = take pipeline
   idle_pool.finish()
-  summary
+  Summary { has_markers: written.has_markers, left_out: written.left_out, read_error }
 }
 
 fn Pipeline.is_finished(self) -> Bool {
@@ -103,7 +109,7 @@ fn Pipeline.wait(edit self, edit input: io.Reader) {
     (edit pool) => pool.wait(),
   ) catch e {
     if e.reason is :canceled { return }  // A decoder was ready first.
-    @summary.read_error = e
+    @read_error = e
     none
   }
 
@@ -111,16 +117,23 @@ fn Pipeline.wait(edit self, edit input: io.Reader) {
 }
 
 fn Pipeline.route(edit self) {
-  // Each record goes to the pool before the next piece is found, and never straight to the weave.
+  // A record goes to the pool before the next piece is found, unless it isn't wanted.
   claim before Pool.add(_, record) {
     last Scanner.next returned some(:record(found)) and found == record
   }
 
-  claim before Weave.add(_, entry) { entry is :skipped(_) }
+  claim before Weave.add(_, entry) {
+    entry is :skipped(_)
+      or (entry is :unwanted(record) and not (old @listing.selection).should_try(record))
+  }
 
   while @scanner.next() is some(piece) {
     match take piece {
-      :record(record) => @pool.add(record)
+      :record(record) => if @listing.selection.should_try(record) {
+        @pool.add(record)
+      } else {
+        @weave.add(:unwanted(record))
+      }
       :skipped(skip) => {
         proof weave_has_room(@scanner, @weave, :skipped(skip))
         @weave.add(:skipped(skip))
@@ -161,8 +174,7 @@ fn Pipeline.write_entries(edit self) {
     prove @weave.added.has(entry)
     prove pieces_of(@weave.added).count_of(entry.piece()) > 0
     proof only_piece_at(@scanner.pieces, @scanner.position, @weave.released.size - 1, entry.piece())
-    if entry.is_marker() { @summary.has_markers = true }
-    text.add(entry.line())
+    text.add(@listing.add(entry))
     spec written += [entry]
   }
 

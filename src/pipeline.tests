@@ -12,7 +12,8 @@ fn limited_main() -> u8 {
     Commands { radio: "slow", scheduler: copy Str(command), control: copy Str(command) },
     10s,
   )
-  summary = run(io.stdin(), decoders, limit.to_int() else panic("a number")) catch _ { return 3 }
+  text_limit = limit.to_int() else panic("a number")
+  summary = run(io.stdin(), decoders, Selection {}, text_limit) catch _ { return 3 }
   if summary.has_markers { 1 } else { 0 }
 }
 

@@ -14,10 +14,10 @@ import ./scanner { Piece }
 // cause may have passed.
 const retry_after = 1m
 
-// The operator's shell command for each source.
-pub data Commands { radio: Text, scheduler: Text, control: Text }
+// The operator's shell command for each source. One whose records are never added needs none.
+pub data Commands { radio: Text?, scheduler: Text?, control: Text? }
 
-fn Commands.of(self, source: Source) -> Str {
+pub fn Commands.of(self, source: Source) -> Str? {
   match source {
     :radio => @radio
     :scheduler => @scheduler
@@ -122,7 +122,8 @@ pub fn Pool.send(edit self) {
     edit lane = @lanes[Int(source)]
     if lane.is_paused { continue }
     if lane.decoder.needs_process() {
-      if not @children.add(source, start(@commands.of(source))) { panic("its last process ended") }
+      command = @commands.of(source) else panic("a source with records has a command")
+      if not @children.add(source, start(command)) { panic("its last process ended") }
       lane.process = Process {}
       lane.decoder.process_started()
     }
