@@ -56,9 +56,13 @@ pub fn Entry.line(self) -> Text {
 }
 
 fn heading(record: Record) -> Text {
-  seconds = "{record.micros / 1_000_000}.{Int(record.micros % 1_000_000).zero_pad(6)}"
+  seconds = in_seconds(record.micros)
   subject = "{record.kind.name} {record.id}"
   "{seconds.pad_start(12)} {record.source.name.pad_end(9)} {subject.pad_end(10)}"
+}
+
+pub fn in_seconds(micros: u64) -> Text {
+  "{micros / 1_000_000}.{Int(micros % 1_000_000).zero_pad(6)}"
 }
 
 // Decoders pass on text from the trace, which mustn't break the line or control a terminal.

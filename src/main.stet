@@ -1,5 +1,5 @@
 // traceweave --radio COMMAND --scheduler COMMAND --control COMMAND [--timeout DURATION]
-//   [--only SOURCES] [TRACE]
+//   [--from TIME] [--to TIME] [--only SOURCES] [TRACE]
 //
 // Exits with 0 if the output has no markers, 1 if it has some, 2 if the options are wrong
 // or the trace can't be read, and 3 if the output can't be written.
@@ -8,7 +8,7 @@ import io
 import system
 import ./pipeline
 import ./pool { Commands, Pool }
-import ./selection { Selection, Sources }
+import ./selection { Selection, Sources, Time }
 
 // Sends each record of a binary trace to its decoder, and prints their text in the trace's order.
 data Options {
@@ -16,8 +16,9 @@ data Options {
   scheduler: Text?,        // the same for scheduler records
   control: Text?,          // the same for control records
   timeout: Timeout = 10s,  // how long a decoder may take over one answer
-  // the sources wanted, such as radio,control, which each need a command (all by default)
-  only: Sources?,
+  from: Time?,             // leave out records that are earlier than this, in seconds
+  to: Time?,               // leave out those that are later than this
+  only: Sources?,          // the sources wanted, such as radio,control; no other needs a command
   trace: cli.FileOrDash?,  // the trace, which is standard input by default
 }
 
@@ -26,6 +27,8 @@ Options is cli.Cli {
   scheduler as "--scheduler COMMAND"
   control as "--control COMMAND"
   timeout as "--timeout DURATION"
+  from as "--from TIME"
+  to as "--to TIME"
   only as "--only SOURCES"
   trace as "TRACE"
 }
@@ -34,11 +37,17 @@ type Timeout = Duration where it > 0s, "has to be more than 0s"
 
 fn main() -> u8 {
   options = cli.read<Options>("traceweave") catch e { return cli.report(e) }
-  Options { radio, scheduler, control, timeout, only, trace } = options
+  Options { radio, scheduler, control, timeout, from, to, only, trace } = options
   commands = Commands { radio, scheduler, control }
-  wanted = Selection { sources: only else Sources {} }
+  wanted = Selection {
+    sources: only else Sources {},
+    from: from?.micros else 0,
+    to: to?.micros else u64.max_value(),
+  }
+
+  if wanted.from > wanted.to { return refuse("--from is later than --to") }
   if wanted.sources.listed.first_where(source => commands.of(source) is none) is some(source) {
-    return cli.report(cli.invalid("traceweave", "--{source.name} is needed"))
+    return refuse("--{source.name} is needed")
   }
 
   input = io.reader_or_stdin(trace?.path()) catch e { return io.report(2, "traceweave: {e}") }
@@ -49,9 +58,11 @@ fn main() -> u8 {
   }
 
   if summary.read_error is some(e) { return io.report(2, "traceweave: {e}") }
-  if only is not none {
+  if from is not none or to is not none or only is not none {
     Log.line("traceweave: left out {system.unquoted_line(summary.left_out.text())}")
   }
 
   if summary.has_markers { 1 } else { 0 }
 }
+
+fn refuse(reason: LogLine) -> u8 { cli.report(cli.invalid("traceweave", reason)) }

@@ -2,7 +2,7 @@
 import exec { Script }
 import server/scenarios { CommandResult, run_command, start_command, wait, write_file }
 import ./fake_decoder
-import ./records { Kind, Source }
+import ./records { Kind, Record, Source }
 import ./samples
 
 const all_ok = "--radio ok --scheduler ok --control ok"
@@ -11,11 +11,14 @@ fn with_tool(scene: fn()) {
   scenarios.run(main, autostart: false, other_programs: _ => fake_decoder.run(), scene)
 }
 
-fn record(source: Source, kind: Kind, id: u16, payload: Str = "") -> List<u8> {
-  samples.encode(samples.record(source, kind, id, payload))
+fn record(source: Source, kind: Kind, id: u16, payload: Str = "", seconds: u64 = 0) -> List<u8> {
+  samples.encode(Record {
+    ..samples.record(source, kind, id, payload),
+    micros: seconds * 1_000_000,
+  })
 }
 
-// The output's lines, without their padding or the time, which is always 0 here.
+// The output's lines, without their padding or a time of 0.
 fn brief(output: Str) -> List<Text> {
   output.lines().map(line => line.words().filter(word => word != "0.000000").join(" "))
 }
@@ -332,5 +335,53 @@ test "the count of what's left out comes after the decoders have ended" with sce
       "traceweave: the radio decoder exited with code 5",
       "traceweave: left out 1,204 records and 0 skipped ranges",
     ]
+  })
+}
+
+test "each record is judged by its own time, and has the whole trace's definitions" with scenarios {
+  trace = concat([
+    record(:radio, :define, 1, "old", seconds: 1),
+    record(:radio, :event, 1, "crash", seconds: 3),
+    record(:radio, :event, 1, "a", seconds: 4),
+    record(:radio, :define, 1, "new", seconds: 9),
+    record(:radio, :event, 1, "crash", seconds: 7),
+    record(:radio, :define, 2, "crash", seconds: 8),
+    record(:radio, :event, 1, "b", seconds: 6),
+    record(:radio, :undefine, 1, seconds: 2),
+    record(:radio, :event, 1, "c", seconds: 5),
+  ])
+
+  with_tool(() => {
+    result = run_command("{all_ok} --from 4 --to 6", input: trace)
+    fault = "decoder exited with code 9"
+    expect brief(result.stdout) == [
+      "56+25 4.000000 radio event 1 old=a",
+      "! 137+29 8.000000 radio define 2 FAILED: the {fault}, so this id is now undefined",
+      "166+25 6.000000 radio event 1 new=b",
+      "! 215+25 5.000000 radio event 1 FAILED: undefined",
+    ]
+    expect result.exit_code == 1
+    expect result.stderr
+      == "traceweave: the radio {fault}\n".repeat(2)
+        + "traceweave: left out 5 records and 0 skipped ranges\n"
+  })
+}
+
+test "any one option brings the count, even if it leaves nothing out" with scenarios {
+  option = each("--from 0", "--to 0", "--from 0 --to 0.0", "--only control,radio,scheduler")
+  with_tool(() => {
+    result = run_command("{all_ok} {option}", input: record(:radio, :define, 1))
+    expect result.exit_code == 0 and brief(result.stdout) == ["0+24 radio define 1"]
+    expect result.stderr == "traceweave: left out 0 records and 0 skipped ranges\n"
+  })
+}
+
+test "a wrong window or source exits with 2, and prints no lines" with scenarios {
+  option =
+    each("--from 2.5 --to 2.499999", "--from 1.", "--to 18446744073710", "--only=", "--only x")
+  with_tool(() => {
+    result = run_command("{all_ok} {option}", input: "noise")
+    expect result.exit_code == 2 and result.stdout == ""
+    expect result.stderr.ends_with("(see --help)\n")
   })
 }

@@ -2,12 +2,25 @@
 import ./entries { Entry }
 import ./records { Record, Source }
 
-// By default, everything is chosen.
-pub data Selection { sources: Sources = Sources {} }
+// By default, everything is chosen. The window is in microseconds, and includes both ends.
+pub data Selection { sources: Sources = Sources {}, from: u64 = 0, to: u64 = u64.max_value() }
 
-pub fn Selection.should_try(self, record: Record) -> Bool { @sources.has(record.source) }
+fn Selection.is_chosen(self, record: Record) -> Bool {
+  @sources.has(record.source) and @from <= record.micros <= @to
+}
 
-pub fn Selection.should_print(self, entry: Entry) -> Bool { entry is not :unwanted(_) }
+// Clocks restart, so even a definition that's later than the window may be needed inside it.
+pub fn Selection.should_try(self, record: Record) -> Bool {
+  if record.kind is :event { @is_chosen(record) } else { @sources.has(record.source) }
+}
+
+pub fn Selection.should_print(self, entry: Entry) -> Bool {
+  match entry {
+    :decoded(record, _) => @is_chosen(record)
+    :failed(_, _) | :skipped(_) => true
+    :unwanted(_) => false
+  }
+}
 
 // It's written as names with commas between them.
 pub data Sources { listed: List<Source> = Source.all }
@@ -25,5 +38,23 @@ pub Sources is FromText {
     var listed = List<Source>()
     for name in text.split(',') { listed.push_unique(try Source.from_name(name)) }
     Sources { listed }
+  }
+}
+
+// One end of the window, which is written in seconds.
+pub data Time { micros: u64 }
+
+pub Time is Shown {
+  fn text(self) -> Text { entries.in_seconds(@micros) }
+}
+
+pub Time is FromText {
+  misfit = "has to be seconds with up to six decimals, from 0 to 18446744073709.551615"
+
+  fn read(text: Str) -> Time? {
+    (whole, after_point) = text.cut('.')
+    decimals = after_point else "0"
+    if whole.is_empty() or decimals.size is not 1..=6 { return none }
+    Time { micros: try (whole + decimals.pad_end(6, '0')).to_u64() }
   }
 }
