@@ -2,7 +2,13 @@
 import ./records { Damage, Parsed, Record, is_beyond_repair, is_written_at, starts_with_record }
 
 // A run of bytes at none of which a record starts. `damage` is what was wrong at the first.
-pub data Skip { offset: Size, size: Size, damage: Damage }
+pub data Skip {
+  offset: Size,
+  size: Size,
+  damage: Damage,
+  micros_before: u64 = 0,     // The time of the record before it, or 0 at the trace's start.
+  micros_after: u64? = none,  // The time of the record after it, or none at the trace's end.
+}
 
 pub type Piece = record(Record) | skipped(Skip)
 
@@ -60,6 +66,7 @@ pub type Scanner {
   buffer_offset: Size = 0,  // Where the buffer starts in the trace.
   cursor: Size = 0,  // The next offset at which to look for a record.
   damage: Damage? = none,  // Why the bytes from `position` up to `cursor` are being skipped.
+  last_micros: u64 = 0,  // The time of the last record that was accepted.
   trace: ProofOnly<List<u8>> = proof_only([]),  // Every byte that has been added.
   pub readonly pieces: ProofOnly<List<Piece>> = proof_only([]),  // All that `next` has returned.
 }
@@ -158,9 +165,10 @@ pub fn Scanner.next(edit self) -> Piece? {
     damage = match take examine(@buffer[@cursor - @buffer_offset..], @cursor, @has_ended) {
       :intact(record) => {
         // A skipped range comes out first, and the next call finds this record again.
-        if @end_skip() is some(skip) { return skip }
+        if @end_skip(record.micros) is some(skip) { return skip }
         @cursor += record.size()
         @position = @cursor
+        @last_micros = record.micros
         @pieces = proof_only(@pieces + [Piece.record(record)])
         return :record(record)
       }
@@ -174,12 +182,13 @@ pub fn Scanner.next(edit self) -> Piece? {
     @cursor += 1
   }
 
-  if @has_ended { @end_skip() } else { none }
+  if @has_ended { @end_skip(none) } else { none }
 }
 
-fn Scanner.end_skip(edit self) -> Piece? {
+fn Scanner.end_skip(edit self, micros_after: u64?) -> Piece? {
   damage = try @damage.take()
-  skip = Skip { offset: @position, size: @cursor - @position, damage }
+  size = @cursor - @position
+  skip = Skip { offset: @position, size, damage, micros_before: @last_micros, micros_after }
   @position = @cursor
   @pieces = proof_only(@pieces + [Piece.skipped(skip)])
   :skipped(skip)

@@ -61,7 +61,8 @@ test "a record comes out as soon as its last byte is in, even after a damaged si
   var damaged = event("ab"), scanner = Scanner.new()
   damaged[7] = 0xFF
   scanner.add(damaged + event("cd"))
-  expect scanner.next() == :skipped(Skip { offset: 0, size: 26, damage: :bad_header })
+  expect scanner.next()
+    == :skipped(Skip { offset: 0, size: 26, damage: :bad_header, micros_after: 0 })
   expect scanner.next() is some(:record(_))
 }
 
@@ -122,4 +123,20 @@ test "the pieces cover the trace and hold each whole record, however it arrives"
   found = pieces.filter_map(piece => if piece is :record(record) { some(record) } else { none })
   for record in found { expect trace[record.offset..].starts_with(encode(record)) }
   for record in expected { expect found.has(record) }
+}
+
+fn time_of(piece: Piece?) -> u64? {
+  if piece is some(:record(record)) { record.micros } else { none }
+}
+
+test "a skipped range has the times of the records on its two sides" (
+  parts: List<Part>,
+  chunk_size: ChunkSize,
+) {
+  pieces = scan(parts.flat_map(part => part.bytes()), chunk_size)
+  for at, piece in pieces {
+    :skipped(skip) = piece else continue
+    expect skip.micros_before == (time_of(pieces.get(at - 1)) else 0)
+    expect skip.micros_after == time_of(pieces.get(at + 1))
+  }
 }
