@@ -41,10 +41,7 @@ pub fn Entry.text_size(self, source: Source) -> Size {
 
 pub fn Entry.is_marker(self) -> Bool { self is :failed(_, _) | :skipped(_) }
 
-// Only a marker's line starts with "!", so a decoder's text can't pass for one.
 pub fn Entry.line(self) -> Text {
-  flag = if @is_marker() { "!" } else { " " }
-  range = "{@offset()}+{@size()}".pad_end(15)
   details = match self {
     :decoded(record, text) => "{heading(record)} {printable(text)}"
     :failed(record, reason) => "{heading(record)} FAILED: {printable(reason)}"
@@ -52,6 +49,13 @@ pub fn Entry.line(self) -> Text {
     :skipped(skip) => "SKIPPED {skip.size.with_noun("byte", "bytes")}: {skip.damage.message}"
   }
 
+  format_line(@is_marker(), @offset(), @size(), details)
+}
+
+// Only a marker's line starts with "!", so a decoder's text can't pass for one.
+pub fn format_line(is_marker: Bool, offset: Size, size: Int, details: Str) -> Text {
+  flag = if is_marker { "!" } else { " " }
+  range = "{offset}+{size}".pad_end(15)
   "{flag} {range} {details.trim_end()}\n"
 }
 

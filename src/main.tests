@@ -385,3 +385,76 @@ test "a wrong window or source exits with 2, and prints no lines" with scenarios
     expect result.stderr.ends_with("(see --help)\n")
   })
 }
+
+test "on a live trace, lines and markers don't wait for what's left out" with scenarios {
+  with_tool(() => {
+    process = start_command("--only radio --radio ok --from 4 --to 6")
+    var expected = List<Text>()
+    steps: List<(List<u8>, List<Text>)> = [
+      (concat(["noise", record(:radio, :define, 1, "x", seconds: 1)]), []),
+      (
+        record(:radio, :event, 1, "a", seconds: 5),
+        ["! 0+30 LEFT OUT 1 record and 1 skipped range", "30+25 5.000000 radio event 1 x=a"],
+      ),
+      (
+        concat(["noise", record(:control, :event, 1, seconds: 7)]),
+        ["! 55+5 SKIPPED 5 bytes: no record starts here"],
+      ),
+      (concat(["noise", record(:radio, :event, 1, seconds: 8), "noise"]), []),
+    ]
+
+    for (bytes, lines) in steps {
+      process.type_bytes(bytes)
+      wait(10ms)
+      expected += lines
+      expect brief(process.stdout()) == expected
+    }
+
+    process.close_input()
+    expect process.wait_for_exit(1s) == 1 and brief(process.stdout()) == expected
+    expect process.stderr() == "traceweave: left out 3 records and 3 skipped ranges\n"
+  })
+}
+
+test "damage that's left out after the last line isn't marked, and exits with 0" with scenarios {
+  trace = concat(["noise", record(:radio, :define, 1, seconds: 1)])
+  with_tool(() => {
+    stderr = "traceweave: left out 1 record and 1 skipped range\n"
+    expect run_command("{all_ok} --from 60", input: trace) == CommandResult { stderr }
+  })
+}
+
+type Second = u64 where it <= 4
+type Step { source: Source, kind: Kind, seconds: Second, crashes: Bool, follows_noise: Bool }
+
+// More could start a stretch in just one of the two runs below. test/large.py covers stretches.
+type Steps = List<Step> where it.size <= 8
+
+test "a chosen record has the same line as in a run with no options" (
+  steps: Steps,
+  ends: (Second, Second),
+  sources: (Source, Source),
+) with scenarios {
+  (from, to) = (min(ends.0, ends.1), max(ends.0, ends.1))
+  var trace = List<u8>(), chosen = List<Int>()
+  for at, step in steps {
+    if step.follows_noise { trace.extend("noise") }
+    if [sources.0, sources.1].has(step.source) and from <= step.seconds <= to {
+      chosen.push(trace.size)
+    }
+
+    payload = if step.crashes { "crash" } else { "step{at}" }
+    trace += record(step.source, step.kind, 1, payload, step.seconds)
+  }
+
+  with_tool(() => {
+    options = "--from {from} --to {to} --only {sources.0.name},{sources.1.name}"
+    part = run_command("{all_ok} {options}", input: trace).stdout.lines()
+    whole = run_command(all_ok, input: trace).stdout.lines()
+    for offset in chosen {
+      expect part.count(line => line[2..].starts_with("{offset}+") and whole.has(line)) == 1
+    }
+
+    for line in part { expect whole.has(line) or line.contains("LEFT OUT") }
+  })
+}

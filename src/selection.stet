@@ -1,6 +1,7 @@
 // Decides which parts of the trace are sent to a decoder, and which get a line.
 import ./entries { Entry }
 import ./records { Record, Source }
+import ./scanner { Skip }
 
 // By default, everything is chosen. The window is in microseconds, and includes both ends.
 pub data Selection { sources: Sources = Sources {}, from: u64 = 0, to: u64 = u64.max_value() }
@@ -17,9 +18,15 @@ pub fn Selection.should_try(self, record: Record) -> Bool {
 pub fn Selection.should_print(self, entry: Entry) -> Bool {
   match entry {
     :decoded(record, _) => @is_chosen(record)
-    :failed(_, _) | :skipped(_) => true
+    :failed(_, _) => true
     :unwanted(_) => false
+    :skipped(skip) => not @is_outside_window(skip)
   }
+}
+
+fn Selection.is_outside_window(self, skip: Skip) -> Bool {
+  after = skip.micros_after else return skip.micros_before > @to
+  max(skip.micros_before, after) < @from or min(skip.micros_before, after) > @to
 }
 
 // It's written as names with commas between them.

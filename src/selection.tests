@@ -24,3 +24,11 @@ test "a time that's too large for a record is refused" {
 test "a time can be copied from any line" (micros: u64) {
   expect Time.read(entries.in_seconds(micros))?.micros == micros
 }
+
+test "damage is left out just if both of its sides are early, or both are late" {
+  before = each<u64>(3, 4, 6, 7)
+  after = each<u64?>(3, 4, 6, 7, none)
+  skip = Skip { offset: 0, size: 1, damage: :no_sync, micros_before: before, micros_after: after }
+  is_left_out = (before, after) is (3, some(3)) | (7, some(7)) | (7, none)
+  expect Selection { from: 4, to: 6 }.should_print(:skipped(skip)) != is_left_out
+}
