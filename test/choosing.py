@@ -1,0 +1,205 @@
+#!/usr/bin/env python3
+"""The owner's examples of --from, --to and --only, with real decoders."""
+import os
+import shlex
+import subprocess
+import sys
+import tempfile
+
+sys.path.insert(0, os.path.join(os.path.dirname(os.path.abspath(__file__)), "..", "demo"))
+from make_trace import SOURCES, record
+
+# Answers with the first word of the definition in force. An event that says "out" spoils the run.
+DECODER = shlex.join([sys.executable, "-S", "-c", """
+import os, sys
+known = {}
+sys.stdin.readline()
+print("ready", flush=True)
+for line in sys.stdin:
+    offset, kind, id, payload = line.split()
+    word = bytes.fromhex(payload).decode().split(".")[0]
+    if word == "out":
+        open("spoiled", "w").close()
+    if word == "die":
+        os._exit(9)
+    if kind != "event":
+        known[id] = word if kind == "define" else None
+    print(offset, "error refused" if word == "refuse" else f"ok {known.get(id)}", flush=True)
+"""])
+
+NOISE = b"\xc2"
+
+
+def check(options, trace, output, left_out, commands=dict.fromkeys(SOURCES, DECODER), code=1):
+    folder = tempfile.mkdtemp(dir=".")
+    command = [os.environ["PROGRAM"], *options.split()]
+    for source, decoder in commands.items():
+        command += [f"--{source}", decoder]
+    result = subprocess.run(command, input=b"".join(trace), capture_output=True, cwd=folder)
+    assert result.stdout.decode() == output.lstrip("\n"), result.stdout.decode()
+    assert result.stderr.decode().splitlines()[-1] == f"traceweave: left out {left_out}", result
+    assert result.returncode == code and os.listdir(folder) == []
+
+
+def test_a_window_keeps_its_definitions_across_a_restart():
+    check("--from 5.000032 --to 8.000004", [
+        NOISE,
+        record("radio", "define", 1, b"power.aad", 1_000_004),
+        record("radio", "define", 2, b"noise.abm", 1_000_192),
+        record("scheduler", "define", 1, b"grant.abn", 1_000_032),
+        record("radio", "event", 1, b"out.afh", 2_031_712),
+        record("radio", "define", 1, b"heat.adn", 3_014_692),
+        record("radio", "undefine", 2, b"gone.abe", 3_014_660),
+        record("scheduler", "event", 1, b"out.afh", 4_000_036),
+        record("radio", "event", 1, b"good.abc", 5_000_032),
+        record("scheduler", "event", 1, b"good.abc", 6_029_377),
+        record("radio", "event", 1, b"die.aaa", 6_029_409),
+        record("radio", "event", 1, b"good.abc", 7_012_453),
+        record("radio", "event", 2, b"good.abc", 8_000_004),
+        record("radio", "define", 1, b"late.adc", 16_777_221),
+        record("radio", "event", 1, b"out.aao", 16_777_216),
+    ], """
+! 0+226           LEFT OUT 7 records and 1 skipped range
+  226+32              5.000032 radio     event 1    heat
+  258+32              6.029377 scheduler event 1    grant
+! 290+31              6.029409 radio     event 1    FAILED: the decoder exited with code 9
+  321+32              7.012453 radio     event 1    heat
+  353+32              8.000004 radio     event 2    None
+""", "9 records and 1 skipped range")
+
+
+def test_an_unlisted_source_is_not_started():
+    check("--only scheduler", [
+        NOISE,
+        record("scheduler", "define", 1, b"grant.abn", 1_000_032),
+        record("radio", "define", 1, b"die.aaa", 1_000_037),
+        record("radio", "event", 1, b"out.afh", 2_031_712),
+        record("scheduler", "event", 1, b"good.abc", 2_031_680),
+        record("control", "event", 1, b"out.aao", 3_014_724),
+        NOISE,
+        record("radio", "event", 1, b"out.afh", 4_000_000),
+        record("scheduler", "event", 1, b"good.aba", 5_000_004),
+    ], """
+! 0+1             SKIPPED 1 byte: no record starts here
+  1+33                1.000032 scheduler define 1   grant
+  96+32               2.031680 scheduler event 1    grant
+! 159+1           SKIPPED 1 byte: no record starts here
+  191+32              5.000004 scheduler event 1    grant
+""", "4 records and 0 skipped ranges", {"scheduler": DECODER, "radio": "touch spoiled"})
+
+
+def test_damage_is_judged_by_records_of_any_source():
+    check("--from 4 --to 8 --only scheduler,radio", [
+        NOISE,
+        record("radio", "define", 1, b"power.aad", 1_000_004),
+        record("radio", "event", 1, b"out.aao", 2_031_712),
+        NOISE,
+        record("control", "event", 1, b"out.aao", 3_014_724),
+        NOISE,
+        record("radio", "event", 1, b"good.aba", 5_000_032),
+        NOISE,
+        record("radio", "event", 1, b"good.abc", 6_029_413),
+        record("control", "event", 1, b"out.aao", 7_012_356),
+        NOISE,
+        record("radio", "event", 1, b"out.aao", 16_777_216),
+        NOISE,
+        record("radio", "event", 1, b"out.aao", 16_777_216),
+    ], """
+! 0+97            LEFT OUT 3 records and 2 skipped ranges
+! 97+1            SKIPPED 1 byte: no record starts here
+  98+32               5.000032 radio     event 1    power
+! 130+1           SKIPPED 1 byte: no record starts here
+  131+32              6.029413 radio     event 1    power
+! 194+1           SKIPPED 1 byte: no record starts here
+""", "6 records and 3 skipped ranges", {"scheduler": DECODER, "radio": DECODER})
+
+
+def test_damage_across_the_whole_window():
+    check("--from 4.5 --to 5.5", [
+        NOISE,
+        record("radio", "define", 1, b"power.aad", 1_000_004),
+        record("radio", "event", 1, b"out.aao", 2_031_712),
+        NOISE,
+        record("radio", "event", 1, b"out.aao", 16_777_216),
+        NOISE,
+        record("radio", "event", 1, b"out.aao", 16_777_216),
+    ], """
+! 0+65            LEFT OUT 2 records and 1 skipped range
+! 65+1            SKIPPED 1 byte: no record starts here
+""", "4 records and 2 skipped ranges")
+
+
+def test_failed_definitions_and_a_clock_that_restarts():
+    check("--from 4 --to 6", [
+        NOISE,
+        record("radio", "define", 1, b"power.aad", 1_000_004),
+        record("radio", "define", 2, b"noise.abm", 1_000_192),
+        record("radio", "define", 2, b"die.aaa", 2_031_649),
+        record("radio", "event", 1, b"out.afh", 2_031_712),
+        record("radio", "event", 1, b"good.abc", 5_000_032),
+        record("radio", "event", 2, b"good.abc", 5_000_225),
+        record("radio", "event", 1, b"out.aao", 16_777_216),
+        NOISE,
+        record("radio", "define", 1, b"heat.adn", 16_777_221),
+        record("control", "define", 1, b"refuse.adj", 16_777_220),
+        record("radio", "event", 1, b"out.afh", 16_777_216),
+        record("radio", "event", 1, b"out.afh", 1_000_036),
+        record("radio", "event", 1, b"good.abc", 5_000_032),
+        record("radio", "event", 1, b"out.aao", 16_777_216),
+    ], """
+! 0+67            LEFT OUT 2 records and 1 skipped range
+! 67+31               2.031649 radio     define 2   FAILED: the decoder exited with code 9, so this id is now undefined
+  129+32              5.000032 radio     event 1    power
+  161+32              5.000225 radio     event 2    None
+! 193+64          LEFT OUT 2 records and 1 skipped range
+! 257+34             16.777220 control   define 1   FAILED: refused
+  353+32              5.000032 radio     event 1    heat
+""", "8 records and 2 skipped ranges")
+
+
+def test_left_out_events_count_toward_no_row_or_stretch():
+    check("--to 4", [
+        NOISE,
+        record("radio", "define", 1, b"power.aad", 16_777_248),
+        record("radio", "event", 1, b"die.aaa", 16_777_216) * 8,
+        record("radio", "event", 1, b"good.abc", 1_000_032),
+        record("radio", "event", 1, b"die.aaa", 1_000_036) * 4,
+        record("radio", "event", 1, b"out.afh", 16_777_216),
+        record("radio", "event", 1, b"die.aaa", 1_000_036) * 4,
+        record("radio", "event", 1, b"good.abc", 2_031_716) * 4,
+        record("radio", "event", 1, b"out.afh", 16_777_216) * 3,
+        record("radio", "event", 1, b"good.abc", 3_014_693) * 4,
+        record("radio", "event", 1, b"good.aba", 3_014_693),
+    ], """
+! 0+1             SKIPPED 1 byte: no record starts here
+  282+32              1.000032 radio     event 1    power
+! 314+31              1.000036 radio     event 1    FAILED: the decoder exited with code 9
+! 345+31              1.000036 radio     event 1    FAILED: the decoder exited with code 9
+! 376+31              1.000036 radio     event 1    FAILED: the decoder exited with code 9
+! 407+31              1.000036 radio     event 1    FAILED: the decoder exited with code 9
+! 469+31              1.000036 radio     event 1    FAILED: the decoder exited with code 9
+! 500+31              1.000036 radio     event 1    FAILED: the decoder exited with code 9
+! 531+31              1.000036 radio     event 1    FAILED: the decoder exited with code 9
+! 562+31              1.000036 radio     event 1    FAILED: the decoder exited with code 9
+! 593+32              2.031716 radio     event 1    FAILED: not tried, since the decoder keeps failing
+! 625+32              2.031716 radio     event 1    FAILED: not tried, since the decoder keeps failing
+! 657+32              2.031716 radio     event 1    FAILED: not tried, since the decoder keeps failing
+! 689+32              2.031716 radio     event 1    FAILED: not tried, since the decoder keeps failing
+! 814+32              3.014693 radio     event 1    FAILED: not tried, since the decoder keeps failing
+! 846+32              3.014693 radio     event 1    FAILED: not tried, since the decoder keeps failing
+! 878+32              3.014693 radio     event 1    FAILED: not tried, since the decoder keeps failing
+! 910+32              3.014693 radio     event 1    FAILED: not tried, since the decoder keeps failing
+  942+32              3.014693 radio     event 1    power
+""", "13 records and 0 skipped ranges")
+
+
+def test_nothing_is_chosen():
+    check("--from 60", [
+        NOISE,
+        record("radio", "define", 1, b"power.aaf", 1_000_004),
+    ], "", "1 record and 1 skipped range", code=0)
+
+
+for name, test in list(globals().items()):
+    if name.startswith("test_"):
+        test()
