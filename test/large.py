@@ -1,6 +1,7 @@
 #!/usr/bin/env python3
 """Runs a long, damaged trace through decoders that keep dying, and compares every line with a
-plain model's. The argument is how many records to write."""
+plain model's, for the whole trace and for parts of it. The argument is how many records to write."""
+import math
 import os
 import random
 import shlex
@@ -50,7 +51,9 @@ def make_trace(count):
         kind = rng.choices(list(KINDS), [90, 8, 2])[0]
         if 0 < number % 100_000 < 150 and kind == "event":  # A burst, for every source.
             payload = b"die"
-        written = bytearray(record(rng.choice(list(SOURCES)), kind, rng.randrange(300), payload))
+        source = rng.choice(list(SOURCES))
+        micros = 1000 * (number % 70_000 + 500 * SOURCES[source])  # The clocks differ and restart.
+        written = bytearray(record(source, kind, rng.randrange(300), payload, micros))
         if rng.random() < 0.01:
             at = rng.randrange(len(written))
             written[at:at + rng.randrange(8)] = rng.randbytes(rng.randrange(8))
@@ -62,61 +65,96 @@ def record_at(trace, at):
     header = trace[at:at + 20]
     if len(header) < 20 or header[:2] != b"\xb5\x7c":
         return None
-    source, kind, definition_id, size, _, checksum = struct.unpack("<BBHHQI", header[2:])
+    source, kind, definition_id, size, micros, checksum = struct.unpack("<BBHHQI", header[2:])
     payload, trailer = trace[at + 20:at + 20 + size], trace[at + 20 + size:at + 24 + size]
     if checksum != zlib.crc32(header[:16]) or trailer != struct.pack("<I", zlib.crc32(payload)):
         return None
-    return list(SOURCES)[source - 1], list(KINDS)[kind - 1], definition_id, payload
+    return list(SOURCES)[source - 1], list(KINDS)[kind - 1], definition_id, payload, micros
 
 
-def expected_lines(trace):
-    """Yields the first words of each line."""
+def expected_pieces(trace, sources, earliest, latest):
+    """Yields each piece's offset, what it is, and the first words of its line if it has one."""
     in_force = {source: {} for source in SOURCES}
     fatal_in_row, untried_left = dict.fromkeys(SOURCES, 0), dict.fromkeys(SOURCES, 0)
-    at = 0
+    at, micros = 0, 0
     while at < len(trace):
         start = at
         while at < len(trace) and not record_at(trace, at):
             at += 1
         if at > start:
-            yield ["!", f"{start}+{at - start}", "SKIPPED"]
+            sides = [micros, record_at(trace, at)[4] if at < len(trace) else math.inf]
+            is_left_out = all(t < earliest for t in sides) or all(t > latest for t in sides)
+            words = ["!", f"{start}+{at - start}", "SKIPPED"]
+            yield start, "skipped range", None if is_left_out else words
             continue
 
-        source, kind, definition_id, payload = record_at(trace, at)
+        source, kind, definition_id, payload, micros = record_at(trace, at)
         known = in_force[source]
         if kind != "event":
             known.pop(definition_id, None)
-        heading = [f"{at}+{24 + len(payload)}", "0.000000", source, kind, str(definition_id)]
-        if kind == "event" and untried_left[source] > 0:
+        heading = [f"{at}+{24 + len(payload)}", f"{micros / 1e6:f}", source, kind, str(definition_id)]
+        is_in_window = earliest <= micros <= latest
+        if source not in sources or (kind == "event" and not is_in_window):
+            words = None
+        elif kind == "event" and untried_left[source] > 0:
             untried_left[source] -= 1
-            yield ["!", *heading, "FAILED:", "not", "tried,"]
+            words = ["!", *heading, "FAILED:", "not", "tried,"]
         elif payload == b"die":
             if kind == "event":
                 fatal_in_row[source] += 1
                 if fatal_in_row[source] >= 8:
                     untried_left[source] = 8 << (fatal_in_row[source] - 8)
-            yield ["!", *heading, "FAILED:", "the", "decoder"]
+            words = ["!", *heading, "FAILED:", "the", "decoder"]
         else:
             if kind == "event":
                 fatal_in_row[source] = 0
             if kind == "define":
                 known[definition_id] = at
-            yield [*heading, f"{known.get(definition_id)}/{len(known)}/{2 * len(payload)}"]
+            text = f"{known.get(definition_id)}/{len(known)}/{2 * len(payload)}"
+            words = [*heading, text] if is_in_window else None
+        yield at, "record", words
         at += 24 + len(payload)
 
 
-trace = make_trace(int(sys.argv[1]) if sys.argv[1:] else 300_000)
-expected = list(expected_lines(trace))
-for habit in ["writes", "holds"]:
-    command = [os.environ["PROGRAM"]]
+def tally(pieces):
+    counts = {noun: pieces.count(noun) for noun in ["record", "skipped range"]}
+    return " and ".join(f"{count:,} {noun}{'s' * (count != 1)}" for noun, count in counts.items())
+
+
+def check(trace, habit, options="", sources=SOURCES, earliest=0, latest=math.inf):
+    expected, left_out, gap = [], [], {}
+    for offset, noun, words in expected_pieces(trace, sources, earliest, latest):
+        if words is None:
+            left_out.append(noun)
+            gap[offset] = noun
+            continue
+        if "skipped range" in gap.values():
+            marker = f"! {min(gap)}+{offset - min(gap)} LEFT OUT {tally(list(gap.values()))}"
+            expected.append(marker.split())
+        expected.append(words)
+        gap = {}
+
+    command = [os.environ["PROGRAM"], *options.split()]
     for source, lifetime in zip(SOURCES, [5_000, 17_000, 10**9]):
         command += [f"--{source}", shlex.join([sys.executable, "-c", DECODER, str(lifetime), habit])]
     result = subprocess.run(command, input=trace, capture_output=True)
     assert result.returncode == 1, result.stderr[-500:]
+    count = f"traceweave: left out {tally(left_out)}\n".encode()
+    assert result.stderr.endswith(count) == bool(options), result.stderr[-500:]
 
     lines = result.stdout.decode().splitlines()
     for line, words in zip(lines, expected):
-        assert line.split()[:len(words)] == words, (habit, line, words)
+        assert line.split()[:len(words)] == words, (habit, options, line, words)
     assert len(lines) == len(expected)
     for marker in ["FAILED: the decoder", "FAILED: not tried", "SKIPPED"]:
         assert any(marker in line for line in lines), marker
+    assert any("LEFT OUT" in line for line in lines) == bool(options)
+
+
+trace = make_trace(int(sys.argv[1]) if sys.argv[1:] else 300_000)
+check(trace, "writes")
+check(trace, "holds")
+
+# These windows begin or end partway through a burst.
+check(trace, "writes", "--from 30.55 --to 41.1", earliest=30_550_000, latest=41_100_000)
+check(trace, "holds", "--only radio,control --to 31.56", ["radio", "control"], latest=31_560_000)

@@ -101,14 +101,14 @@ def test_a_stalled_reader_is_not_a_timeout():
     assert texts(output) == ["fine"] * 20_000
 
 
-def seconds_to_find_a_hang(load):
+def seconds_to_find_a_hang(load, *options):
     """The trace is a record that hangs its decoder, and then `load` over and over."""
     for name, contents in [("hang", events(4)), ("load", load * ((1 << 22) // len(load)))]:
         with open(name, "wb") as file:
             file.write(contents)
     feeder = subprocess.Popen("cat hang; while cat load; do :; done", shell=True, stdout=PIPE)
     began = time.monotonic()
-    program = start("--timeout", "1s", trace=feeder.stdout)
+    program = start("--timeout", "1s", *options, trace=feeder.stdout)
     feeder.stdout.close()
     select.select([program.stderr], [], [], 10)
     seconds = time.monotonic() - began
@@ -130,6 +130,7 @@ def test_a_hang_is_found_on_time_whatever_follows_it():
         "large records": largest,
     }
     seconds = {name: seconds_to_find_a_hang(load) for name, load in loads.items()}
+    seconds["left out"] = seconds_to_find_a_hang(loads["another's records"], "--only", "radio")
     assert all(each and 1 <= each < 4 for each in seconds.values()), seconds
 
 
