@@ -6,7 +6,7 @@ import ./listing { Listing, Tally }
 import ./pool { Pool }
 import ./records { Source }
 import ./scanner { Piece, Scanner, covers, no_piece_repeats, only_piece_at, start_of }
-import ./selection { Selection }
+import ./selection { Selection, is_sent }
 import ./weave { Weave }
 
 // Reading pauses this far ahead of the output, so a slow decoder doesn't make the memory grow.
@@ -40,9 +40,10 @@ type Pipeline {
   // The entries that have been released are for the trace's first pieces, one each and in order.
   claim pieces_of(@weave.released).is_prefix_of(@scanner.pieces)
     and @weave.position == start_of(@scanner.pieces, @weave.released.size)
-  claim @listing.has_markers
-    == any entry in @weave.released { entry is :failed(_, _) | :skipped(_) }
+  claim @listing.added == @weave.released
+  claim every method { @listing.selection == old @listing.selection }
   claim every method except [write_entries] { @weave.released == old @weave.released }
+  claim every method except [write_entries] { @listing.lines == old @listing.lines }
   claim every method except [route, write_entries] { @weave.added == old @weave.added }
 
 spec fn pieces_of(entries: [Entry]) -> [Piece] { entries.map(entry => entry.piece()) }
@@ -122,9 +123,11 @@ fn Pipeline.route(edit self) {
     last Scanner.next returned some(:record(found)) and found == record
   }
 
+  // No event that isn't chosen reaches a decoder, and no listed source's definition misses it.
+  claim before Pool.add(_, record) { is_sent(old @listing.selection, record) }
   claim before Weave.add(_, entry) {
     entry is :skipped(_)
-      or (entry is :unwanted(record) and not (old @listing.selection).should_try(record))
+      or (entry is :unwanted(record) and not is_sent(old @listing.selection, record))
   }
 
   while @scanner.next() is some(piece) {
@@ -132,6 +135,7 @@ fn Pipeline.route(edit self) {
       :record(record) => if @listing.selection.should_try(record) {
         @pool.add(record)
       } else {
+        proof weave_has_room(@scanner, @weave, :record(record))
         @weave.add(:unwanted(record))
       }
       :skipped(skip) => {
@@ -145,11 +149,11 @@ fn Pipeline.route(edit self) {
 fn Pipeline.write_entries(edit self) {
   claim any Pool.take_entries(_) returned taken { @weave.added == old @weave.added + taken }
 
-  // It prints the lines of the entries that it releases, and nothing else.
+  // It prints the listing's new lines, and nothing else.
   claim (old @weave.released).is_prefix_of(@weave.released)
+  claim (old @listing.lines).is_prefix_of(@listing.lines)
   claim if succeeds {
-    io.printed()
-      == @weave.released[old @weave.released.size..].flat_map(entry => entry.line().bytes)
+    io.printed() == @listing.lines[old @listing.lines.size..].flat_map(line => line.text().bytes)
   }
 
   finished = @pool.take_entries()
@@ -164,18 +168,19 @@ fn Pipeline.write_entries(edit self) {
   }
 
   var text = ""
-  spec var written = List<Entry>()
   while @weave.next() is some(entry) {
     invariant pieces_of(@weave.released).is_prefix_of(@scanner.pieces)
     invariant @weave.position == start_of(@scanner.pieces, @weave.released.size)
-    invariant @weave.released == old @weave.released + written
-    invariant text.bytes == written.flat_map(each => each.line().bytes)
+    invariant (old @weave.released).is_prefix_of(@weave.released)
+    invariant @listing.added == @weave.released and @listing.selection == old @listing.selection
+    invariant (old @listing.lines).is_prefix_of(@listing.lines)
+    invariant text.bytes
+      == @listing.lines[old @listing.lines.size..].flat_map(line => line.text().bytes)
 
     prove @weave.added.has(entry)
     prove pieces_of(@weave.added).count_of(entry.piece()) > 0
     proof only_piece_at(@scanner.pieces, @scanner.position, @weave.released.size - 1, entry.piece())
     text.add(@listing.add(entry))
-    spec written += [entry]
   }
 
   if not text.is_empty() { io.write_stdout(text) }

@@ -37,6 +37,12 @@ pub spec fn covers(pieces: [Piece], end: Int) -> Bool {
     and every at, piece in pieces { piece.offset() == start_of(pieces, at) and piece.size() > 0 }
 }
 
+// The time of the last record among these pieces, or 0 if there's none.
+spec fn last_time(pieces: [Piece]) -> u64 {
+  last = pieces.last() else return 0
+  if last is :record(record) { record.micros } else { last_time(pieces[..pieces.size - 1]) }
+}
+
 // A piece is identified by where it starts.
 pub proof fn only_piece_at(pieces: [Piece], end: Int, index: Int, piece: Piece) {
   require covers(pieces, end) and pieces.has(piece) and 0 <= index <= pieces.size
@@ -71,6 +77,7 @@ pub type Scanner {
   pub readonly pieces: ProofOnly<List<Piece>> = proof_only([]),  // All that `next` has returned.
 }
   claim covers(@pieces, @position)
+  claim @last_micros == last_time(@pieces)
   claim every pub method except [next] { @pieces == old @pieces }
   claim @trace.size == @buffer_offset + @buffer.size and @buffer == @trace[@buffer_offset..]
   claim every at in @position..@cursor { at < @trace.size and can_skip(@trace[at..], @has_ended) }
@@ -151,6 +158,12 @@ pub fn Scanner.next(edit self) -> Piece? {
   // A skipped range runs up to the next record or the trace's end, so it's never split in two.
   claim if result is some(:skipped(_)) {
     can_accept(@trace[@position..], @has_ended) or (@has_ended and @position == @received())
+  }
+
+  // It has the times of the records on its two sides.
+  claim if result is some(:skipped(skip)) {
+    skip.micros_before == last_time(old @pieces)
+      and skip.micros_after == @trace[@position..].le64(8)
   }
 
   // A record isn't held back once it has arrived, and the bytes before it are known to be damage.

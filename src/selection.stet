@@ -6,16 +6,48 @@ import ./scanner { Skip }
 // By default, everything is chosen. The window is in microseconds, and includes both ends.
 pub data Selection { sources: Sources = Sources {}, from: u64 = 0, to: u64 = u64.max_value() }
 
+// README.md's rules for what's sent and what's printed, spelled out apart from the code below.
+pub spec fn is_sent(wanted: Selection, record: Record) -> Bool {
+  wanted.sources.listed.has(record.source)
+    and (record.kind is :define | :undefine or wanted.from <= record.micros <= wanted.to)
+}
+
+pub spec fn is_left_out(wanted: Selection, entry: Entry) -> Bool {
+  match entry {
+    :decoded(record, _) => not wanted.sources.listed.has(record.source)
+      or record.micros < wanted.from
+      or record.micros > wanted.to
+    :failed(_, _) => false
+    :unwanted(_) => true
+    :skipped(skip) => match skip.micros_after {
+      some(after) => (skip.micros_before < wanted.from and after < wanted.from)
+        or (skip.micros_before > wanted.to and after > wanted.to)
+      none => skip.micros_before > wanted.to
+    }
+  }
+}
+
+// With no options, every record is sent, and so nothing is left out.
+claim every record: Record { is_sent(Selection {}, record) }
+
+claim every entry: Entry {
+  entry is :unwanted(_) or not is_left_out(Selection {}, entry)
+}
+
 fn Selection.is_chosen(self, record: Record) -> Bool {
   @sources.has(record.source) and @from <= record.micros <= @to
 }
 
 // Clocks restart, so even a definition that's later than the window may be needed inside it.
 pub fn Selection.should_try(self, record: Record) -> Bool {
+  claim result == is_sent(self, record)
+
   if record.kind is :event { @is_chosen(record) } else { @sources.has(record.source) }
 }
 
 pub fn Selection.should_print(self, entry: Entry) -> Bool {
+  claim result != is_left_out(self, entry)
+
   match entry {
     :decoded(record, _) => @is_chosen(record)
     :failed(_, _) => true
