@@ -458,3 +458,32 @@ test "a chosen record has the same line as in a run with no options" (
     for line in part { expect whole.has(line) or line.contains("LEFT OUT") }
   })
 }
+
+test "a window keeps its definitions whatever fails, and only a finished run has a count"
+    with scenarios {
+  trace = concat([
+    record(:radio, :define, 1, "old", seconds: 1),
+    record(:radio, :event, 1, "crash", seconds: 2),
+    record(:radio, :event, 1, "a", seconds: 5),
+    record(:radio, :event, 1, "b", seconds: 5),
+    record(:radio, :define, 1, "new", seconds: 9),
+  ])
+
+  with_tool(() => {
+    result = simulate(() => run_command("--only radio --radio slow --from 5 --to 5", input: trace))
+    lines = brief(result.stdout)
+    for line in lines {
+      expect line.starts_with("!")
+        or line == "56+25 5.000000 radio event 1 old=a"
+        or line == "81+25 5.000000 radio event 1 old=b"
+    }
+
+    if result.exit_code is 0 | 1 {
+      left_out = (5 - lines.size).with_noun("record")
+      expect result.stderr.ends_with("traceweave: left out {left_out} and 0 skipped ranges\n")
+      expect result.stdout.count(" radio     event 1 ") == 2
+    } else if result.exit_code is not 137 | 143 {
+      expect result.exit_code is 2 | 3 and not result.stderr.contains("left out")
+    }
+  })
+}
