@@ -35,10 +35,35 @@ between two flushes.
 
 | Exit code | Meaning |
 |-|-|
-| 0 | Every byte was decoded |
-| 1 | The whole trace was written, and it has markers |
+| 0 | The whole trace was read, and no marker was printed |
+| 1 | The whole trace was read, and a marker was printed |
 | 2 | An option is wrong, or the trace couldn't be read to its end |
 | 3 | The output couldn't be written, or its reader went away |
+
+## Decoding part of a trace
+These options work alone or together.
+
+| Option | It chooses |
+|-|-|
+| `--from TIME`, `--to TIME` | Records in this window, with both ends. TIME is seconds, with up to six decimals |
+| `--only radio,control` | Records from these sources. Only they need a command, and no other's is started |
+
+    python3 demo/make_trace.py | tmp/main --only radio --radio "$decoder" --from 1.003
+
+```
+! 0+268           LEFT OUT 7 records and 1 skipped range
+  268+26              1.003500 radio     event 1    cell 2 hears -74 dBm
+traceweave: left out 8 records and 1 skipped range
+```
+
+Clocks differ and restart, so each record is judged by its own time, and the whole trace is read.
+- A listed source's `define` or `undefine` outside the window is still tried and takes effect, but is
+  only printed if it fails. Any other record that isn't chosen is left out, and isn't sent.
+- A skipped range is left out if the records on its two sides, of any source, are both earlier than
+  `--from` or both later than `--to`. The trace's start counts as 0, and its end as later than any time.
+- Damage that's left out may have cost a definition. So if there's any just before a line, one
+  `LEFT OUT` marker covers all the bytes back to the previous line. None comes after the last line.
+- Once the trace is finished, standard error ends with a count of everything that was left out.
 
 ## The trace format
 A trace is a series of records. Numbers are little-endian, and CRC-32 is zlib's.
@@ -59,7 +84,7 @@ Each source has its own ids. A definition is in force from its `define` until th
 `undefine` of that id. Where no such record starts, traceweave skips one byte and looks again.
 
 **Take care with text after a skipped range.** Only accepted records change the definitions, so it
-may rest on a definition that the lost bytes replaced or withdrew. The skip marker is the only warning.
+may rest on a definition that the lost bytes replaced or withdrew. Its marker is the only warning.
 
 **Some damage passes the checksums.** These are decoded as if they were intact, with no marker:
 - A header and a later record's payload of the same size, if all the bytes between them are lost.
@@ -107,7 +132,7 @@ line is killed, along with every process that it started, and restarted.
   have been fatal, its next 8 are marked `not tried, since the decoder keeps failing`, and cost no
   start or timeout. The one after that *stretch* is tried. If it's fatal too, the next stretch is 16,
   then 32, and so on. An event that's answered, with `ok` or `error`, puts both numbers back to 8.
-  Definitions, `undefine` records and events that are marked for failed starts don't count.
+  Definitions, `undefine` records and events that are left out or marked for failed starts don't count.
 
 **Good events in a stretch lose their text.** A `define` or `undefine` is always tried, also within a
 stretch, so **each fatal definition still costs its own deaths.**
@@ -121,9 +146,15 @@ These hold for every trace and whatever the decoders do, in calls that return.
   range, except one that passes only by taking the header of the intact record after it for its
   payload. Some damage passes the checksums all the same, as listed above.
 - **The scanner doesn't hold a record back** once the bytes that have arrived show that it's next.
-- **Each record and skipped range gets one entry, in the trace's order.** A record goes to the queue
-  of its own source, and none is lost, repeated or made up on the way to the output. What's printed
-  is those entries' lines, and the run only finishes when all have been, unless writing fails.
+- **Each record and skipped range gets one entry, in the trace's order.** A record only goes to the
+  queue of its own source, and none is lost, repeated or made up on the way to the output. Each entry's
+  line is printed, or else it's counted once as left out, by the rules above. The run only finishes
+  when all have been, unless writing fails.
+- **An event that isn't chosen never reaches a decoder.** Each chosen record goes to its source's
+  queue, and so does each `define` and `undefine` of a listed source. So the definitions in force are
+  those of the whole trace, also in a replay.
+- **No text follows damage without a marker in between.** A `LEFT OUT` marker comes just where the
+  rule above says, with the size and the counts of what was left out since the line before it.
 - **A record's text is its own.** Answers are matched to requests in order. Text only comes from a
   line that has that record's offset, and the answer that's due is never refused. After a stray
   line, nothing more from that process is used.
@@ -154,20 +185,23 @@ the lines and deaths that are reported from it.
   count of its text that's held is proved.
 - Which of the definitions that were sent is blamed for a failed replay, that full speed resumes
   after a fatal record, and that the lines don't depend on when a decoder flushes.
-- How a line is formatted, the reason that a marker gives, the options and the exit codes.
+- How a line is formatted, the reason that a marker gives, reading the options, writing the final
+  count and the exit codes.
 
 That a process is only started when one is needed, and only writes or dies while it's running, is
 checked at run time.
 
 The tests in src/ use generated traces and crashes, and run the whole program on a simulated machine
 that kills and stalls decoders. The scripts in test/ use real processes and signals, and compare
-300,000 records, with damage and dying decoders, against a model in Python. Both kinds of test have
-decoders that write each answer at once, and ones that hold their answers.
+300,000 records, with damage and dying decoders, against a model in Python, both whole and in parts.
+Both kinds of test have decoders that write each answer at once, and ones that hold their answers.
 
 ## Speed and memory
 With trivial decoders in C, 6 million records (240 MB) took about 3 seconds and under 15 MB of
 memory. Reading pauses 1 MiB ahead of the output, so memory doesn't grow with the trace's length. It
 does hold the definitions in force, which take about six times their size during a replay.
+
+Choosing one second of 6 million records took about 0.7 seconds, and also under 15 MB.
 
 **Each decoder is made to wait once 8 MiB of its text is held** for earlier lines. The wait doesn't
 count toward its timeout, and changes no line. With the answers that were on their way, that comes to
