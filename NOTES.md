@@ -1,7 +1,12 @@
 # Notes
 
 ## Open questions about the spec
-None.
+- Should `--no-repeats` leave out a `define` that matches the last one, if that's no longer in force?
+  By the ticket's words it's a repeat, but its events would then have no definition, against rule 12.
+  So it's handled as it is without the option. That happens in two ways:
+  - An `undefine` of its id came in between.
+  - The earlier one was marked for killing its decoder twice. Only trying shows whether this one will
+    too, so a definition that's always fatal still costs its deaths and a marker each time it's given.
 
 ## Rules that must always hold
 1. Every byte of my trace is in exactly one accepted record or one skipped range. Each of those
@@ -16,6 +21,7 @@ None.
    later ones, before it gets anything else.
 5. Each record that I chose gets one line: its own decoder's text for that very record, or a marker.
    Any other is left out, unless it's a listed source's `define` or `undefine` that gets a marker.
+   With `--no-repeats`, a repeat isn't chosen.
 6. A decoder that crashes, hangs or talks nonsense can't stop the run, or spoil another's entries.
 7. What one bad record costs me in restarts doesn't grow with the number of good records around it.
    This covers a decoder that fails before it answers the record at fault.
@@ -30,10 +36,15 @@ None.
 11. However long one decoder stalls, the text that waits for it stays within a fixed size, and no
     other decoder is timed out for it.
 12. A chosen record is decoded with the definitions in force at its place in the whole trace, however
-    much was left out, and also after a restart.
+    much was left out, and also after a restart. The earlier `define` stands for a repeat that's left
+    out, and keeps its own offset and place in a replay.
 13. An event that I didn't choose never reaches a decoder.
 14. No text follows damage without a marker in between.
 15. Memory doesn't grow with what's left out.
+16. With `--no-repeats`, a `define` with the very payload of its source's definition in force for that
+    id is a repeat. It has no line, never reaches a decoder, and is counted exactly once.
+17. A `define` that differs from the last one, by as little as one byte, is never taken for a repeat.
+    Without `--no-repeats`, nothing is.
 
 ## Other rules that a user would notice
 - A decoder is only started when it has a record to try, so a wrong command goes unnoticed until then.
@@ -48,6 +59,8 @@ None.
   or a replayed definition, it's a failed start, and the last of those is blamed.
 - A definition that's marked because no decoder could be started or restored is still in force. It
   stays so even if it fails every replay, and the markers then name it.
+- A repeat is left out even while its decoder is given up on. It doesn't replace a definition that
+  couldn't be replayed, so it doesn't bring the next try any sooner.
 - While a decoder is given up on, its events get the marker for failed starts even within a stretch.
   The rest of the stretch comes once the decoder may be tried again.
 - An answer that's followed by a stray line keeps its text and gets no marker. So text with a newline
