@@ -2,13 +2,17 @@
 import ./backoff { Backoff, Outcome, is_stretch_due }
 import ./records { Record }
 
+// A repeat is a `define` with the payload that will be in force when its turn comes. That's only
+// certain once it's the first one waiting, since the `define` that it repeats may yet be fatal.
+pub data Waiting { record: Record, is_repeat: Bool }
+
 // A record that has left the backlog.
 pub data Settled { record: Record, outcome: Outcome }
 
 // The definition of `id` that's in force after `history`.
 spec fn in_force(history: [Settled], id: u16) -> Record? {
   last = history.last() else return none
-  if last.record.id != id or last.record.kind is :event {
+  if last.record.id != id or last.record.kind is :event or last.outcome is :repeat {
     return in_force(history[..history.size - 1], id)
   }
 
@@ -38,8 +42,12 @@ spec fn event_outcomes(history: [Settled]) -> [Outcome] {
 // and not when it's read, and `definitions` and `backoff` are always as they were just before the
 // first waiting record.
 pub type Backlog {
-  pub readonly waiting: Deque<Record> = Deque(),
+  pub readonly finds_repeats: Bool,
+  pub readonly waiting: Deque<Waiting> = Deque(),
   definitions: Map<u16, Record> = Map(),
+  // What will be in force after the waiting records, if none is fatal. It's only kept to find
+  // repeats.
+  last_payloads: Map<u16, List<u8>> = Map(),
   backoff: Backoff = Backoff.new(),
   added: Size = 0,  // No stretch is longer than this, so doubling one can't overflow.
   pub readonly history: ProofOnly<List<Settled>> = proof_only([]),
@@ -69,31 +77,46 @@ pub spec fn Backlog.only_untried_since(self, earlier: Backlog) -> Bool {
   0 <= count <= records.size
     and @waiting.items() == records[count..]
     and @history
-      == earlier.history + records[..count].map(record => Settled { record, outcome: :untried })
+      == earlier.history
+        + records[..count].map(each => Settled { record: each.record, outcome: :untried })
     and @answered() == earlier.answered()
     and every from in 0..=earlier.history.size { @tried_since(from) == earlier.tried_since(from) }
 }
 
-pub fn Backlog.new() -> Backlog { Backlog {} }
+pub fn Backlog.new(finds_repeats: Bool = false) -> Backlog { Backlog { finds_repeats } }
 
 pub fn Backlog.add(edit self, take record: Record) {
   claim @history == old @history
-  claim @waiting.size == old @waiting.size + 1 and @waiting.last() == old record
+  claim @waiting.size == old @waiting.size + 1 and @waiting.last()?.record == old record
   claim every at in 0..old @waiting.size { @waiting[at] == (old @waiting)[at] }
 
-  @waiting.push_back(record)
+  var is_repeat = false
+  if @finds_repeats {
+    match record.kind {
+      :event => {}
+      :define if @last_payloads.get(record.id) == record.payload => is_repeat = true
+      :define => @last_payloads[record.id] = record.payload
+      :undefine => { @last_payloads.swap_remove(record.id) }
+    }
+  }
+
+  @waiting.push_back(Waiting { record, is_repeat })
   @added += 1
+}
+
+pub fn Backlog.is_repeat(self, at: Size) -> Bool {
+  @waiting.get(at) is some(each) and each.is_repeat
 }
 
 // Whether this waiting record is an event, with a stretch under way.
 pub fn Backlog.is_event_in_stretch(self, at: Size) -> Bool {
-  @backoff.is_in_stretch() and @waiting.get(at) is some(record) and record.kind is :event
+  @backoff.is_in_stretch() and @waiting.get(at) is some(each) and each.record.kind is :event
 }
 
 // Removes and returns the first waiting record, now that its outcome is known.
 pub fn Backlog.settle(edit self, outcome: Outcome) -> Record {
   proved require outcome is :no_process or (outcome is :untried) == @is_event_in_stretch(0)
-  claim result == (old @waiting)[0] and @waiting.size == old @waiting.size - 1
+  claim result == (old @waiting)[0].record and @waiting.size == old @waiting.size - 1
   claim every at in 0..@waiting.size { @waiting[at] == (old @waiting)[at + 1] }
   claim @history == old @history + [Settled { record: result, outcome }]
   claim every count in 0..=old @history.size {
@@ -101,15 +124,30 @@ pub fn Backlog.settle(edit self, outcome: Outcome) -> Record {
       == (old self).tried_since(count) + if outcome is :untried { [] } else { [result] }
   }
 
-  record = @waiting.pop_front() else panic("a record is waiting")
+  Waiting { record, .. } = @waiting.pop_front() else panic("a record is waiting")
   match record.kind {
     :event => @backoff.count_event(outcome)
+    :define if outcome is :repeat => {}
     :define if outcome is not :fatal => @definitions[record.id] = record
     :define | :undefine => { @definitions.swap_remove(record.id) }
   }
 
+  if record.kind is :define and outcome is :fatal { @try_next_definition(record.id) }
   @history = proof_only(@history + [Settled { record, outcome }])
   record
+}
+
+// A fatal definition isn't in force, so it can't stand for the next one, waiting or still to come.
+fn Backlog.try_next_definition(edit self, id: u16) {
+  for at in 0..@waiting.size {
+    edit next = @waiting[at]
+    if next.record.id == id and next.record.kind is not :event {
+      next.is_repeat = false
+      return
+    }
+  }
+
+  @last_payloads.swap_remove(id)
 }
 
 // What a new decoder has to be told before the first waiting record, in the trace's order.

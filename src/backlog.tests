@@ -38,3 +38,49 @@ test "a fatal event leaves its definition in force" {
   _ = backlog.settle(:fatal)
   expect backlog.replayed() == [0]
 }
+
+fn Backlog.add_all(edit self, steps: [(Kind, u16, Str)]) {
+  for (kind, id, payload) in steps { @add(samples.record(:radio, kind, id, payload, @added)) }
+}
+
+fn Backlog.repeats(self) -> List<Int> {
+  @waiting.filter(each => each.is_repeat).map(each => Int(each.record.offset))
+}
+
+test "only the last definition of the same id is repeated, and only if repeats are asked for" {
+  var backlog = Backlog.new(finds_repeats: each(false, true))
+  backlog.add_all([(:define, 1, "a"), (:define, 2, "a"), (:define, 1, each("b", "", "a\0"))])
+  backlog.add_all([(:define, 1, "a"), (:event, 1, "a"), (:event, 1, "b"), (:define, 1, "a")])
+  expect backlog.repeats() == if backlog.finds_repeats { [6] } else { [] }
+}
+
+test "an undefine is no repeat, and nor is the definition after it" {
+  var backlog = Backlog.new(finds_repeats: true)
+  for kind in [Kind.define, :undefine, :undefine, :define, :define] {
+    backlog.add_all([(kind, 1, "")])
+  }
+
+  expect backlog.repeats() == [4]
+}
+
+test "the earlier definition keeps its offset and its place in a replay" {
+  var backlog = Backlog.new(finds_repeats: true)
+  backlog.add_all([(:define, 1, "a"), (:define, 2, "b"), (:define, 1, "a")])
+  for outcome in [Outcome.answered, :answered, :repeat] { _ = backlog.settle(outcome) }
+  expect backlog.replayed() == [0, 1]
+}
+
+test "the definition after a fatal one is no repeat, whenever it arrives" {
+  var backlog = Backlog.new(finds_repeats: true)
+  steps: List<(Kind, u16, Str)> = [
+    (:define, 1, "a"),
+    (:event, 1, "a"),
+    (:define, 1, "a"),
+    (:define, 1, "a"),
+  ]
+  arrived = each(1..=4)
+  backlog.add_all(steps[..arrived])
+  _ = backlog.settle(:fatal)
+  backlog.add_all(steps[arrived..])
+  expect backlog.repeats() == [3]
+}

@@ -10,6 +10,7 @@ pub type Outcome =
   | fatal       // It failed twice.
   | untried     // It's an event in a stretch.
   | no_process  // Three starts in a row had failed.
+  | repeat      // It's a `define` that was left out, since the one in force stands for it.
 
 // How many of these events have had this outcome since the last one that was answered.
 spec fn since_answer(events: [Outcome], outcome: Outcome) -> Int {
@@ -84,6 +85,6 @@ pub fn Backoff.count_event(edit self, outcome: Outcome) {
       }
     }
     :untried => @stretch_left -= 1
-    :no_process => {}
+    :no_process | :repeat => {}
   }
 }

@@ -59,7 +59,9 @@ pub type Decoder {
   claim if @phase is :restoring | :decoding {
     is_replay(@session.replay, @session.before)
       and @session.sent.is_prefix_of(
-        @session.replay + @backlog.tried_since(@session.before.size) + @backlog.waiting.items()
+        @session.replay
+          + @backlog.tried_since(@session.before.size)
+          + @backlog.waiting.items().map(each => each.record)
       )
       and (@session.sent.size <= @session.replay.size or @session.answered >= @session.replay.size)
   }
@@ -128,7 +130,8 @@ pub type Decoder {
 pub spec fn Decoder.owed(self) -> [Piece] { owed(@finished, @backlog) }
 
 spec fn owed(finished: [Entry], backlog: Backlog) -> [Piece] {
-  finished.map(entry => entry.piece()) + backlog.waiting.items().map(record => Piece.record(record))
+  finished.map(entry => entry.piece())
+    + backlog.waiting.items().map(each => Piece.record(each.record))
 }
 
 // Any entries that were finished since `earlier` are markers, and the others are as they were.
@@ -225,7 +228,12 @@ pub fn Decoder.take_requests(edit self) -> Text {
 
   var lines = ""
   due = @requests_due()
-  spec queue = if @phase is :restoring { @replay.items() } else { @backlog.waiting.items() }
+  spec queue = if @phase is :restoring {
+    @replay.items()
+  } else {
+    @backlog.waiting.items().map(each => each.record)
+  }
+
   for at in @unanswered..due {
     invariant if @phase is :starting {
       lines == if at == @unanswered { "" } else { "hello\n" }
@@ -237,7 +245,7 @@ pub fn Decoder.take_requests(edit self) -> Text {
       :stopped | :rejected | :given_up(_) => panic("nothing is due without a working process")
       :starting => lines.add(protocol.greeting)
       :restoring => lines.add(protocol.request(@replay[at]))
-      :decoding => lines.add(protocol.request(@backlog.waiting[at]))
+      :decoding => lines.add(protocol.request(@backlog.waiting[at].record))
     }
   }
 
@@ -327,7 +335,7 @@ pub fn Decoder.receive(edit self, line: [u8]) {
       _ = @replay.pop_front()
     }
     :decoding => {
-      answer = protocol.parse_answer(line, @backlog.waiting[0]) else fail StrayLine {}
+      answer = protocol.parse_answer(line, @backlog.waiting[0].record) else fail StrayLine {}
       @last_answered = :record
       @blame.clear_first()
       record = @backlog.settle(:answered)
@@ -456,7 +464,7 @@ fn mark_untried(edit backlog: Backlog, edit blame: Blame, edit finished: List<En
   proved require blame.history.settled == backlog.history.size
   proved require blame.suspects <= backlog.waiting.size
   spec first = old backlog.history.size
-  spec records = (old backlog).waiting.items()
+  spec records = (old backlog).waiting.items().map(each => each.record)
   claim never panics
   claim not backlog.is_event_in_stretch(0)
   claim if not old backlog.is_event_in_stretch(0) {
