@@ -113,6 +113,9 @@ pub fn Backlog.is_event_in_stretch(self, at: Size) -> Bool {
   @backoff.is_in_stretch() and @waiting.get(at) is some(each) and each.record.kind is :event
 }
 
+// Whether the first waiting record can have its outcome without being sent.
+pub fn Backlog.can_skip_first(self) -> Bool { @is_repeat(0) or @is_event_in_stretch(0) }
+
 // Removes and returns the first waiting record, now that its outcome is known.
 pub fn Backlog.settle(edit self, outcome: Outcome) -> Record {
   proved require outcome is :no_process or (outcome is :untried) == @is_event_in_stretch(0)

@@ -42,12 +42,13 @@ spec data Session {
 }
 
 pub type Decoder {
-  backlog: Backlog = Backlog.new(),
+  backlog: Backlog,
   blame: Blame = Blame.new(),
   phase: Phase = :stopped,
   replay: Deque<Record> = Deque(),     // The replayed definitions that haven't been answered yet.
   last_answered: Request = :greeting,  // It's also the greeting until that has been answered.
-  unanswered: Size = 0,                // How many of this phase's requests have been sent.
+  // How many of this phase's requests have been sent, counting any repeats that were passed over.
+  unanswered: Size = 0,
   failed_starts: Size = 0,
   pub readonly finished: List<Entry> = [],
   session: ProofOnly<Session> =
@@ -154,10 +155,10 @@ spec fn Decoder.finished_just(self, count: Int, earlier: Decoder) -> Bool {
     }
 }
 
-pub fn Decoder.new() -> Decoder {
+pub fn Decoder.new(no_repeats: Bool = false) -> Decoder {
   claim result.owed().size == 0
 
-  Decoder {}
+  Decoder { backlog: Backlog.new(finds_repeats: no_repeats) }
 }
 
 pub fn Decoder.add(edit self, take record: Record) {
@@ -170,7 +171,7 @@ pub fn Decoder.add(edit self, take record: Record) {
     @give_up(obstacle)
   }
 
-  mark_untried(edit @backlog, edit @blame, edit @finished)
+  skip_records(edit @backlog, edit @blame, edit @finished)
 }
 
 // Returns the entries that have been finished since the last call.
@@ -182,7 +183,7 @@ pub fn Decoder.take_entries(edit self) -> List<Entry> {
 }
 
 pub fn Decoder.needs_process(self) -> Bool {
-  @phase is :stopped and not @backlog.waiting.is_empty() and not @backlog.is_event_in_stretch(0)
+  @phase is :stopped and not @backlog.waiting.is_empty() and not @backlog.can_skip_first()
 }
 
 pub fn Decoder.has_process(self) -> Bool { @phase is not :stopped | :given_up(_) }
@@ -245,6 +246,7 @@ pub fn Decoder.take_requests(edit self) -> Text {
       :stopped | :rejected | :given_up(_) => panic("nothing is due without a working process")
       :starting => lines.add(protocol.greeting)
       :restoring => lines.add(protocol.request(@replay[at]))
+      :decoding if @backlog.is_repeat(at) => {}
       :decoding => lines.add(protocol.request(@backlog.waiting[at].record))
     }
   }
@@ -350,7 +352,10 @@ pub fn Decoder.receive(edit self, line: [u8]) {
   @session = proof_only(Session { ..@session, answered })
   @unanswered -= 1
   if @phase is :restoring and @replay.is_empty() { @phase = :decoding }
-  mark_untried(edit @backlog, edit @blame, edit @finished)
+  skipped = skip_records(edit @backlog, edit @blame, edit @finished)
+
+  // Some of those may have been too far back to be passed over yet.
+  @unanswered -= min(skipped, @unanswered)
 }
 
 // Handles the end of the process, once all of its lines have been received. `fault` completes a
@@ -408,7 +413,7 @@ pub fn Decoder.process_failed(edit self, fault: Str) {
     }
   }
 
-  mark_untried(edit @backlog, edit @blame, edit @finished)
+  skip_records(edit @backlog, edit @blame, edit @finished)
 }
 
 // The request whose answer is due next, or the last one if the process has answered them all. A
@@ -449,6 +454,11 @@ fn Decoder.give_up(edit self, take obstacle: Obstacle) {
     invariant @backlog.answered() == (old @backlog).answered()
 
     @blame.clear_first()
+    if @backlog.is_repeat(0) {
+      @finished.push(:unwanted(@backlog.settle(:repeat)))
+      continue
+    }
+
     record = @backlog.settle(:no_process)
     removes_obstacle = record.kind is not :event and obstacle.definition_id == record.id
     @finished.push(:failed(record, obstacle.reason))
@@ -458,9 +468,14 @@ fn Decoder.give_up(edit self, take obstacle: Obstacle) {
   @phase = :given_up(obstacle)
 }
 
-// Marks the first waiting records for as long as they're events in a stretch. A definition among
-// them has to have its outcome before those behind it, since it may end in three failed starts.
-fn mark_untried(edit backlog: Backlog, edit blame: Blame, edit finished: List<Entry>) {
+// Settles the first waiting records for as long as they're repeats or events in a stretch, and
+// returns how many. Any other definition among them has to have its outcome before those behind it,
+// since it may end in three failed starts.
+fn skip_records(
+  edit backlog: Backlog,
+  edit blame: Blame,
+  edit finished: List<Entry>,
+) -> ignorable Size {
   proved require blame.history.settled == backlog.history.size
   proved require blame.suspects <= backlog.waiting.size
   spec first = old backlog.history.size
@@ -477,7 +492,8 @@ fn mark_untried(edit backlog: Backlog, edit blame: Blame, edit finished: List<En
   claim blame.history == History { ..old blame.history, settled: backlog.history.size }
   claim blame.suspects <= min(old blame.suspects, backlog.waiting.size)
 
-  while backlog.is_event_in_stretch(0) {
+  var count = 0
+  while backlog.can_skip_first() {
     invariant if not old backlog.is_event_in_stretch(0) {
       identical(backlog, old backlog) and finished == old finished
     }
@@ -489,8 +505,16 @@ fn mark_untried(edit backlog: Backlog, edit blame: Blame, edit finished: List<En
     invariant blame.suspects <= min(old blame.suspects, backlog.waiting.size)
 
     blame.clear_first()
-    finished.push(untried_entry(backlog.settle(:untried)))
+    if backlog.is_repeat(0) {
+      finished.push(:unwanted(backlog.settle(:repeat)))
+    } else {
+      finished.push(untried_entry(backlog.settle(:untried)))
+    }
+
+    count += 1
   }
+
+  count
 }
 
 fn untried_entry(take record: Record) -> Entry { :failed(record, untried_reason) }

@@ -2,8 +2,8 @@ import ./records { Kind }
 import ./samples
 
 // Each record's offset is its position in `steps`.
-fn decoder_of(steps: [(Kind, u16)]) -> Decoder {
-  var decoder = Decoder.new()
+fn decoder_of(steps: [(Kind, u16)], no_repeats: Bool = false) -> Decoder {
+  var decoder = Decoder.new(no_repeats)
   for at, (kind, id) in steps { decoder.add(samples.record(:radio, kind, id, offset: at)) }
   decoder
 }
@@ -24,7 +24,8 @@ fn Decoder.outcomes(edit self) -> List<Text> {
   @take_entries().map(entry => match entry {
     :decoded(record, text) => "{record.offset} {text}"
     :failed(record, reason) => "{record.offset} failed: {reason}"
-    :unwanted(_) | :skipped(_) => panic("a decoder skips nothing")
+    :unwanted(record) => "{record.offset} left out"
+    :skipped(_) => panic("a decoder skips nothing")
   })
 }
 
@@ -309,7 +310,7 @@ test "wherever it crashes, each record is decoded with the definition before it"
 
 // What a record does to a process that reads it. A `chatty` one's answer has a stray line after it.
 type Trouble = harmless | fatal | fatal_once | chatty
-data Planned { kind: Kind, id: SmallId, trouble: Trouble }
+data Planned { kind: Kind, id: SmallId, trouble: Trouble, has_payload: Bool = false }
 
 // How many records arrive at a time, or how many requests a process reads before it waits.
 type Burst = Int where 1 <= it <= 50
@@ -327,8 +328,8 @@ type Rig {
 }
 
 fn Rig.add(edit self, count: Size) {
-  for Planned { kind, id, .. } in @plan[@added..].first_items(count) {
-    @decoder.add(samples.record(:radio, kind, id, offset: @added))
+  for Planned { kind, id, has_payload, .. } in @plan[@added..].first_items(count) {
+    @decoder.add(samples.record(:radio, kind, id, if has_payload { "a" } else { "" }, @added))
     @added += 1
   }
 }
@@ -392,10 +393,22 @@ const not_tried = "failed: not tried, since the decoder keeps failing"
 
 // What each record should come to, if no process could be started for those from `outage` up to
 // `outage_end`. It knows nothing of restarts, or of when a process flushes.
-fn expected_outcomes(plan: [Planned], outage: Size = 0, outage_end: Size = 0) -> List<Text> {
+fn expected_outcomes(
+  plan: [Planned],
+  outage: Size = 0,
+  outage_end: Size = 0,
+  no_repeats: Bool = false,
+) -> List<Text> {
   var outcomes = List<Text>(), in_force = Map<u16, Int>(), has_given_up = false
   var fatal_in_row = 0, untried_left = 0
-  for at, Planned { kind, id, trouble } in plan {
+  for at, Planned { kind, id, trouble, has_payload } in plan {
+    is_same = in_force.get(id) is some(earlier) and plan[earlier].has_payload == has_payload
+    if no_repeats and kind is :define and is_same {
+      if at + 1 == outage_end { has_given_up = false }
+      outcomes.push("{at} left out")
+      continue
+    }
+
     if kind is :event and untried_left > 0 and not has_given_up {
       untried_left -= 1
       outcomes.push("{at} {not_tried}")
@@ -433,10 +446,11 @@ fn expected_outcomes(plan: [Planned], outage: Size = 0, outage_end: Size = 0) ->
 }
 
 // How many records that have this trouble should be given to a process.
-fn count_tried(plan: [Planned], trouble: Trouble) -> Int {
+fn count_tried(plan: [Planned], trouble: Trouble, no_repeats: Bool = false) -> Int {
   var count = 0
-  for at, outcome in expected_outcomes(plan) {
-    if plan[at].trouble == trouble and not outcome.ends_with(not_tried) { count += 1 }
+  for at, outcome in expected_outcomes(plan, no_repeats: no_repeats) {
+    is_sent = not outcome.ends_with(not_tried) and not outcome.ends_with("left out")
+    if plan[at].trouble == trouble and is_sent { count += 1 }
   }
 
   count
@@ -623,4 +637,72 @@ test "a burst costs one more fatal event as it doubles, and no more good events 
   expect fatal >= 8 and 8 << (fatal - 8) <= burst
   expect rig.deaths <= 2 * fatal + 1
   expect rig.decoder.outcomes().last() == "{plan.size - 1} {burst + 1}"
+}
+
+test "a repeat isn't sent, holds nothing back, and needs no process" {
+  var decoder =
+    decoder_of([(:define, 1), (:define, 1), (:event, 1), (:define, 1)], no_repeats: true)
+  decoder.start()
+  decoder.exchange("0 define 1 -\n2 event 1 -\n", ["0 error a", "2 ok b"])
+  expect not decoder.owes_answer()
+  decoder.process_failed("crashed")
+  decoder.add(samples.record(:radio, :define, 1, offset: 4))
+  expect not decoder.needs_process()
+  expect decoder.outcomes() == ["0 failed: a", "1 left out", "2 b", "3 left out", "4 left out"]
+}
+
+test "the first repeat of a definition that proves fatal is sent in its own place" {
+  var decoder = decoder_of(
+    [(:define, 1), (:event, 1), (:define, 1), (:define, 1), (:event, 1)],
+    no_repeats: true,
+  )
+  for requests in ["0 define 1 -\n1 event 1 -\n4 event 1 -\n", "0 define 1 -\n"] {
+    decoder.start()
+    decoder.exchange(requests, [])
+    decoder.process_failed("crashed")
+  }
+
+  decoder.start()
+  decoder.exchange("1 event 1 -\n2 define 1 -\n4 event 1 -\n", ["1 ok a", "2 ok b", "4 ok c"])
+  expect decoder.outcomes()[1..] == ["1 a", "2 b", "3 left out", "4 c"]
+}
+
+// Gives the same definition again after each record, also within bursts and stretches.
+fn with_repeats(plan: [Planned]) -> List<Planned> {
+  plan.flat_map(planned => [planned, Planned { ..planned, kind: :define, trouble: :harmless }])
+}
+
+test "however answers are held, the same repeats are left out, and they cost no death" (
+  runs: Runs,
+  read_size: Burst,
+  arrivals: Burst,
+) {
+  plan = with_repeats(plan_of(runs)) + plan_of(runs)
+  fatal = count_tried(plan, :fatal, no_repeats: true)
+  passing = count_tried(plan, :fatal_once, no_repeats: true)
+  for holds_answers in [false, true] {
+    var rig = Rig { plan, holds_answers, read_size, decoder: Decoder.new(no_repeats: true) }
+    rig.run(arrivals)
+    expect rig.decoder.outcomes() == expected_outcomes(plan, no_repeats: true)
+    most_each = if holds_answers { 3 } else { 2 }
+    expect 2 * fatal + passing <= rig.deaths <= most_each * fatal + passing
+  }
+}
+
+test "repeats are left out through failed starts, and replace no definition that fails its replay" (
+  missed: Stretch,
+  later: Stretch,
+  read_size: Burst,
+  arrivals: Burst,
+) {
+  plan = with_repeats((missed + later).map(planned => planned))
+  outage_end = 2 * missed.size
+  for holds_answers in [false, true] {
+    var rig = Rig { plan, holds_answers, read_size, decoder: Decoder.new(no_repeats: true) }
+    rig.add(outage_end)
+    rig.fail_greetings(3)
+    rig.decoder.try_again()
+    rig.run(arrivals)
+    expect rig.decoder.outcomes() == expected_outcomes(plan, 0, outage_end, no_repeats: true)
+  }
 }
