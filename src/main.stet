@@ -1,5 +1,5 @@
 // traceweave --radio COMMAND --scheduler COMMAND --control COMMAND [--timeout DURATION]
-//   [--from TIME] [--to TIME] [--only SOURCES] [TRACE]
+//   [--from TIME] [--to TIME] [--only SOURCES] [--no-repeats] [TRACE]
 //
 // Exits with 0 if the output has no markers, 1 if it has some, 2 if the options are wrong
 // or the trace can't be read, and 3 if the output can't be written.
@@ -19,6 +19,7 @@ data Options {
   from: Time?,             // leave out records that are earlier than this, in seconds
   to: Time?,               // leave out those that are later than this
   only: Sources?,          // the sources wanted, such as radio,control; no other needs a command
+  no_repeats: Bool,        // leave out each define that only repeats the definition in force
   trace: cli.FileOrDash?,  // the trace, which is standard input by default
 }
 
@@ -37,7 +38,7 @@ type Timeout = Duration where it > 0s, "has to be more than 0s"
 
 fn main() -> u8 {
   options = cli.read<Options>("traceweave") catch e { return cli.report(e) }
-  Options { radio, scheduler, control, timeout, from, to, only, trace } = options
+  Options { radio, scheduler, control, timeout, from, to, only, no_repeats, trace } = options
   commands = Commands { radio, scheduler, control }
   wanted = Selection {
     sources: only else Sources {},
@@ -51,14 +52,14 @@ fn main() -> u8 {
   }
 
   input = io.reader_or_stdin(trace?.path()) catch e { return io.report(2, "traceweave: {e}") }
-  summary = pipeline.run(input, Pool.new(commands, timeout), wanted) catch e {
+  summary = pipeline.run(input, Pool.new(commands, timeout, no_repeats), wanted) catch e {
     // A reader such as `head` has seen enough, which isn't worth a message.
     if e.reason is :closed { return 3 }
     return io.report(3, "traceweave: output was lost: {e}")
   }
 
   if summary.read_error is some(e) { return io.report(2, "traceweave: {e}") }
-  if from is not none or to is not none or only is not none {
+  if from is not none or to is not none or only is not none or no_repeats {
     Log.line("traceweave: left out {system.unquoted_line(summary.left_out.text())}")
   }
 

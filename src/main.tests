@@ -368,7 +368,13 @@ test "each record is judged by its own time, and has the whole trace's definitio
 }
 
 test "any one option brings the count, even if it leaves nothing out" with scenarios {
-  option = each("--from 0", "--to 0", "--from 0 --to 0.0", "--only control,radio,scheduler")
+  option = each(
+    "--from 0",
+    "--to 0",
+    "--from 0 --to 0.0",
+    "--only control,radio,scheduler",
+    "--no-repeats",
+  )
   with_tool(() => {
     result = run_command("{all_ok} {option}", input: record(:radio, :define, 1))
     expect result.exit_code == 0 and brief(result.stdout) == ["0+24 radio define 1"]
@@ -485,5 +491,80 @@ test "a window keeps its definitions whatever fails, and only a finished run has
     } else if result.exit_code is not 137 | 143 {
       expect result.exit_code is 2 | 3 and not result.stderr.contains("left out")
     }
+  })
+}
+
+test "--no-repeats takes no value" with scenarios {
+  with_tool(() => {
+    write_file("trace", record(:radio, :define, 1).repeat(2))
+    expect brief(run_command("{all_ok} --no-repeats trace").stdout) == ["0+24 radio define 1"]
+    expect run_command("{all_ok} --no-repeats={each("yes", "true")} trace").exit_code == 2
+  })
+}
+
+test "a definition that was withdrawn or fatal is tried when it's given again" with scenarios {
+  trace = concat([
+    record(:radio, :define, 1, "a"),
+    record(:radio, :undefine, 1),
+    record(:radio, :define, 1, "a").repeat(2),
+    record(:radio, :define, 2, "crash").repeat(2),
+    record(:radio, :event, 1, "b"),
+  ])
+
+  with_tool(() => {
+    result = run_command("{all_ok} --no-repeats", input: trace)
+    failed = "FAILED: the decoder exited with code 9, so this id is now undefined"
+    expect brief(result.stdout) == [
+      "0+25 radio define 1 a",
+      "25+24 radio undefine 1",
+      "49+25 radio define 1 a",
+      "! 99+29 radio define 2 {failed}",
+      "! 128+29 radio define 2 {failed}",
+      "157+25 radio event 1 a=b",
+    ]
+    expect result.stderr.ends_with("traceweave: left out 1 record and 0 skipped ranges\n")
+  })
+}
+
+test "on a live trace, a repeat holds up neither a line nor another decoder" with scenarios {
+  with_tool(() => {
+    process = start_command("--radio slow --scheduler ok --control slow --no-repeats")
+    definitions = record(:radio, :define, 1, "x").repeat(2) + record(:control, :define, 1, "x")
+    process.type_bytes(definitions)
+    wait(1.1s)
+    expect brief(process.stdout()) == ["0+25 radio define 1 x", "50+25 control define 1 x"]
+
+    process.type_bytes(definitions + record(:radio, :event, 1, "a") + definitions)
+    wait(1.1s)
+    expect brief(process.stdout())[2..] == ["150+25 radio event 1 x=a"]
+
+    // No answer is owed for the last repeats, so nothing times out.
+    wait(1h)
+    process.close_input()
+    expect process.wait_for_exit(1s) == 0
+    expect process.stderr() == "traceweave: left out 7 records and 0 skipped ranges\n"
+  })
+}
+
+type Payload = power | heat | crash
+type Changes = List<(Kind, Payload, Second, Bool)> where it.size <= 12
+
+test "--no-repeats changes no line, and only takes away those of good definitions" (
+  changes: Changes,
+  from: Second,
+) with scenarios {
+  trace = changes.flat_map(((kind, payload, seconds, is_twice)) => {
+    record(:radio, kind, 1, payload.name, seconds).repeat(1 + Int(is_twice))
+  })
+
+  with_tool(() => {
+    result = run_command("{all_ok} --from {from} --no-repeats", input: trace)
+    part = result.stdout.lines()
+    whole = run_command("{all_ok} --from {from}", input: trace).stdout.lines()
+    expect part == whole.filter(
+      line => part.has(line) or line.starts_with("!") or not line.contains(" define ")
+    )
+    left_out = changes.size + changes.count(change => change.3) - part.size
+    expect result.stderr.ends_with("left out {left_out.with_noun("record")} and 0 skipped ranges\n")
   })
 }

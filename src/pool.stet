@@ -36,7 +36,7 @@ type Process {
 }
 
 type Lane {
-  decoder: Decoder = Decoder.new(),
+  decoder: Decoder,
   process: Process? = none,
   last_exit: MonotonicTime? = none,
   is_paused: Bool = false,
@@ -67,14 +67,14 @@ pub spec fn Pool.owed(self) -> [Piece] {
   @owed_by(:radio) + @owed_by(:scheduler) + @owed_by(:control)
 }
 
-pub fn Pool.new(take commands: Commands, timeout: Duration) -> Pool {
+pub fn Pool.new(take commands: Commands, timeout: Duration, no_repeats: Bool = false) -> Pool {
   claim result.owed().size == 0
 
   // The caller bounds what's queued for the decoders, by how far ahead of them it reads.
   Pool {
     commands,
     timeout,
-    lanes: Source.all.map(_ => Lane {}),
+    lanes: Source.all.map(_ => Lane { decoder: Decoder.new(no_repeats) }),
     children: Children<Source>.new(system.no_limit),
   }
 }

@@ -1,4 +1,5 @@
-// Decides which parts of the trace are sent to a decoder, and which get a line.
+// Decides which parts of the trace are sent to a decoder, and which get a line. Repeats depend on
+// the definitions in force, so they're left out later, by each source's Decoder.
 import ./entries { Entry }
 import ./records { Record, Source }
 import ./scanner { Skip }

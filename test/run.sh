@@ -31,3 +31,4 @@ test ! -s out
 
 expect_exit 0 "$PROGRAM" --help
 expect_text out usage
+expect_text out --no-repeats
