@@ -42,9 +42,9 @@ for line in map(bytes.decode, requests):
 """
 
 
-def make_trace(count):
+def make_trace(count, has_repeats=False):
     rng = random.Random(1)
-    trace = bytearray()
+    trace, last_given = bytearray(), {}
     for number in range(count):
         size = 65_535 if rng.random() < 0.0002 else rng.randrange(1, 40)
         payload = b"die" if rng.random() < 0.0001 else rng.randbytes(size)
@@ -53,7 +53,14 @@ def make_trace(count):
             payload = b"die"
         source = rng.choice(list(SOURCES))
         micros = 1000 * (number % 70_000 + 500 * SOURCES[source])  # The clocks differ and restart.
-        written = bytearray(record(source, kind, rng.randrange(300), payload, micros))
+        definition_id = rng.randrange(300)
+        if has_repeats and kind == "define":
+            if rng.random() < 0.8:
+                payload = last_given.get((source, definition_id), payload)
+            elif rng.random() < 0.002:
+                payload = b"die"
+            last_given[source, definition_id] = payload
+        written = bytearray(record(source, kind, definition_id, payload, micros))
         if rng.random() < 0.01:
             at = rng.randrange(len(written))
             written[at:at + rng.randrange(8)] = rng.randbytes(rng.randrange(8))
@@ -72,7 +79,7 @@ def record_at(trace, at):
     return list(SOURCES)[source - 1], list(KINDS)[kind - 1], definition_id, payload, micros
 
 
-def expected_pieces(trace, sources, earliest, latest):
+def expected_pieces(trace, sources, earliest, latest, no_repeats):
     """Yields each piece's offset, what it is, and the first words of its line if it has one."""
     in_force = {source: {} for source in SOURCES}
     fatal_in_row, untried_left = dict.fromkeys(SOURCES, 0), dict.fromkeys(SOURCES, 0)
@@ -90,6 +97,12 @@ def expected_pieces(trace, sources, earliest, latest):
 
         source, kind, definition_id, payload, micros = record_at(trace, at)
         known = in_force[source]
+        if no_repeats and kind == "define" and definition_id in known:
+            if record_at(trace, known[definition_id])[3] == payload:
+                yield at, "record", None
+                at += 24 + len(payload)
+                continue
+
         if kind != "event":
             known.pop(definition_id, None)
         heading = [f"{at}+{24 + len(payload)}", f"{micros / 1e6:f}", source, kind, str(definition_id)]
@@ -123,7 +136,8 @@ def tally(pieces):
 
 def check(trace, habit, options="", sources=SOURCES, earliest=0, latest=math.inf):
     expected, left_out, gap = [], [], {}
-    for offset, noun, words in expected_pieces(trace, sources, earliest, latest):
+    no_repeats = "--no-repeats" in options
+    for offset, noun, words in expected_pieces(trace, sources, earliest, latest, no_repeats):
         if words is None:
             left_out.append(noun)
             gap[offset] = noun
@@ -148,13 +162,18 @@ def check(trace, habit, options="", sources=SOURCES, earliest=0, latest=math.inf
     assert len(lines) == len(expected)
     for marker in ["FAILED: the decoder", "FAILED: not tried", "SKIPPED"]:
         assert any(marker in line for line in lines), marker
-    assert any("LEFT OUT" in line for line in lines) == bool(options)
+    assert any("LEFT OUT" in line for line in lines) == ("--from" in options or "--to" in options)
 
 
-trace = make_trace(int(sys.argv[1]) if sys.argv[1:] else 300_000)
+records = int(sys.argv[1]) if sys.argv[1:] else 300_000
+trace = make_trace(records)
 check(trace, "writes")
 check(trace, "holds")
 
 # These windows begin or end partway through a burst.
 check(trace, "writes", "--from 30.55 --to 41.1", earliest=30_550_000, latest=41_100_000)
 check(trace, "holds", "--only radio,control --to 31.56", ["radio", "control"], latest=31_560_000)
+
+trace = make_trace(records, has_repeats=True)
+check(trace, "holds", "--no-repeats")
+check(trace, "writes", "--no-repeats --only radio,control --from 30.55", ["radio", "control"], 30_550_000)
