@@ -1,6 +1,6 @@
 // Decides what one source's decoder is sent, and what its answers and its failures mean. This
 // module has no process of its own: the caller starts one, and reports what it does.
-import ./backlog { Backlog, Settled, is_replay }
+import ./backlog { Backlog, Settled, Waiting, is_replay, to_try }
 import ./blame { Blame, Death, History, strikes }
 import ./entries { Entry }
 import ./protocol { request_line, text_in }
@@ -55,14 +55,14 @@ pub type Decoder {
     proof_only(Session { before: [], replay: [], sent: [], answered: 0 }),
 }
   // A process is sent the definitions that were in force where it resumed, and then the records
-  // from there on, with none repeated and only the untried events left out. It gets no record until
-  // it has answered them all.
+  // from there on, once each, with only untried events and repeats left out. It gets no record
+  // until it has answered them all.
   claim if @phase is :restoring | :decoding {
     is_replay(@session.replay, @session.before)
       and @session.sent.is_prefix_of(
         @session.replay
           + @backlog.tried_since(@session.before.size)
-          + @backlog.waiting.items().map(each => each.record)
+          + to_try(@backlog.waiting.items())
       )
       and (@session.sent.size <= @session.replay.size or @session.answered >= @session.replay.size)
   }
@@ -86,7 +86,8 @@ pub type Decoder {
       and @session.before.size <= @backlog.history.size
       and @session.answered
         == @session.replay.size + @backlog.tried_since(@session.before.size).size
-      and @unanswered == @session.sent.size - @session.answered
+      and to_try(@backlog.waiting.items()[..@unanswered]).size
+        == @session.sent.size - @session.answered
   }
   // `last_answered` agrees with it too.
   claim if @has_process() {
@@ -108,7 +109,7 @@ pub type Decoder {
   }
   claim @failed_starts < 3
   // Only an answer or a death makes an entry, apart from `add` once deaths have led to giving up or
-  // to a stretch.
+  // to a stretch, or for a repeat.
   claim every pub method except [process_failed] { old @has_given_up() or not @has_given_up() }
   claim every pub method except [add, take_entries, receive, process_failed] {
     @finished == old @finished
@@ -117,11 +118,16 @@ pub type Decoder {
   claim every method except [receive] { @backlog.answered() == (old @backlog).answered() }
   // No record is left waiting for a process that won't be started.
   claim @backlog.waiting.is_empty() or @phase is not :given_up(_)
-  // Nor is an event that won't be tried, and no process is started or kept waiting for one.
-  claim @phase is :stopped or not @backlog.is_event_in_stretch(0)
+  // Nor is a repeat or an untried event, and no process is started or kept waiting for one.
+  claim @phase is :stopped or not @backlog.can_skip_first()
   claim every pub method {
-    old @backlog.is_event_in_stretch(0) or not @backlog.is_event_in_stretch(0)
+    old @backlog.can_skip_first() or not @backlog.can_skip_first()
   }
+  // A record's entry has no line just if it was left out as a repeat.
+  claim @finished.size <= @backlog.history.size and every at, entry in @finished {
+    is_entry_of(entry, @backlog.history[@backlog.history.size - @finished.size + at])
+  }
+  claim every method { @backlog.finds_repeats == old @backlog.finds_repeats }
   // Only starting a process, sending and receiving change the session.
   claim every method except [process_started, take_requests, receive] { @session == old @session }
   // Each record gets exactly one entry, in order. Whatever a process does, none is lost or made up.
@@ -131,17 +137,24 @@ pub type Decoder {
 pub spec fn Decoder.owed(self) -> [Piece] { owed(@finished, @backlog) }
 
 spec fn owed(finished: [Entry], backlog: Backlog) -> [Piece] {
-  finished.map(entry => entry.piece())
-    + backlog.waiting.items().map(each => Piece.record(each.record))
+  finished.map(entry => entry.piece()) + backlog.pieces()
 }
 
-// Any entries that were finished since `earlier` are markers, and the others are as they were.
+spec fn is_entry_of(entry: Entry, settled: Settled) -> Bool {
+  entry.piece() == :record(settled.record)
+    and (entry is :unwanted(_)) == (settled.outcome is :repeat)
+}
+
+// Any entries that were finished since `earlier` are markers or repeats, and the others are as they
+// were.
 spec fn Decoder.only_marked_since(self, earlier: Decoder) -> Bool {
-  earlier.finished.is_prefix_of(@finished)
-    and every at in earlier.finished.size..@finished.size { @finished[at] is :failed(_, _) }
+  earlier.finished.is_prefix_of(@finished) and every at in earlier.finished.size..@finished.size {
+    @finished[at] is :failed(_, _) | :unwanted(_)
+  }
 }
 
-// Since `earlier`, `count` records have had their entries, and then only the events of a stretch.
+// Since `earlier`, `count` records have had their entries, and then only repeats and the events of
+// a stretch.
 spec fn Decoder.finished_just(self, count: Int, earlier: Decoder) -> Bool {
   first = earlier.backlog.history.size
   settled = @backlog.history.size - first
@@ -149,14 +162,17 @@ spec fn Decoder.finished_just(self, count: Int, earlier: Decoder) -> Bool {
     and 0 <= count <= settled
     and @finished.size == earlier.finished.size + settled
     and every at in count..settled {
-      @backlog.history[first + at].outcome is :untried
-        and @finished[earlier.finished.size + at] is :failed(_, reason)
-        and reason == untried_reason
+      match @backlog.history[first + at].outcome {
+        :untried =>
+          @finished[earlier.finished.size + at] is :failed(_, reason) and reason == untried_reason
+        :repeat => @finished[earlier.finished.size + at] is :unwanted(_)
+        else => false
+      }
     }
 }
 
 pub fn Decoder.new(no_repeats: Bool = false) -> Decoder {
-  claim result.owed().size == 0
+  claim result.owed().size == 0 and result.backlog.finds_repeats == no_repeats
 
   Decoder { backlog: Backlog.new(finds_repeats: no_repeats) }
 }
@@ -229,17 +245,11 @@ pub fn Decoder.take_requests(edit self) -> Text {
 
   var lines = ""
   due = @requests_due()
-  spec queue = if @phase is :restoring {
-    @replay.items()
-  } else {
-    @backlog.waiting.items().map(each => each.record)
-  }
-
   for at in @unanswered..due {
     invariant if @phase is :starting {
       lines == if at == @unanswered { "" } else { "hello\n" }
     } else {
-      lines.bytes == queue[@unanswered..at].flat_map(record => request_line(record))
+      lines.bytes == @next_requests(at).flat_map(record => request_line(record))
     }
 
     match @phase {
@@ -251,10 +261,20 @@ pub fn Decoder.take_requests(edit self) -> Text {
     }
   }
 
-  spec batch = if @phase is :restoring | :decoding { queue[@unanswered..due] } else { [] }
+  spec batch = @next_requests(due)
   @session = proof_only(Session { ..@session, sent: @session.sent + batch })
   @unanswered = due
   lines
+}
+
+// The records that are still to be sent, from among this phase's first `end`.
+spec fn Decoder.next_requests(self, end: Int) -> [Record] {
+  match @phase {
+    :restoring if @unanswered <= end <= @replay.size => @replay.items()[@unanswered..end]
+    :decoding if @unanswered <= end <= @backlog.waiting.size =>
+      to_try(@backlog.waiting.items()[@unanswered..end])
+    else => []
+  }
 }
 
 fn Decoder.requests_due(self) -> Size {
@@ -337,6 +357,11 @@ pub fn Decoder.receive(edit self, line: [u8]) {
       _ = @replay.pop_front()
     }
     :decoding => {
+      prove @session.sent.get(@session.answered) == @backlog.waiting[0].record by {
+        split_to_try(@backlog.waiting.items(), 1)
+        split_to_try(@backlog.waiting.items()[..@unanswered], 1)
+      }
+
       answer = protocol.parse_answer(line, @backlog.waiting[0].record) else fail StrayLine {}
       @last_answered = :record
       @blame.clear_first()
@@ -352,7 +377,30 @@ pub fn Decoder.receive(edit self, line: [u8]) {
   @session = proof_only(Session { ..@session, answered })
   @unanswered -= 1
   if @phase is :restoring and @replay.is_empty() { @phase = :decoding }
+  spec rest = @backlog.waiting.items()
+  prove if old @phase is :decoding {
+    @session.sent
+      == @session.replay + @backlog.tried_since(@session.before.size) + to_try(rest[..@unanswered])
+  } by {
+    split_to_try((old @backlog).waiting.items(), old @unanswered)
+    split_to_try((old @backlog).waiting.items()[..old @unanswered], 1)
+  }
+
+  prove if old @phase is :decoding {
+    every at in 0..@unanswered { not @backlog.is_event_in_stretch(at) }
+  }
+
   skipped = skip_records(edit @backlog, edit @blame, edit @finished)
+  prove if old @phase is :decoding {
+    to_try(@backlog.waiting.items()[..max(@unanswered - skipped, 0)]) == to_try(rest[..@unanswered])
+      and to_try(rest[..@unanswered]).is_prefix_of(to_try(@backlog.waiting.items()))
+  } by {
+    skipping_keeps_sent(rest, @unanswered, skipped)
+  }
+
+  prove if old @phase is :decoding {
+    every at in 0..@unanswered - skipped { not @backlog.is_event_in_stretch(at) }
+  }
 
   // Some of those may have been too far back to be passed over yet.
   @unanswered -= min(skipped, @unanswered)
@@ -479,28 +527,42 @@ fn skip_records(
   proved require blame.history.settled == backlog.history.size
   proved require blame.suspects <= backlog.waiting.size
   spec first = old backlog.history.size
-  spec records = (old backlog).waiting.items().map(each => each.record)
+  spec records = (old backlog).waiting.items()
   claim never panics
-  claim not backlog.is_event_in_stretch(0)
-  claim if not old backlog.is_event_in_stretch(0) {
+  claim not backlog.can_skip_first()
+  claim if not old backlog.can_skip_first() {
     identical(backlog, old backlog) and finished == old finished
   }
 
   claim owed(finished, backlog) == owed(old finished, old backlog)
-  claim backlog.only_untried_since(old backlog)
-  claim finished == old finished + records[..backlog.history.size - first].map(untried_entry)
+  claim backlog.only_skipped_since(old backlog)
+  claim result == backlog.history.size - first
+  claim every at in 0..result {
+    records[at].is_repeat or (old backlog).is_event_in_stretch(at)
+  }
+
+  claim every at in 0..backlog.waiting.size {
+    not backlog.is_event_in_stretch(at) or (old backlog).is_event_in_stretch(result + at)
+  }
+
+  claim finished == old finished + records[..result].map(skipped_entry)
   claim blame.history == History { ..old blame.history, settled: backlog.history.size }
   claim blame.suspects <= min(old blame.suspects, backlog.waiting.size)
 
   var count = 0
   while backlog.can_skip_first() {
-    invariant if not old backlog.is_event_in_stretch(0) {
+    invariant if not old backlog.can_skip_first() {
       identical(backlog, old backlog) and finished == old finished
     }
 
     invariant owed(finished, backlog) == owed(old finished, old backlog)
-    invariant backlog.only_untried_since(old backlog)
-    invariant finished == old finished + records[..backlog.history.size - first].map(untried_entry)
+    invariant backlog.only_skipped_since(old backlog)
+    invariant count == backlog.history.size - first
+    invariant every at in 0..count {
+      records[at].is_repeat or (old backlog).is_event_in_stretch(at)
+    }
+
+    invariant finished == old finished + records[..count].map(skipped_entry)
     invariant blame.history == History { ..old blame.history, settled: backlog.history.size }
     invariant blame.suspects <= min(old blame.suspects, backlog.waiting.size)
 
@@ -508,7 +570,7 @@ fn skip_records(
     if backlog.is_repeat(0) {
       finished.push(:unwanted(backlog.settle(:repeat)))
     } else {
-      finished.push(untried_entry(backlog.settle(:untried)))
+      finished.push(:failed(backlog.settle(:untried), untried_reason))
     }
 
     count += 1
@@ -517,11 +579,30 @@ fn skip_records(
   count
 }
 
-fn untried_entry(take record: Record) -> Entry { :failed(record, untried_reason) }
+proof fn split_to_try(waiting: [Waiting], at: Int) {
+  require 0 <= at <= waiting.size
+  claim to_try(waiting) == to_try(waiting[..at]) + to_try(waiting[at..])
+}
+
+// The requests that are still unanswered stay first in line, if only repeats are skipped among
+// them.
+proof fn skipping_keeps_sent(waiting: [Waiting], sent: Int, skipped: Int) {
+  require 0 <= sent <= waiting.size and 0 <= skipped <= waiting.size
+  require every at in 0..min(sent, skipped) { waiting[at].is_repeat }
+  claim to_try(waiting[skipped..][..max(sent - skipped, 0)]) == to_try(waiting[..sent])
+  claim to_try(waiting[..sent]).is_prefix_of(to_try(waiting[skipped..]))
+
+  split_to_try(waiting[..sent], min(sent, skipped))
+  split_to_try(waiting[skipped..], max(sent - skipped, 0))
+}
+
+spec fn skipped_entry(each: Waiting) -> Entry {
+  if each.is_repeat { :unwanted(each.record) } else { :failed(each.record, untried_reason) }
+}
 
 fn Decoder.blame_first_record(edit self, fault: Str, unanswered: Size) {
   proved require @phase is :stopped and (unanswered <= 1 or not @blame.is_first_suspect())
-  proved require 1 <= unanswered <= @backlog.waiting.size and not @backlog.is_event_in_stretch(0)
+  proved require 1 <= unanswered <= @backlog.waiting.size and not @backlog.can_skip_first()
 
   if not @blame.count_death(unanswered) { return }
   record = @backlog.settle(:fatal)
