@@ -591,9 +591,6 @@ proof fn skipping_keeps_sent(waiting: [Waiting], sent: Int, skipped: Int) {
   require every at in 0..min(sent, skipped) { waiting[at].is_repeat }
   claim to_try(waiting[skipped..][..max(sent - skipped, 0)]) == to_try(waiting[..sent])
   claim to_try(waiting[..sent]).is_prefix_of(to_try(waiting[skipped..]))
-
-  split_to_try(waiting[..sent], min(sent, skipped))
-  split_to_try(waiting[skipped..], max(sent - skipped, 0))
 }
 
 spec fn skipped_entry(each: Waiting) -> Entry {
