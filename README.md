@@ -47,6 +47,7 @@ These options work alone or together.
 |-|-|
 | `--from TIME`, `--to TIME` | Records in this window, with both ends. TIME is seconds, with up to six decimals |
 | `--only radio,control` | Records from these sources. Only they need a command, and no other's is started |
+| `--no-repeats` | All but the definitions that only repeat themselves |
 
     python3 demo/make_trace.py | tmp/main --only radio --radio "$decoder" --from 1.003
 
@@ -59,6 +60,12 @@ traceweave: left out 8 records and 1 skipped range
 Clocks differ and restart, so each record is judged by its own time, and the whole trace is read.
 - A listed source's `define` or `undefine` outside the window is still tried and takes effect, but is
   only printed if it fails. Any other record that isn't chosen is left out, and isn't sent.
+- A *repeat* is a `define` whose payload is, byte for byte, that of the last one with its source and
+  id, whatever their times and any damage between them. In A, B, A nothing is a repeat. With
+  `--no-repeats` it's left out and isn't sent, inside the window or not, even if the earlier one had no
+  line or was answered with `error`. That one stands for it, and keeps its offset and place in a replay.
+- **A `define` is only a repeat while the earlier one is in force.** After an `undefine`, or if the
+  earlier one was marked for killing its decoder, it's tried as usual, since later events need it.
 - A skipped range is left out if the records on its two sides, of any source, are both earlier than
   `--from` or both later than `--to`. The trace's start counts as 0, and its end as later than any time.
 - Damage that's left out may have cost a definition. So if there's any just before a line, one
@@ -153,6 +160,9 @@ These hold for every trace and whatever the decoders do, in calls that return.
 - **An event that isn't chosen never reaches a decoder.** Each chosen record goes to its source's
   queue, and so does each `define` and `undefine` of a listed source. So the definitions in force are
   those of the whole trace, also in a replay.
+- **With `--no-repeats`, a source's queue leaves out just the repeats,** and without it, nothing. None
+  is sent or has a line, and each is counted once. A `define` that differs from the last one is never
+  among them. Each id has the payload that it would have if they had all been sent and answered.
 - **No text follows damage without a marker in between.** A `LEFT OUT` marker comes just where the
   rule above says, with the size and the counts of what was left out since the line before it.
 - **A record's text is its own.** Answers are matched to requests in order. Text only comes from a
@@ -160,8 +170,8 @@ These hold for every trace and whatever the decoders do, in calls that return.
   line, nothing more from that process is used.
 - **A new process gets the whole replay first.** That's exactly the definitions in force where it
   resumes, once each and in the trace's order. It gets no record until it has answered them all, and
-  then gets those from that point on, with none left out but the events in a stretch, as the lines
-  shown above.
+  then gets those from that point on, with none left out but repeats and the events in a stretch, as
+  the lines shown above.
 - **A record is marked as fatal at its second death, and not before.** Both count only if the process
   had been sent it and its answer was due next, and at one of them no other record was unanswered.
   Otherwise, only its own `error` answer, three failed starts in a row or a stretch can mark a record.
@@ -185,16 +195,17 @@ the lines and deaths that are reported from it.
   count of its text that's held is proved.
 - Which of the definitions that were sent is blamed for a failed replay, that full speed resumes
   after a fatal record, and that the lines don't depend on when a decoder flushes.
-- How a line is formatted, the reason that a marker gives, reading the options, writing the final
-  count and the exit codes.
+- How a line is formatted, the reason that a marker gives, reading the options and passing them on,
+  writing the final count and the exit codes.
 
 That a process is only started when one is needed, and only writes or dies while it's running, is
 checked at run time.
 
 The tests in src/ use generated traces and crashes, and run the whole program on a simulated machine
 that kills and stalls decoders. The scripts in test/ use real processes and signals, and compare
-300,000 records, with damage and dying decoders, against a model in Python, both whole and in parts.
-Both kinds of test have decoders that write each answer at once, and ones that hold their answers.
+300,000 records, with damage and dying decoders, against a model in Python: whole, in parts and
+without their repeats. Both kinds of test have decoders that write each answer at once, and ones that
+hold their answers.
 
 ## Speed and memory
 With trivial decoders in C, 6 million records (240 MB) took about 3 seconds and under 15 MB of
@@ -202,6 +213,10 @@ memory. Reading pauses 1 MiB ahead of the output, so memory doesn't grow with th
 does hold the definitions in force, which take about six times their size during a replay.
 
 Choosing one second of 6 million records took about 0.7 seconds, and also under 15 MB.
+
+A ten-minute trace of 1.5 million records gave its 1,500 definitions again every second. With decoders
+that take 0.1 ms a record, choosing one second took 30 seconds, or 0.3 with `--no-repeats`. That option
+holds a second copy of the listed sources' definitions.
 
 **Each decoder is made to wait once 8 MiB of its text is held** for earlier lines. The wait doesn't
 count toward its timeout, and changes no line. With the answers that were on their way, that comes to
