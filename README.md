@@ -145,46 +145,52 @@ line is killed, along with every process that it started, and restarted.
 stretch, so **each fatal definition still costs its own deaths.**
 
 ## What's proved
-These hold for every trace and whatever the decoders do, in calls that return.
+These hold for every trace and whatever the decoders do. They don't say that a run ends.
 - **Every byte is accounted for.** Each byte that's read is scanned. The records and skipped ranges
   that are found follow each other with no gap or overlap, up to the last byte, however they arrive.
 - **Only damage is skipped.** Each accepted record has the layout and the checksums above, and its
   source, kind, id, time and payload are those in the trace. No such record starts inside a skipped
   range, except one that passes only by taking the header of the intact record after it for its
-  payload. Some damage passes the checksums all the same, as listed above.
-- **The scanner doesn't hold a record back** once the bytes that have arrived show that it's next.
-- **Each record and skipped range gets one entry, in the trace's order.** A record only goes to the
-  queue of its own source, and none is lost, repeated or made up on the way to the output. Each entry's
-  line is printed, or else it's counted once as left out, by the rules above. The run only finishes
-  when all have been, unless writing fails.
-- **An event that isn't chosen never reaches a decoder.** Each chosen record goes to its source's
-  queue, and so does each `define` and `undefine` of a listed source. So the definitions in force are
-  those of the whole trace, also in a replay.
-- **With `--no-repeats`, a source's queue leaves out just the repeats,** and without it, nothing. None
-  is sent or has a line, and each is counted once. A `define` that differs from the last one is never
-  among them. Each id has the payload that it would have if they had all been sent and answered.
-- **No text follows damage without a marker in between.** A `LEFT OUT` marker comes just where the
-  rule above says, with the size and the counts of what was left out since the line before it.
-- **A record's text is its own.** Answers are matched to requests in order. Text only comes from a
-  line that has that record's offset, and the answer that's due is never refused. After a stray
-  line, nothing more from that process is used.
+  payload.
+- **A record is found as soon as** the bytes that have arrived show that it's next.
+- **Each record and skipped range has one line, in the trace's order,** or else is counted once as
+  left out, by the rules above. None is lost, repeated or made up. The run only finishes when all have
+  been printed or counted, unless writing fails.
+- **An event that isn't chosen never reaches a decoder.** Each chosen record is queued for its own
+  source's decoder, and so is each `define` and `undefine` of a listed source. So the definitions in
+  force are those of the whole trace, also in a replay.
+- **`--no-repeats` leaves out all the repeats, and nothing else.** None is sent or has a line, and each
+  is counted once. Each id has the payload that it would have if they had all been sent and answered.
+  A `define` that differs from the last one is never taken for a repeat, and without the option,
+  nothing is.
+- **No text follows a skipped range without a marker in between.** A `LEFT OUT` marker comes just where
+  the rule above says, with the size and the counts of what was left out since the line before it.
+- **A record's text is its own.** Answers are matched to requests in order, and text only comes from a
+  line that has that record's offset. The answer that's due is accepted, if it's in time and not too
+  long. After a stray line, nothing more from that process is used.
 - **A new process gets the whole replay first.** That's exactly the definitions in force where it
-  resumes, once each and in the trace's order. It gets no record until it has answered them all, and
-  then gets those from that point on, with none left out but repeats and the events in a stretch, as
-  the lines shown above.
-- **A record is marked as fatal at its second death, and not before.** Both count only if the process
-  had been sent it and its answer was due next, and at one of them no other record was unanswered.
-  Otherwise, only its own `error` answer, three failed starts in a row or a stretch can mark a record.
-- **A process that was sent no record is a failed start.** If a source is left given up on because of
-  a definition, the last process had been sent that one.
+  resumes, once each and in the trace's order. Only when it has answered them all does it get the
+  records from that point on, with none left out but repeats and the events in a stretch. Each request
+  has the form shown above.
+- **A record is marked as fatal at its second death, and not before.** A death only counts against a
+  record if the process had been sent it and its answer was due next. At one of the two, no other record
+  was unanswered. Otherwise, only its own `error` answer, three failed starts in a row or a stretch can
+  mark a record.
+- **A process that dies having been sent no more than its replay is a failed start.** If a source is
+  left given up on because of a definition, the last process had been sent that one.
 - **A source's fatal records cost at most three times their number in deaths.** That counts the
   deaths at which one of them was unanswered, and not failed starts.
-- **Just the events in a stretch go untried,** by the rule above, and none is sent once its stretch
-  has begun. So with no event answered, it takes at least 16 events for 9 to be fatal, 32 for 10, and
-  so on. And no more go untried after a burst than there were from its first fatal event to its last.
+- **Failed starts aside, just the events in a stretch go untried,** by the rule above, and none is sent
+  once its stretch has begun. So with no event answered, it takes at least 16 events for 9 to be fatal,
+  32 for 10, and so on. After a burst of fatal events, no more go untried than there were events from
+  its first fatal one to its last.
 
-The proofs stop at the processes. They're about the lines that are made for a source's decoder, and
-the lines and deaths that are reported from it.
+Two gaps run through these:
+- **They only cover damage that the checksums show.** The kinds listed above pass them, and nothing
+  shows that whole records have been lost.
+- **They stop at the processes.** They cover the lines that are made for a decoder, and the lines and
+  deaths that are reported from it. A kill for taking too long is a death like any other, so it isn't
+  proved that the record or definition in a marker was really at fault.
 
 ## What's only tested
 - Running the right command for each source, carrying bytes to and from it, cutting its output into
