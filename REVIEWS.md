@@ -64,3 +64,79 @@ These follow README.md or NOTES.md, or can't be helped in this format, but could
   one, and the exit code is 0. README.md's list of damage that passes the checksums doesn't have this.
 - **A record inside a damaged one's payload takes effect.** An old radio `define`, quoted in a control
   event that lost its last byte, replaced the real one. The `SKIPPED` markers were the only warning.
+
+## 2027-01-07, a second review, of commit ab74c8a
+
+The code is the same as above. I looked where that review didn't, and didn't try its bugs again.
+
+### What I tried
+- 250 random traces against a model of my own, with answers of 700 KB piling up behind a stalled
+  decoder. Meanwhile decoders crashed, hung, died in mid-line, or wrote stray or overlong lines, with
+  `--from` and with or without `--no-repeats`. Order, text, which records were marked, counts and exit
+  codes all matched.
+- A trace from a socket that's reset, /proc, `<(…)`, a standard input that was partly read, and a file
+  overwritten in place. Names that aren't UTF-8, and options given twice.
+- Ignored and blocked signals, an empty environment, limits on open files and file size, and decoders
+  that share a terminal or are shell pipelines.
+- 6,000 deaths in one run (7 seconds), a replay of 260 MB (2 seconds), and several decoders that are
+  given up on at different times.
+
+### Bugs, worst first
+**1. A trace that's overwritten during a run gives wrong text, at times with no warning.**
+- Input: a.bin has a radio `define` of id 1 with the payload `old.....`, and 100,000 events of that id
+  with `one.....`. b.bin is alike, with `new.....` and `two.....`. Decode a.bin into a reader that
+  pauses, as a pager does, with a decoder that prints each event's definition and payload. Run
+  `cp b.bin a.bin` during the pause, and then read on.
+- Right answer: a.bin's text as it was, or a message and exit code 2, since that trace couldn't be read
+  to its end. In neither trace does `old.....` define an event `two.....`.
+- What it did: it printed 35,455 events as `old..... one.....`, and 64,545 as `old..... two.....`, with
+  no marker and exit code 0, in three runs of three. With payloads of 3 bytes the join fell inside a
+  record, so there was one `SKIPPED` marker, and the text after it was just as wrong.
+
+**2. Decoders that never get ready can stall a run again for each MiB of the trace.**
+- Input: 18 MB of events, each with a payload of 76 bytes. There are 15,000 of radio, then 7,500 pairs
+  of radio and scheduler, and then 50,000 triples of all three. Use the default timeout, and give every
+  source this decoder, which forgets to flush:
+
+      import sys
+      input(); print("ready")
+      for line in sys.stdin: print(line.split()[0], "ok fine")
+
+- Right answer: every record is marked after a round or two of three timeouts for each source, however
+  long the trace is. Rule 6 says that a decoder that hangs can't stop the run. The same records with the
+  triples first took 30 seconds and 9 timeouts.
+- What it did: it took 8 minutes and 48 timeouts, as the sources took turns to be tried again. At that
+  rate, README.md's 240 MB would take nearly two hours. With `--timeout 30s`, two such sources are
+  enough: 9.5 MB took 811 seconds, against 90 when both began together.
+
+**3. Under `stty tostop`, one debug print costs a sound decoder all of its text.** That setting is off
+by default.
+- Input: on a terminal, run `stty tostop`. Then decode the demo's trace in the foreground, with
+  `--only radio --radio 'echo debug >&2; python3 demo/decoder.py' --to 0.001`.
+- Right answer: `debug`, the definition's line and exit code 0, as it gives after `stty -tostop`.
+  README.md says that debug prints belong on standard error, and the same command works by itself there.
+- What it did: it printed `FAILED: the decoder couldn't be started: it tried to use the terminal`, and
+  exited with 1. It also advised "use group: :inherit", which a user can't do.
+
+### For the owner to decide
+These follow README.md or NOTES.md, or aren't ruled out by them, but could hurt. I saw each.
+- **Stretches can swallow every good event of a regular trace.** With 8 fatal events and 8 good ones,
+  50 times over, none of the 400 good ones was decoded. With 7 and 8, all were. Rule 10 counts it all as
+  one burst.
+- **A decoder that's missing for 50 ms loses a whole file.** The three starts come with no pause, and
+  all 300,000 events were marked long before the next try was due.
+- **A fatal definition that arrives while its decoder can't be started blocks the source.** The decoder
+  came back, but all 1,000 later events of another id were marked `couldn't be restored`. Without the
+  outage, only that definition was marked.
+- **Text that ends in a newline is costly,** as when a decoder echoes the format `cell %d\n`. One such
+  `define` cost all 1,000 later events of another id their text. In events it costs a restart each, with
+  no limit: 500 took 14 seconds, against 0.04.
+- **One passing crash is slow if a round trip is.** With 10 ms for each, as for a decoder on another
+  machine, one crash took 40,001 records from 0.2 seconds to 84. README.md gives 0.1 to 0.5 seconds.
+- **A crash at the end of a pipeline is taken for a hang.** With `tee requests.log | decoder`, three
+  fatal events took 60 seconds, against 0.01, and their markers said `gave no answer in 10s`.
+- **A decoder's command doesn't get the caller's other open files.** So `--radio 'decoder 2>&3' 3>log`
+  and a script given as `<(…)` both failed to start. README.md doesn't say so.
+- **An intact record that quotes a header can turn into the record that it quotes.** An event held the
+  first 16 bytes of an `undefine`, and 8 zero bytes followed it. The event was skipped, and an `undefine`
+  that was never written took effect. NOTES.md has this rule, but rule 2 doesn't except it.
