@@ -1,6 +1,6 @@
 // These tests run the real main on a simulated machine, with the decoder in fake_decoder.tests.
 import exec { Script }
-import server/scenarios { CommandResult, run_command, start_command, wait, write_file }
+import server/scenarios { CommandResult, main_host, run_command, start_command, wait, write_file }
 import ./fake_decoder
 import ./records { Kind, Record, Source }
 import ./samples
@@ -566,5 +566,41 @@ test "--no-repeats changes no line, and only takes away those of good definition
     )
     left_out = changes.size + changes.count(change => change.3) - part.size
     expect result.stderr.ends_with("left out {left_out.with_noun("record")} and 0 skipped ranges\n")
+  })
+}
+
+// Makes a change to the trace's file while reading has paused for the first record's answer.
+fn run_with_change(trace: [u8], change: nonblocking fn(edit List<u8>)) -> CommandResult {
+  write_file("trace", trace)
+  process = start_command("--only radio --radio slow trace")
+  wait(0.5s)
+  main_host().edit_disk(disk => change(edit disk.files["trace"]))
+  exit_code = process.wait_for_exit(1m) else panic("the run ends")
+  CommandResult { exit_code, stdout: process.stdout(), stderr: process.stderr() }
+}
+
+// How far a byte is before the end of those that have been read.
+type Recent = Int where 1 <= it <= 4096
+
+test "a change to any of the last 4 KiB that were read ends the trace there" (
+  drawn: Recent,
+  is_cut: Bool,
+) with scenarios {
+  // The first record and the one that reading has paused in are the only ones with lines.
+  filler = record(:control, :event, 1, "x".repeat(50_000))
+  trace = record(:radio, :define, 1) + filler.repeat(26)
+  with_tool(() => {
+    emptied = run_with_change(trace, (edit file) => file.clear())
+    [_, marker] = brief(emptied.stdout) else panic("there are two lines")
+    range = marker.words().list()[1]
+    read_so_far = range.split('+').list().sum(number => number.to_int() else panic("a number"))
+
+    at = read_so_far - each(1, drawn, 4096)
+    result = run_with_change(trace, (edit file) => {
+      if is_cut { file.truncate(at) } else { file[at] ^= 1 }
+    })
+
+    stderr = "traceweave: \"trace\": it changed while it was being read\n"
+    expect result == CommandResult { exit_code: 2, stdout: emptied.stdout, stderr }
   })
 }
