@@ -45,6 +45,7 @@
     id is a repeat. It has no line, never reaches a decoder, and is counted exactly once.
 17. A `define` that differs from the last one, by as little as one byte, is never taken for a repeat.
     Without `--no-repeats`, nothing is.
+18. Once a file is seen to have changed, none of its new bytes is decoded, and the exit code is 2.
 
 ## Other rules that a user would notice
 - A decoder is only started when it has a record to try, so a wrong command goes unnoticed until then.

@@ -40,6 +40,16 @@ between two flushes.
 | 2 | An option is wrong, or the trace couldn't be read to its end |
 | 3 | The output couldn't be written, or its reader went away |
 
+**If the trace's file changes during a run,** reading fails. Newly read bytes are only used if the last
+4 KiB read before them (or all, if fewer) are still as they were. If they aren't, or the file shrinks
+before its end is read, the earlier bytes get their lines, standard error says that it `changed while
+it was being read`, and the exit code is 2. This covers a file on standard input. Appending, renaming
+and deleting are harmless.
+
+**Not every change shows.** One that leaves those 4 KiB as they were goes unnoticed, as when the old
+and new traces agree there, so new events can still be decoded with old definitions. Nor is a file
+checked if it comes through a pipe, or once its last byte has been read.
+
 ## Decoding part of a trace
 These options work alone or together.
 
@@ -146,8 +156,11 @@ stretch, so **each fatal definition still costs its own deaths.**
 
 ## What's proved
 These hold for every trace and whatever the decoders do. They don't say that a run ends.
-- **Every byte is accounted for.** Each byte that's read is scanned. The records and skipped ranges
-  that are found follow each other with no gap or overlap, up to the last byte, however they arrive.
+- **Every byte is accounted for.** Each byte that's read is scanned, unless its file is seen to have
+  changed. The records and skipped ranges that are found follow each other with no gap or overlap, up
+  to the last byte, however they arrive.
+- **A file's new bytes are only used if the 4 KiB before them read back the same.** If they don't,
+  the trace ends there.
 - **Only damage is skipped.** Each accepted record has the layout and the checksums above, and its
   source, kind, id, time and payload are those in the trace. No such record starts inside a skipped
   range, except one that passes only by taking the header of the intact record after it for its
@@ -195,6 +208,8 @@ Two gaps run through these:
 ## What's only tested
 - Running the right command for each source, carrying bytes to and from it, cutting its output into
   lines, timeouts, killing it, and trying it again a minute later.
+- Telling a file from a pipe, finding where standard input starts in its file, and noticing that a
+  file has shrunk.
 - That the run makes progress, so that a live trace's lines come promptly and every run ends, and
   that reading pauses for a slow decoder.
 - That a decoder that's ahead is made to wait, with no timeout and no change to the lines. Only the

@@ -6,6 +6,7 @@
 import cli
 import io
 import system
+import ./input { Input }
 import ./pipeline
 import ./pool { Commands, Pool }
 import ./selection { Selection, Sources, Time }
@@ -51,14 +52,19 @@ fn main() -> u8 {
     return refuse("--{source.name} is needed")
   }
 
-  input = io.reader_or_stdin(trace?.path()) catch e { return io.report(2, "traceweave: {e}") }
+  input = Input.open(trace?.path()) catch e { return io.report(2, "traceweave: {e}") }
   summary = pipeline.run(input, Pool.new(commands, timeout, no_repeats), wanted) catch e {
     // A reader such as `head` has seen enough, which isn't worth a message.
     if e.reason is :closed { return 3 }
     return io.report(3, "traceweave: output was lost: {e}")
   }
 
-  if summary.read_error is some(e) { return io.report(2, "traceweave: {e}") }
+  if summary.read_error is some(e) {
+    if e.reason is not :changed { return io.report(2, "traceweave: {e}") }
+    name = system.unquoted_line(e.path)
+    return io.report(2, "traceweave: \"{name}\": it changed while it was being read")
+  }
+
   if from is not none or to is not none or only is not none or no_repeats {
     Log.line("traceweave: left out {system.unquoted_line(summary.left_out.text())}")
   }

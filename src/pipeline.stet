@@ -2,6 +2,7 @@
 import io
 import tasks
 import ./entries { Entry }
+import ./input { Input }
 import ./listing { Listing, Tally }
 import ./pool { Pool }
 import ./records { Source }
@@ -50,7 +51,7 @@ spec fn pieces_of(entries: [Entry]) -> [Piece] { entries.map(entry => entry.piec
 
 // Writes the chosen parts of the trace as text. It only fails if that can't be written.
 pub fn run(
-  take input: io.Reader,
+  take input: Input,
   take pool: Pool,
   take wanted: Selection,
   text_limit: TextLimit = max_text_held,
@@ -90,14 +91,21 @@ fn Pipeline.is_finished(self) -> Bool {
 }
 
 // Waits for a decoder, or for more of the trace if there's room for it.
-fn Pipeline.wait(edit self, edit input: io.Reader) {
+fn Pipeline.wait(edit self, edit input: Input) {
   // The scanner gets just the bytes that were read, and is only told of an end that's real.
-  claim io.Reader.next.calls.size <= 1 and Scanner.add.calls.size <= 1
-  claim before Scanner.add(_, bytes) { last io.Reader.next returned some(chunk) and chunk == bytes }
-  claim after io.Reader.next(_) returned some(_) { Scanner.add called }
+  claim Input.next.calls.size <= 1 and Scanner.add.calls.size <= 1
+  claim before Scanner.add(_, bytes) { last Input.next returned some(chunk) and chunk == bytes }
+  claim after Input.next(_) returned some(_) { Scanner.add called }
   claim before Scanner.end(_) {
-    io.Reader.next returned none or any io.Reader.next(_) failed e { e.reason is not :canceled }
+    Input.next returned none or any Input.next(_) failed e { e.reason is not :canceled }
   }
+
+  // A read that fails, as it does once the file has changed, is the last, and isn't forgotten.
+  claim if any Input.next(_) failed e { e.reason is not :canceled } {
+    @scanner.has_ended and @read_error is not none
+  }
+
+  claim if old @scanner.has_ended { Input.next never called and @read_error == old @read_error }
 
   if @scanner.has_ended or @scanner.position - @weave.position >= read_ahead_bytes {
     @pool.wait()

@@ -13,7 +13,7 @@ fn limited_main() -> u8 {
     10s,
   )
   text_limit = limit.to_int() else panic("a number")
-  summary = run(io.stdin(), decoders, Selection {}, text_limit) catch _ { return 3 }
+  summary = run(Input.open(none), decoders, Selection {}, text_limit) catch _ { return 3 }
   if summary.has_markers { 1 } else { 0 }
 }
 
