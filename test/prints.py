@@ -1,6 +1,8 @@
 #!/usr/bin/env python3
 """Runs decoders that print on standard error, with readers that are slow."""
+import itertools
 import os
+import random
 import shlex
 import subprocess
 import sys
@@ -32,7 +34,7 @@ def count(records):
 def together(function, cases):
     """These tests mostly sleep."""
     with ThreadPoolExecutor(len(cases)) as threads:
-        list(threads.map(function, cases))
+        return list(threads.map(function, cases))
 
 
 def test_both_outputs_through_a_pager():
@@ -114,6 +116,61 @@ def test_a_decoder_that_only_prints_is_timed_out():
   66+32               3.014693 radio     event 1    power from 1
 """, output
     assert errors.count(b"gave no answer in 1s") == 2 and program.returncode == 1
+
+
+# Prints 3 MB at the moment that its argument names. The first process dies at its first event.
+TALKER = """
+import os, sys
+def talk(moment):
+    if moment == sys.argv[1] and not os.path.exists("talked"):
+        open("talked", "w").close()
+        for number in range(3000):
+            os.write(2, b"%998d\\xff\\n" % number)
+
+input(); talk("start"); print("ready", flush=True)
+for line in sys.stdin:
+    offset, kind, _, _ = line.split()
+    if os.path.exists("died"):
+        talk("replay" if kind == "define" else "event")
+    elif kind == "event":
+        open("died", "w").close()
+        talk("crash")
+        os._exit(9)
+    print(offset, "ok fine", flush=True)
+talk("end")
+"""
+
+
+def test_no_reader_changes_what_is_written_whenever_the_prints_come():
+    trace = [record("radio", "define", 1)] + [record("radio", "event", 1)] * 3000
+    prints = [b"%998d\xff" % number for number in range(3000)]
+    death = [b"traceweave: the radio decoder exited with code 9"]
+
+    def check(case):
+        moment, stderr = case
+        rng = random.Random(str(case))
+        program = start(trace, python(TALKER, moment), "--timeout 2s", stderr)
+
+        def read_slowly(stream):
+            taken = b""
+            for _ in range(3):
+                time.sleep(rng.uniform(2.5, 3))
+                goal = len(taken) + rng.choice([1, 200_000, 900_000])
+                while len(taken) < goal and (more := stream.read(4096)):
+                    taken += more
+            return taken + stream.read()
+
+        streams = [stream for stream in [program.stdout, program.stderr] if stream]
+        lines = b"".join(together(read_slowly, streams)).splitlines()
+        assert program.wait() == 0, case
+        entries = [line.split()[0] for line in lines if line.endswith(b" fine")]
+        assert entries == [b"%d+24" % (24 * at) for at in range(len(trace))], case
+        *others, last = [line for line in lines if not line.endswith(b" fine")]
+        assert others == (prints + death if moment in ["start", "crash"] else death + prints), case
+        assert last.decode() + "\n" == count(0)
+
+    moments = ["start", "crash", "replay", "event", "end"]
+    together(check, list(itertools.product(moments, [PIPE, STDOUT])))
 
 
 together(lambda test: test(), [test for name, test in globals().items() if name.startswith("test_")])
