@@ -46,6 +46,7 @@
 17. A `define` that differs from the last one, by as little as one byte, is never taken for a repeat.
     Without `--no-repeats`, nothing is.
 18. Once a file is seen to have changed, none of its new bytes is decoded, and the exit code is 2.
+19. How slowly I read either output never costs a sound decoder its text.
 
 ## Other rules that a user would notice
 - A decoder is only started when it has a record to try, so a wrong command goes unnoticed until then.
@@ -77,6 +78,9 @@
 - On a live trace, a record that lost part of its payload holds up the output until as many bytes
   have arrived as its header promised.
 - Time that's spent waiting for the output's reader doesn't count toward a decoder's timeout.
+- A decoder's prints are passed on byte for byte, so one with no newline runs into what's written next.
+  If standard error can't be written, they're dropped, and the run goes on.
+- The whole run waits while a death's report does, for the reader of standard error.
 - A decoder that hangs or writes a stray line while it's made to wait is only dealt with once the wait
   is over. One that exits is reported at once, but isn't restarted until then.
 - In a decoder's text, a tab becomes a space, and other control characters and invalid UTF-8 become
@@ -85,4 +89,5 @@
   hasn't finished the trace, so it writes no count of what was left out.
 - A file that grows is read up to the size that it had at the start. To follow one, pipe it from
   `tail -c +1 -f`.
-- A signal ends the run at once, along with the decoders. Entries that weren't printed yet are lost.
+- A signal ends the run at once, along with the decoders. Entries and decoders' prints that weren't
+  written yet are lost.

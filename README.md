@@ -123,6 +123,11 @@ its output before it waits for more input. demo/decoder.py is a whole one.
 PAYLOAD is in hex, or is `-` if it's empty. TEXT may be left out, and a line may have up to 1 MiB
 with its newline. Debug prints belong on standard error, and TEXT mustn't have a newline in it.
 
+A decoder's standard error is a pipe, and its prints are passed on as they come, in order and ahead of
+any report of its end. If 256 KiB of them are waiting for a slow reader, it's held until they've all
+been taken, and that time doesn't count toward its timeout. Printing is no answer, so one that only
+prints is still timed out, though that takes as much longer as the reader slows it down.
+
 A restarted decoder gets its definitions as ordinary `define` lines, in the trace's order. It gets no
 earlier events, and no definitions that were replaced or withdrawn. So keep no other state, and look
 up one definition from another only when decoding an event. A `define` replaces the old definition
@@ -208,6 +213,7 @@ Two gaps run through these:
 ## What's only tested
 - Running the right command for each source, carrying bytes to and from it, cutting its output into
   lines, timeouts, killing it, and trying it again a minute later.
+- Passing on a decoder's prints, and that a slow reader of them costs it no timeout.
 - Telling a file from a pipe, finding where standard input starts in its file, and noticing that a
   file has shrunk.
 - That the run makes progress, so that a live trace's lines come promptly and every run ends, and

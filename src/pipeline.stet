@@ -71,7 +71,11 @@ pub fn run(
     pipeline.route()
     pipeline.pool.count_silence_since(began)
 
-    pipeline.write_entries()
+    pipeline.write_entries() catch e {
+      pipeline.pool.abandon()
+      fail e
+    }
+
     pipeline.pause_decoders_ahead(text_limit)
   }
 
@@ -191,7 +195,7 @@ fn Pipeline.write_entries(edit self) {
     text.add(@listing.add(entry))
   }
 
-  if not text.is_empty() { io.write_stdout(text) }
+  if not text.is_empty() { @pool.during(() => io.write_stdout(text)) }
 }
 
 // The decoder that the output is waiting for is never paused, since its entries come in order, and

@@ -6,6 +6,7 @@ import system
 import tasks
 import ./decoder { Decoder }
 import ./entries { Entry }
+import ./prints { Prints }
 import ./protocol
 import ./records { Record, Source }
 import ./scanner { Piece }
@@ -31,8 +32,9 @@ type Process {
   fault: Text? = none,
   // How long it has had for the answer that it owes. Time spent on this program's own output
   // doesn't count, because while that's blocked, as under a pager, no decoder can go on. Nor does
-  // time while its lane is paused.
+  // time while its lane is paused, or its prints are held.
   silence: Duration = 0s,
+  owes_exit: Bool = false,  // Its input has been closed.
 }
 
 type Lane {
@@ -47,6 +49,7 @@ pub type Pool {
   timeout: Duration,
   lanes: List<Lane>,  // One for each source, in their order.
   children: Children<Source>,
+  prints: Prints,
 }
   claim @lanes.size == 3
   // A decoder only ever has records from its own source.
@@ -76,6 +79,7 @@ pub fn Pool.new(take commands: Commands, timeout: Duration, no_repeats: Bool = f
     timeout,
     lanes: Source.all.map(_ => Lane { decoder: Decoder.new(no_repeats) }),
     children: Children<Source>.new(system.no_limit),
+    prints: Prints.new(),
   }
 }
 
@@ -123,7 +127,8 @@ pub fn Pool.send(edit self) {
     if lane.is_paused { continue }
     if lane.decoder.needs_process() {
       command = @commands.of(source) else panic("a source with records has a command")
-      if not @children.add(source, start(command)) { panic("its last process ended") }
+      started = start(command, source, edit @prints)
+      if not @children.add(source, started) { panic("its last process ended") }
       lane.process = Process {}
       lane.decoder.process_started()
     }
@@ -137,38 +142,49 @@ pub fn Pool.send(edit self) {
   }
 }
 
-fn start(command: Str) -> exec.StartResult {
+fn start(command: Str, source: Source, edit prints: Prints) -> exec.StartResult {
+  stderr = prints.open(source) catch cause { return :failed(cause) }
+
   // In a tree, whatever the shell starts ends with it, even if this program is killed.
-  options = exec.Start { input: :pipe, output: :pipe, error: :inherit, group: :tree(0s) }
+  options = exec.Start { input: :pipe, output: :pipe, error: :conn(stderr.id()), group: :tree(0s) }
   exec.start(exec.any_program("/bin/sh", ["-c", command]), options)
 }
 
-// Waits until some process has written, ended or run out of time. It loses nothing if it's
-// canceled.
+// Waits until some process has written, printed, ended or run out of time, or standard error has
+// room again. It loses nothing if it's canceled.
 pub fn Pool.wait(edit self) {
-  longest_silence = @lanes.filter_map(lane => lane.silence()).max()
+  @prints.write()
+  longest_silence = Source.all.filter_map(source => @silence(source)).max()
   time_left = if longest_silence is some(silence) { max(@timeout - silence, 0s) } else { forever }
   began = Clock.monotonic()
-  tasks.limit_waits(time_left, () => @children.wait())
+  tasks.limit_waits(
+    time_left,
+    () => tasks.cancel_when(() => @children.wait(), () => @prints.wait()),
+  )
+  @prints.read()
   @count_silence_since(began)
 }
+
+// Runs `write_output`, and sees to the processes' prints meanwhile.
+pub fn Pool.during<E>(edit self, write_output: fn() fails E) { @prints.during(write_output) }
 
 // Counts this time against each process that owes an answer. `wait` has to come before the next
 // `receive`, so that an answer that was written meanwhile isn't taken for a timeout.
 pub fn Pool.count_silence_since(edit self, began: MonotonicTime) {
   elapsed = Clock.monotonic() - began
-  for edit lane in @lanes {
-    if lane.silence() is not none and edit lane.process is some(process) {
+  for source in Source.all {
+    if @silence(source) is not none and edit @lanes[Int(source)].process is some(process) {
       process.silence += elapsed
     }
   }
 }
 
-// Returns none unless the process is being waited on for an answer.
-fn Lane.silence(self) -> Duration? {
-  if @is_paused { return none }
-  process = try @process
-  if @decoder.owes_answer() and process.fault is none { process.silence } else { none }
+// Returns none unless the process is being waited on for an answer, or to exit.
+fn Pool.silence(self, source: Source) -> Duration? {
+  lane = @lanes[Int(source)]
+  process = try lane.process
+  if lane.is_paused or @prints.is_held(source) or process.fault is not none { return none }
+  if lane.decoder.owes_answer() or process.owes_exit { process.silence } else { none }
 }
 
 // Handles what `wait` found.
@@ -177,15 +193,23 @@ pub fn Pool.receive(edit self) {
     match take event {
       :output(source, bytes) => if @lanes[Int(source)].receive(bytes) { @children.stop(source) }
       :exited(source, result) => @handle_exit(source, result.status)
-      :error(_, _) | :writable(_) => panic("errors aren't piped, and the queue is never full")
+      :error(_, _) | :writable(_) => panic("Prints has the errors, and the queue is never full")
     }
   }
 
+  @stop_the_overdue()
+}
+
+fn Pool.stop_the_overdue(edit self) {
   for source in Source.all {
-    edit lane = @lanes[Int(source)]
-    if lane.silence() is some(silence) and silence >= @timeout {
-      edit process = lane.process else panic("only a running process is waited on")
-      process.fault = "gave no answer in {@timeout}"
+    if @silence(source) is some(silence) and silence >= @timeout {
+      edit process = @lanes[Int(source)].process else panic("only a running process is waited on")
+      process.fault = if process.owes_exit {
+        "didn't exit when its input ended"
+      } else {
+        "gave no answer in {@timeout}"
+      }
+
       @children.stop(source)
     }
   }
@@ -226,6 +250,7 @@ fn Pool.handle_exit(edit self, source: Source, status: exec.ExitStatus) {
   edit lane = @lanes[Int(source)]
   process = lane.process.take() else panic("only a running process exits")
   fault = process.fault else describe(status)
+  @prints.close(source)
   report(source, fault)
   lane.last_exit = Clock.monotonic()
   lane.decoder.process_failed(fault)
@@ -235,17 +260,27 @@ fn Pool.handle_exit(edit self, source: Source, status: exec.ExitStatus) {
 pub fn Pool.finish(take self) {
   for source in Source.all {
     @children.close(source)
-    @children.set_time_limit(source, @timeout)
+    if edit @lanes[Int(source)].process is some(process) { process.owes_exit = true }
   }
 
   while not @children.is_empty() {
-    @children.wait()
+    @wait()
     while @children.next() is some(event) {
       :exited(source, result) = event else continue
+      process = @lanes[Int(source)].process.take() else panic("only a running process exits")
+      @prints.close(source)
       if result.status is :exited(0) { continue }
-      report(source, @lanes[Int(source)].process?.fault else describe(result.status))
+      report(source, process.fault else describe(result.status))
     }
+
+    @stop_the_overdue()
   }
+}
+
+// Kills the processes when the run can't go on, and passes on what they had printed.
+pub fn Pool.abandon(edit self) {
+  @children.stop_all()
+  for source in Source.all { @prints.close(source) }
 }
 
 fn report(source: Source, fault: Str) {
@@ -259,7 +294,6 @@ fn describe(status: exec.ExitStatus) -> Text {
     :not_runnable => "needs /bin/sh, which can't be run"
     :failed(cause) => "got no process: {cause}"
     :needs_terminal => "tried to use the terminal"
-    :timed_out => "didn't exit when its input ended"
-    :canceled | :too_large => "was stopped"
+    :timed_out | :canceled | :too_large => "was stopped"
   }
 }

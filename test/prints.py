@@ -3,6 +3,7 @@
 import itertools
 import os
 import random
+import select
 import shlex
 import subprocess
 import sys
@@ -19,12 +20,13 @@ def python(program, *arguments):
     return shlex.join([sys.executable, "-ES", "-c", program, *map(str, arguments)])
 
 
-def start(trace, decoder, options="", stderr=PIPE):
-    folder = tempfile.mkdtemp(dir=".")
+def start(trace, decoder, options="", stderr=PIPE, folder=None):
+    folder = folder or tempfile.mkdtemp(dir=".")
     with open(f"{folder}/trace", "wb") as file:
         file.writelines(trace)
-    command = [os.environ["PROGRAM"], "--only", "radio", "--radio", decoder, "trace"]
-    return subprocess.Popen(command + options.split(), stdout=PIPE, stderr=stderr, bufsize=0, cwd=folder)
+    command = [os.environ["PROGRAM"], "--only", "radio,control", *options.split(), "trace"]
+    command += ["--radio", decoder, "--control", decoder]
+    return subprocess.Popen(command, stdout=PIPE, stderr=stderr, bufsize=0, cwd=folder)
 
 
 def count(records):
@@ -171,6 +173,61 @@ def test_no_reader_changes_what_is_written_whenever_the_prints_come():
 
     moments = ["start", "crash", "replay", "event", "end"]
     together(check, list(itertools.product(moments, [PIPE, STDOUT])))
+
+
+def shell(on_request):
+    return f"read hello; echo ready; while read offset kind id payload; do {on_request}; done"
+
+
+def test_a_decoder_that_outprints_its_reader_is_timed_out_by_the_time_that_it_runs():
+    decoder = shell("while :; do head -c 8192 /dev/zero >&2; sleep 0.01; done")
+    program = start([record("radio", "event", 1)], decoder, "--timeout 1s")
+    printed = 0
+    while more := program.stderr.read(4096):
+        time.sleep(0.02)
+        printed += len(more)
+        assert printed < 3_000_000  # Two processes can print 1.6 MB in a second each.
+    assert program.stdout.read().endswith(b"FAILED: the decoder gave no answer in 1s\n")
+
+
+def test_a_held_decoder_gets_little_ahead_and_stops_no_other_clock():
+    folder = tempfile.mkdtemp(dir=".")
+    decoder = shell("""
+        test $id = 1 && echo $$ > hung && exec sleep 300
+        while :; do head -c 4096 /dev/zero >&2; echo >> prints; done""")
+    trace = [record("radio", "event", 1), record("control", "event", 2)]
+    program = start(trace, decoder, "--timeout 2s", folder=folder)
+    time.sleep(8)
+    is_hung = os.path.exists("/proc/" + open(f"{folder}/hung").read().strip())
+    printed = 4096 * os.path.getsize(f"{folder}/prints")
+    program.kill()
+    assert not is_hung and printed <= 512 << 10, (is_hung, printed)
+
+
+def test_prints_arrive_while_the_output_is_stalled():
+    decoder = shell("""
+        test $offset = 0 && { sleep 2; printf 'no newline' >&2; } &
+        printf '%s ok %99999s\\n' $offset fine""")
+    program = start([record("radio", "event", 1)] * 10, decoder)
+    assert select.select([program.stderr], [], [], 20)[0]
+    assert program.stderr.read(100) == b"no newline"
+    assert program.communicate()[1].decode() == count(0)
+
+
+def test_prints_outlive_the_reader_of_the_output():
+    decoder = shell("head -c 200000 /dev/zero >&2; echo $offset ok")
+    program = start([record("radio", "event", 1)], "sleep 1; " + decoder)
+    program.stdout.close()
+    time.sleep(3)
+    assert (program.stderr.read(), program.wait()) == (bytes(200_000), 3)
+
+
+def test_prints_that_cannot_be_written_cost_no_text():
+    decoder = shell("head -c 2000000 /dev/zero >&2; echo $offset ok fine")
+    for stderr in [PIPE, open("/dev/full", "w")]:
+        program = start([record("radio", "event", 1)], decoder, stderr=stderr)
+        (program.stderr or stderr).close()
+        assert program.stdout.read().endswith(b" fine\n") and program.wait() == 0
 
 
 together(lambda test: test(), [test for name, test in globals().items() if name.startswith("test_")])
