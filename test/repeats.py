@@ -32,10 +32,10 @@ for number, line in enumerate(sys.stdin, 1):
 NOISE = b"\xc2"
 
 
-def check(options, trace, output, left_out, sources=SOURCES, code=1):
+def check(options, trace, output, left_out, sources=SOURCES, code=1, decoder=DECODER):
     command = [os.environ["PROGRAM"], *options.split()]
     for source in sources:
-        command += [f"--{source}", DECODER]
+        command += [f"--{source}", decoder]
     folder = tempfile.mkdtemp(dir=".")
     result = subprocess.run(command, input=b"".join(trace), capture_output=True, cwd=folder)
     assert result.stdout.decode() == output.lstrip("\n"), result.stdout.decode()
@@ -224,6 +224,74 @@ def test_more_repeats_in_a_row_than_are_ever_read_ahead():
   0+25                0.000000 radio     define 1   a from 0, request 1
   25000000+25         0.000000 radio     event 1    a from 0, request 2
 """, "999,999 records and 0 skipped ranges", code=0)
+
+
+def shaky_decoder(failures):
+    """It fails this many replays of the definition "shaky", and then recovers."""
+    return shlex.join([sys.executable, "-S", "-c", """
+import os, sys
+known = {}
+sys.stdin.readline()
+print("ready", flush=True)
+for line in sys.stdin:
+    offset, kind, id, payload = line.split()
+    word = bytes.fromhex(payload).decode().split(".")[0]
+    if kind == "define":
+        known[id] = f"{word} from {offset}"
+    if word == "shaky":
+        with open("tries", "a") as file:
+            file.write("x")
+        if 1 < os.path.getsize("tries") <= 1 + int(sys.argv[1]):
+            os._exit(7)
+    if word == "die":
+        os._exit(9)
+    print(offset, "ok", known.get(id), flush=True)
+""", str(failures)])
+
+
+def test_only_a_repeat_of_the_definition_that_failed_its_replays_brings_a_try():
+    check("--no-repeats --only radio", [
+        NOISE,
+        record("radio", "define", 1, b"shaky.adh", 1_000_004),
+        record("radio", "define", 2, b"noise.abm", 1_000_192),
+        record("radio", "event", 1, b"die.aaa", 1_000_036),
+        record("radio", "define", 2, b"noise.abm", 2_031_616),
+        record("radio", "event", 2, b"good.abc", 2_031_652),
+        record("radio", "define", 1, b"shaky.adh", 3_014_657),
+        record("radio", "event", 1, b"good.abc", 3_014_693),
+        record("radio", "event", 2, b"good.aba", 3_014_757),
+    ], """
+! 0+1             SKIPPED 1 byte: no record starts here
+  1+33                1.000004 radio     define 1   shaky from 1
+  34+33               1.000192 radio     define 2   noise from 34
+! 67+31               1.000036 radio     event 1    FAILED: the decoder couldn't be restored: given definition 1, it exited with code 7
+! 131+32              2.031652 radio     event 2    FAILED: the decoder couldn't be restored: given definition 1, it exited with code 7
+  196+32              3.014693 radio     event 1    shaky from 1
+  228+32              3.014757 radio     event 2    noise from 34
+""", "2 records and 0 skipped ranges", ["radio"], decoder=shaky_decoder(3))
+
+
+def test_each_such_repeat_brings_one_try():
+    check("--no-repeats --only radio", [
+        NOISE,
+        record("radio", "define", 1, b"shaky.adh", 1_000_004),
+        record("radio", "event", 1, b"die.aaa", 1_000_036),
+        record("radio", "define", 1, b"shaky.adh", 2_031_680),
+        record("radio", "event", 1, b"good.abc", 2_031_716),
+        record("radio", "event", 1, b"good.abc", 2_031_716),
+        record("radio", "define", 1, b"shaky.adh", 3_014_657),
+        record("radio", "event", 1, b"good.abc", 3_014_693),
+        record("radio", "define", 1, b"shaky.adh", 4_000_032),
+        record("radio", "event", 1, b"good.aba", 4_000_004),
+    ], """
+! 0+1             SKIPPED 1 byte: no record starts here
+  1+33                1.000004 radio     define 1   shaky from 1
+! 34+31               1.000036 radio     event 1    FAILED: the decoder couldn't be restored: given definition 1, it exited with code 7
+! 98+32               2.031716 radio     event 1    FAILED: the decoder couldn't be restored: given definition 1, it exited with code 7
+! 130+32              2.031716 radio     event 1    FAILED: the decoder couldn't be restored: given definition 1, it exited with code 7
+  195+32              3.014693 radio     event 1    shaky from 1
+  260+32              4.000004 radio     event 1    shaky from 1
+""", "3 records and 0 skipped ranges", ["radio"], decoder=shaky_decoder(6))
 
 
 for name, test in list(globals().items()):
