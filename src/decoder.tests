@@ -706,3 +706,33 @@ test "repeats are left out through failed starts, and replace no definition that
     expect rig.decoder.outcomes() == expected_outcomes(plan, 0, outage_end, no_repeats: true)
   }
 }
+
+type Sound = List<(Kind, SmallId, Bool)> where it.size <= 12
+
+test "once a decoder has recovered, leaving out repeats doesn't change which events are decoded" (
+  later: Sound,
+  shaky: SmallId,
+  arrivals: Burst,
+) {
+  var plan = List.filled_by(3, id => Planned { kind: :define, id: u16(id), trouble: :harmless })
+  plan.append(events(1, :fatal_once))
+  for (kind, id, has_payload) in later {
+    plan.push(Planned { kind, id, trouble: :harmless, has_payload })
+    plan.append(events(1, :harmless))
+  }
+
+  runs = [false, true].map(no_repeats => {
+    var rig = Rig { plan, holds_answers: false, read_size: 1, decoder: Decoder.new(no_repeats) }
+    rig.add(3 + arrivals)
+    while rig.deaths < 1 { rig.serve() }
+    rig.plan[shaky].trouble = :fatal
+    while rig.deaths < 1 + 3 { rig.serve() }
+    rig.plan[shaky].trouble = :harmless
+    rig.run(arrivals)
+    rig.decoder.finished.filter_map(entry => {
+      if entry is :decoded(record, _) and record.kind is :event { record.offset } else { none }
+    })
+  })
+
+  expect runs[0] == runs[1]
+}
