@@ -61,8 +61,8 @@
   or a replayed definition, it's a failed start, and the last of those is blamed.
 - A definition that's marked because no decoder could be started or restored is still in force. It
   stays so even if it fails every replay, and the markers then name it.
-- A repeat is left out even while its decoder is given up on. It doesn't replace a definition that
-  couldn't be replayed, so it doesn't bring the next try any sooner.
+- A repeat is left out even while its decoder is given up on. If it brings the next try, that waits
+  for a record to send, so several repeats with no such record between them bring just one.
 - While a decoder is given up on, its events get the marker for failed starts even within a stretch.
   The rest of the stretch comes once the decoder may be tried again.
 - An answer that's followed by a stray line keeps its text and gets no marker. So text with a newline

@@ -147,9 +147,9 @@ line is killed, along with every process that it started, and restarted.
   sent. So a definition that does this can cost each later record two deaths and its text. If its
   stray line comes with its answer, it costs four deaths, and counts as one that can't be replayed.
 - If three processes in a row fail before they're sent a record, that source's records are marked
-  without being sent. It's tried again a minute later, or sooner if the trace replaces or withdraws
-  the definition that couldn't be replayed. To tell which that is, the second and third are given
-  their definitions one at a time.
+  without being sent. It's tried again a minute later, or sooner if the trace replaces, withdraws or
+  repeats the definition that couldn't be replayed, even with `--no-repeats`. To tell which that is,
+  the second and third are given their definitions one at a time.
 - An event that's marked because it failed twice is *fatal*. Once 8 of a source's events in a row
   have been fatal, its next 8 are marked `not tried, since the decoder keeps failing`, and cost no
   start or timeout. The one after that *stretch* is tried. If it's fatal too, the next stretch is 16,

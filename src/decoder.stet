@@ -181,6 +181,11 @@ pub fn Decoder.add(edit self, take record: Record) {
   claim @owed() == (old self).owed() + [Piece.record(old record)]
   claim if old @has_given_up() { @only_marked_since(old self) } else { @finished_just(0, old self) }
 
+  // Just the definition that couldn't be replayed brings the next try, even as a repeat.
+  claim if old @phase is :given_up(obstacle) {
+    @has_given_up() == (old record.kind is :event or obstacle.definition_id != old record.id)
+  }
+
   @backlog.add(record)
   if copy @phase is :given_up(obstacle) {
     @phase = :stopped
@@ -492,7 +497,7 @@ fn Decoder.count_failed_start(edit self, take obstacle: Obstacle) {
 
 // Marks the waiting records as failed, since decoding them with some definitions missing could give
 // text that looks right and isn't. Their own definitions still take effect, for a later process. It
-// stops early if one of them removes the obstacle.
+// stops early if one of them replaces, withdraws or repeats the definition that's the obstacle.
 fn Decoder.give_up(edit self, take obstacle: Obstacle) {
   proved require @phase is :stopped
   claim @only_marked_since(old self)
@@ -502,15 +507,11 @@ fn Decoder.give_up(edit self, take obstacle: Obstacle) {
     invariant @backlog.answered() == (old @backlog).answered()
 
     @blame.clear_first()
-    if @backlog.is_repeat(0) {
-      @finished.push(:unwanted(@backlog.settle(:repeat)))
-      continue
-    }
-
-    record = @backlog.settle(:no_process)
-    removes_obstacle = record.kind is not :event and obstacle.definition_id == record.id
-    @finished.push(:failed(record, obstacle.reason))
-    if removes_obstacle { return }
+    is_repeat = @backlog.is_repeat(0)
+    record = @backlog.settle(if is_repeat { :repeat } else { :no_process })
+    brings_try = record.kind is not :event and obstacle.definition_id == record.id
+    @finished.push(if is_repeat { :unwanted(record) } else { :failed(record, obstacle.reason) })
+    if brings_try { return }
   }
 
   @phase = :given_up(obstacle)

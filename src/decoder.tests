@@ -402,9 +402,11 @@ fn expected_outcomes(
   var outcomes = List<Text>(), in_force = Map<u16, Int>(), has_given_up = false
   var fatal_in_row = 0, untried_left = 0
   for at, Planned { kind, id, trouble, has_payload } in plan {
+    obstacle = in_force.values().filter(offset => plan[offset].trouble is :fatal | :chatty).min()
     is_same = in_force.get(id) is some(earlier) and plan[earlier].has_payload == has_payload
     if no_repeats and kind is :define and is_same {
-      if at + 1 == outage_end { has_given_up = false }
+      brings_try = at >= outage_end and obstacle == in_force.get(id)
+      if at + 1 == outage_end or brings_try { has_given_up = false }
       outcomes.push("{at} left out")
       continue
     }
@@ -415,7 +417,6 @@ fn expected_outcomes(
       continue
     }
 
-    obstacle = in_force.values().filter(offset => plan[offset].trouble is :fatal | :chatty).min()
     if kind is not :event { in_force.swap_remove(id) }
     if outage <= at < outage_end {
       has_given_up = at + 1 < outage_end
