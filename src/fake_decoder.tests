@@ -4,10 +4,11 @@ import codec
 import io
 import tasks
 
-// The shell command is "ok", "slow", "missing", "grumpy", "clingy" or "impatient".
+// The shell command is "ok", "slow", "missing", "mute", "grumpy", "clingy" or "impatient".
 pub fn run() -> u8 {
   [_, command] = Env.args() else panic("it's run as sh -c COMMAND")
   if command == "missing" { return 127 }
+  if command == "mute" { _ = tasks.sleep(24h) }
   patience = if command == "impatient" { 1s } else { forever }
   code = serve(if command == "slow" { 1s } else { 0s }, patience) catch _ { 1 }
   if command == "clingy" { _ = tasks.sleep(24h) }

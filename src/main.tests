@@ -604,3 +604,19 @@ test "a change to any of the last 4 KiB that were read ends the trace there" (
     expect result == CommandResult { exit_code: 2, stdout: emptied.stdout, stderr }
   })
 }
+
+// Events of these sources in turn, which come to more than is ever read ahead.
+fn long_run_of(sources: [Source]) -> List<u8> {
+  payload = "x".repeat(65_000)
+  sources.flat_map(source => record(source, :event, 1, payload)).repeat(18 / sources.size)
+}
+
+test "decoders that never get ready don't take turns to time out" with scenarios {
+  trace =
+    long_run_of([:radio]) + long_run_of([:radio, :scheduler]) + long_run_of(Source.all).repeat(3)
+  with_tool(() => {
+    write_file("trace", trace)
+    result = run_command("--radio mute --scheduler mute --control mute trace")
+    expect result.exit_code == 1 and result.stderr.count("gave no answer in 10s") == 9
+  })
+}
