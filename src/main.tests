@@ -620,3 +620,28 @@ test "decoders that never get ready don't take turns to time out" with scenarios
     expect result.exit_code == 1 and result.stderr.count("gave no answer in 10s") == 9
   })
 }
+
+type Layout = List<(Source, Source)> where it.size <= 3
+type TimeoutSeconds = Int where 1 <= it <= 600
+
+test "a decoder that never gets ready costs three timeouts, however long they are" (
+  layout: Layout,
+  timeout: TimeoutSeconds,
+  is_piped: Bool,
+) with scenarios {
+  set_time_limit(120s)
+  trace = layout.flat_map(((one, other)) => long_run_of([one, other]))
+    + Source.all.flat_map(source => record(source, :event, 1))
+  with_tool(() => {
+    write_file("trace", trace)
+    options = "--radio mute --scheduler mute --control mute --timeout {timeout}s"
+    result = if is_piped {
+      run_command(options, input: trace)
+    } else {
+      run_command("{options} trace")
+    }
+
+    expect result.exit_code == 1
+    for source in Source.all { expect result.stderr.count("the {source.name} decoder") == 3 }
+  })
+}
