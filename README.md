@@ -150,6 +150,10 @@ line is killed, along with every process that it started, and restarted.
   without being sent. It's tried again a minute later, or sooner if the trace replaces, withdraws or
   repeats the definition that couldn't be replayed, even with `--no-repeats`. To tell which that is,
   the second and third are given their definitions one at a time.
+- That minute leaves out the time that the run waits on another source's failed starts, with reading
+  paused. So three decoders that never get ready cost nine timeouts, however far apart their sources
+  appear. On a pipe, only three starts of each other source are left out of any one minute, so the next
+  try always comes.
 - An event that's marked because it failed twice is *fatal*. Once 8 of a source's events in a row
   have been fatal, its next 8 are marked `not tried, since the decoder keeps failing`, and cost no
   start or timeout. The one after that *stretch* is tried. If it's fatal too, the next stretch is 16,

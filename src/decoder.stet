@@ -8,7 +8,7 @@ import ./records { Record }
 import ./scanner { Piece }
 
 // How many processes in a row may fail before they get as far as a new record.
-const max_failed_starts = 3
+pub const max_failed_starts = 3
 
 // How far records are sent ahead of their answers. That's enough of the shortest requests to refill
 // the pipe while the decoder works on a pipeful. After a failure, they may all have to go alone.
@@ -212,6 +212,17 @@ pub fn Decoder.has_process(self) -> Bool { @phase is not :stopped | :given_up(_)
 pub fn Decoder.owes_answer(self) -> Bool { @unanswered > 0 }
 
 pub fn Decoder.has_given_up(self) -> Bool { @phase is :given_up(_) }
+
+// Whether the process would be a failed start if it ended now.
+pub fn Decoder.is_starting(self) -> Bool {
+  require @has_process()
+  claim result == (@session.sent.size <= @session.replay.size)
+
+  @current_request() is not :record
+}
+
+// The offset of the first record that has no entry yet.
+pub fn Decoder.next_offset(self) -> Size? { @backlog.waiting.first()?.record.offset }
 
 // Lets the next record start a process again.
 pub fn Decoder.try_again(edit self) {

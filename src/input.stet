@@ -41,6 +41,8 @@ fn watch_stdin() -> Watch? {
   Watch.new(io.open("/dev/stdin"), offset.to_int() else panic("an offset is a number"))
 }
 
+pub fn Input.is_live(self) -> Bool { @watch is none }
+
 // Returns the next chunk, or none at the trace's end. It loses nothing if it's canceled.
 pub fn Input.next(edit self) -> List<u8>? {
   // It passes on just what was read.

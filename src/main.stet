@@ -53,7 +53,8 @@ fn main() -> u8 {
   }
 
   input = Input.open(trace?.path()) catch e { return io.report(2, "traceweave: {e}") }
-  summary = pipeline.run(input, Pool.new(commands, timeout, no_repeats), wanted) catch e {
+  decoders = Pool.new(commands, timeout, input.is_live(), no_repeats)
+  summary = pipeline.run(input, decoders, wanted) catch e {
     // A reader such as `head` has seen enough, which isn't worth a message.
     if e.reason is :closed { return 3 }
     return io.report(3, "traceweave: output was lost: {e}")

@@ -645,3 +645,46 @@ test "a decoder that never gets ready costs three timeouts, however long they ar
     for source in Source.all { expect result.stderr.count("the {source.name} decoder") == 3 }
   })
 }
+
+fn radio_has_text(output: Str) -> List<Bool> {
+  output.lines().filter(line => line.contains(" radio ")).map(line => not line.starts_with("!"))
+}
+
+test "on a quiet live trace, a decoder comes back after a minute though others never do" (
+  timeout: TimeoutSeconds,
+) with scenarios {
+  with_tool(() => {
+    for _ in 0..3 { Exec.register_once("/bin/sh", Script { code: 1 }) }
+    process = start_command("--radio ok --scheduler mute --control mute --timeout {timeout}s")
+    for _ in 0..5 {
+      for source in Source.all {
+        process.type_bytes(record(source, :define, 1))
+        wait(7s)
+      }
+    }
+
+    process.close_input()
+    expect process.wait_for_exit(1h) == 1
+    expect radio_has_text(process.stdout()) == [false, false, false, true, true]
+  })
+}
+
+test "on a live trace, a decoder comes back though the run is always waiting on another's starts"
+    with scenarios {
+  with_tool(() => {
+    // This comes into force unsent. From then on it fails every replay, and brings the next try.
+    hang = record(:scheduler, :define, 1, "hang")
+    for _ in 0..3 { Exec.register_once("/bin/sh", Script { code: 1 }) }
+    process = start_command("--only radio,scheduler --radio ok --scheduler ok --timeout 25s")
+    process.type_bytes(hang)
+    wait(61s)
+
+    for _ in 0..3 { Exec.register_once("/bin/sh", Script { code: 1 }) }
+    process.type_bytes(record(:radio, :define, 1))
+    wait(1s)
+    process.type_bytes((hang + long_run_of([:control]) + record(:radio, :event, 1)).repeat(3))
+    process.close_input()
+    expect process.wait_for_exit(1h) == 1
+    expect radio_has_text(process.stdout()) == [false, false, true, true]
+  })
+}

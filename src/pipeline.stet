@@ -112,7 +112,7 @@ fn Pipeline.wait(edit self, edit input: Input) {
   claim if old @scanner.has_ended { Input.next never called and @read_error == old @read_error }
 
   if @scanner.has_ended or @scanner.position - @weave.position >= read_ahead_bytes {
-    @pool.wait()
+    @pool.wait_for_record(@weave.position)
     return
   }
 

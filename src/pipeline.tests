@@ -11,6 +11,7 @@ fn limited_main() -> u8 {
   decoders = Pool.new(
     Commands { radio: "slow", scheduler: copy Str(command), control: copy Str(command) },
     10s,
+    is_live: true,
   )
   text_limit = limit.to_int() else panic("a number")
   summary = run(Input.open(none), decoders, Selection {}, text_limit) catch _ { return 3 }

@@ -9,11 +9,8 @@ import ./entries { Entry }
 import ./prints { Prints }
 import ./protocol
 import ./records { Record, Source }
+import ./retry { Retry }
 import ./scanner { Piece }
-
-// A decoder that was given up on gets another chance after this long, since on a live trace the
-// cause may have passed.
-const retry_after = 1m
 
 // The operator's shell command for each source. One whose records are never added needs none.
 pub data Commands { radio: Text?, scheduler: Text?, control: Text? }
@@ -34,19 +31,21 @@ type Process {
   // doesn't count, because while that's blocked, as under a pager, no decoder can go on. Nor does
   // time while its lane is paused, or its prints are held.
   silence: Duration = 0s,
-  owes_exit: Bool = false,  // Its input has been closed.
+  owes_exit: Bool = false,               // Its input has been closed.
+  awaited_since: MonotonicTime? = none,  // When the run first had to stop and wait for it.
 }
 
 type Lane {
   decoder: Decoder,
   process: Process? = none,
-  last_exit: MonotonicTime? = none,
+  retry: Retry? = none,  // This only matters while the decoder is given up on.
   is_paused: Bool = false,
 }
 
 pub type Pool {
   commands: Commands,
   timeout: Duration,
+  is_live: Bool,
   lanes: List<Lane>,  // One for each source, in their order.
   children: Children<Source>,
   prints: Prints,
@@ -70,13 +69,19 @@ pub spec fn Pool.owed(self) -> [Piece] {
   @owed_by(:radio) + @owed_by(:scheduler) + @owed_by(:control)
 }
 
-pub fn Pool.new(take commands: Commands, timeout: Duration, no_repeats: Bool = false) -> Pool {
+pub fn Pool.new(
+  take commands: Commands,
+  timeout: Duration,
+  is_live: Bool,
+  no_repeats: Bool = false,
+) -> Pool {
   claim result.owed().size == 0
 
   // The caller bounds what's queued for the decoders, by how far ahead of them it reads.
   Pool {
     commands,
     timeout,
+    is_live,
     lanes: Source.all.map(_ => Lane { decoder: Decoder.new(no_repeats) }),
     children: Children<Source>.new(system.no_limit),
     prints: Prints.new(),
@@ -92,8 +97,8 @@ pub fn Pool.add(edit self, take record: Record) {
   }
 
   edit lane = @lanes[Int(record.source)]
-  if lane.decoder.has_given_up() and lane.last_exit is some(exit) {
-    if Clock.monotonic() - exit >= retry_after { lane.decoder.try_again() }
+  if lane.decoder.has_given_up() and lane.retry is some(next_try) {
+    if next_try.is_due(Clock.monotonic()) { lane.decoder.try_again() }
   }
 
   lane.decoder.add(record)
@@ -163,6 +168,17 @@ pub fn Pool.wait(edit self) {
   )
   @prints.read()
   @count_silence_since(began)
+}
+
+// Like `wait`, when the run can't go on until the record at this offset has its entry.
+pub fn Pool.wait_for_record(edit self, offset: Size) {
+  for edit lane in @lanes {
+    if lane.decoder.next_offset() == offset and edit lane.process is some(process) {
+      process.awaited_since = process.awaited_since else Clock.monotonic()
+    }
+  }
+
+  @wait()
 }
 
 // Runs `write_output`, and sees to the processes' prints meanwhile.
@@ -247,13 +263,23 @@ fn Lane.receive(edit self, take bytes: List<u8>) -> Bool {
 fn Lane.has_fault(self) -> Bool { @process is some(process) and process.fault is not none }
 
 fn Pool.handle_exit(edit self, source: Source, status: exec.ExitStatus) {
-  edit lane = @lanes[Int(source)]
-  process = lane.process.take() else panic("only a running process exits")
+  process = @lanes[Int(source)].process.take() else panic("only a running process exits")
+  if @lanes[Int(source)].decoder.is_starting() and process.awaited_since is some(began) {
+    @put_off_retries(source, began)
+  }
+
   fault = process.fault else describe(status)
   @prints.close(source)
   report(source, fault)
-  lane.last_exit = Clock.monotonic()
+  edit lane = @lanes[Int(source)]
+  lane.retry = Retry.new(Clock.monotonic(), @is_live)
   lane.decoder.process_failed(fault)
+}
+
+fn Pool.put_off_retries(edit self, failed: Source, began: MonotonicTime) {
+  for edit lane in @lanes {
+    if edit lane.retry is some(next_try) { next_try.put_off(failed, began, Clock.monotonic()) }
+  }
 }
 
 // Closes the processes' input once every record has its entry, and gives them time to exit.
