@@ -158,6 +158,27 @@ def test_a_named_pipe_is_decoded_as_it_arrives():
     assert program.wait() == 0
 
 
+def test_a_line_after_the_last_answer_is_reported():
+    decoder = 'read h; echo ready; while read o rest; do echo "$o ok link down"; sleep 0.1; echo "cause 17"; done'
+    event = record("radio", "event", 1, b"good.aba", 1_000_032)
+    define = record("radio", "define", 1, b"power.aaf", 1_000_004)
+    lines = """\
+! 0+1             SKIPPED 1 byte: no record starts here
+  1+32                1.000032 radio     event 1    link down
+"""
+    for trace, options, code, expected, left_out in [
+        (event, [], 1, lines, "0 records and 0 skipped ranges"),
+        (define, ["--from", "5"], 0, "", "1 record and 1 skipped range"),
+    ]:
+        program = start("--only", "radio", *options, radio=decoder)
+        output, errors = program.communicate(b"\xc2" + trace)
+        assert (program.returncode, output.decode()) == (code, expected), output
+        assert errors.decode().splitlines() == [
+            'traceweave: the radio decoder wrote an unexpected line, "cause 17"',
+            f"traceweave: left out {left_out}",
+        ], errors
+
+
 for name, test in list(globals().items()):
     if name.startswith("test_"):
         test()
