@@ -1,5 +1,5 @@
 // These tests run the real main on a simulated machine, with the decoder in fake_decoder.tests.
-import exec { Script }
+import exec { Script, ScriptStep }
 import server/scenarios { CommandResult, main_host, run_command, start_command, wait, write_file }
 import ./fake_decoder
 import ./records { Kind, Record, Source }
@@ -686,5 +686,41 @@ test "on a live trace, a decoder comes back though the run is always waiting on 
     process.close_input()
     expect process.wait_for_exit(1h) == 1
     expect radio_has_text(process.stdout()) == [false, false, true, true]
+  })
+}
+
+// Two of these are still within the time that a decoder has to exit.
+type Pause = Int where 0 <= it < 5000
+type Cut = Int where 0 <= it <= 18
+
+test "the first stray line is reported once, however late and in whatever pieces it comes" (
+  pauses: (Pause, Pause),
+  cut: Cut,
+  trace_ends_after: Pause,
+) with scenarios {
+  stray = "cause 17\ncause 18\n"
+  steps: List<ScriptStep> = [
+    :read_until("hello\n"),
+    :stdout("ready\n"),
+    :read_until("\n"),
+    :stdout("0 ok link down\n" + each("", stray)),
+    :sleep(Duration.from_ms(pauses.0)),
+    :stdout(stray[..cut]),
+    :sleep(Duration.from_ms(pauses.1)),
+    :stdout(stray[cut..]),
+  ]
+
+  with_tool(() => {
+    Exec.register_once("/bin/sh", Script { steps })
+    process = start_command("--only radio --radio ok")
+    process.type_bytes(record(:radio, :event, 1))
+    wait(Duration.from_ms(trace_ends_after))
+    process.close_input()
+    expect process.wait_for_exit(1m) == 0
+    expect brief(process.stdout()) == ["0+24 radio event 1 link down"]
+    expect process.stderr().lines() == [
+      "traceweave: the radio decoder wrote an unexpected line, \"cause 17\"",
+      "traceweave: left out 0 records and 0 skipped ranges",
+    ]
   })
 }
