@@ -67,6 +67,8 @@
   The rest of the stretch comes once the decoder may be tried again.
 - An answer that's followed by a stray line keeps its text and gets no marker. So text with a newline
   in it is cut there, and only standard error tells.
+- A decoder isn't killed for a stray line that comes after its input was closed. The first is reported
+  when it ends, and then a bad exit is too. Last bytes with no newline aren't a line, and get no report.
 - Neighboring skipped bytes are one range, whose reason is that of its first byte. It's printed when
   the next record is found, or the trace ends.
 - A record with good checksums and an unknown source or kind is skipped as damage.

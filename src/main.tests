@@ -204,6 +204,7 @@ test "a decoder that ends badly is reported, but the trace is still clean" with 
     result = run_command("--radio clingy --scheduler ok --control grumpy", input: trace)
     expect result.exit_code == 0 and brief(result.stdout).size == 2
     expect result.stderr.lines() == [
+      "traceweave: the control decoder wrote an unexpected line, \"goodbye\"",
       "traceweave: the control decoder exited with code 5",
       "traceweave: the radio decoder didn't exit when its input ended",
     ]
@@ -332,6 +333,7 @@ test "the count of what's left out comes after the decoders have ended" with sce
   trace = record(:radio, :define, 1) + record(:control, :event, 1).repeat(1204)
   with_tool(() => {
     expect run_command("--only radio --radio grumpy", input: trace).stderr.lines() == [
+      "traceweave: the radio decoder wrote an unexpected line, \"goodbye\"",
       "traceweave: the radio decoder exited with code 5",
       "traceweave: left out 1,204 records and 0 skipped ranges",
     ]

@@ -31,7 +31,8 @@ type Process {
   // doesn't count, because while that's blocked, as under a pager, no decoder can go on. Nor does
   // time while its lane is paused, or its prints are held.
   silence: Duration = 0s,
-  owes_exit: Bool = false,               // Its input has been closed.
+  owes_exit: Bool = false,  // Its input has been closed.
+  late_fault: Text? = none,  // The first line that it wrote after that, as it will be reported.
   awaited_since: MonotonicTime? = none,  // When the run first had to stop and wait for it.
 }
 
@@ -292,14 +293,35 @@ pub fn Pool.finish(take self) {
   while not @children.is_empty() {
     @wait()
     while @children.next() is some(event) {
-      :exited(source, result) = event else continue
-      process = @lanes[Int(source)].process.take() else panic("only a running process exits")
-      @prints.close(source)
-      if result.status is :exited(0) { continue }
-      report(source, process.fault else describe(result.status))
+      match take event {
+        :output(source, bytes) => @lanes[Int(source)].receive_late(bytes)
+        :exited(source, result) => @handle_last_exit(source, result.status)
+        :error(_, _) | :writable(_) => panic("Prints has the errors, and the queue is never full")
+      }
     }
 
     @stop_the_overdue()
+  }
+}
+
+// Once its input is closed, a process's lines can spoil no text. So it's left to finish its work.
+fn Lane.receive_late(edit self, take bytes: List<u8>) {
+  claim @decoder.owed() == (old @decoder).owed()
+
+  if @process?.late_fault is none and @receive(bytes) {
+    edit process = @process else panic("only a running process writes")
+    process.late_fault = process.fault.take()
+  }
+}
+
+fn Pool.handle_last_exit(edit self, source: Source, status: exec.ExitStatus) {
+  process = @lanes[Int(source)].process.take() else panic("only a running process exits")
+  @prints.close(source)
+  if process.late_fault is some(fault) { report(source, fault) }
+  if process.fault is some(fault) {
+    report(source, fault)
+  } else if status is not :exited(0) {
+    report(source, describe(status))
   }
 }
 
