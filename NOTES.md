@@ -1,21 +1,21 @@
 # Notes
 
-## Open questions about the spec
-- Should `--no-repeats` leave out a `define` that matches the last one, if that's no longer in force?
-  By the ticket's words it's a repeat, but its events would then have no definition, against rule 12.
-  So it's handled as it is without the option. That happens in two ways:
-  - An `undefine` of its id came in between.
-  - The earlier one was marked for killing its decoder twice. Only trying shows whether this one will
-    too, so a definition that's always fatal still costs its deaths and a marker each time it's given.
-
 ## Rules that must always hold
 1. Every byte of my trace is in exactly one accepted record or one skipped range. Each of those
    either has its own line or is counted once as left out.
 2. Damage costs me only the records that it touched: a record that fails its checksums is never
-   decoded, and an intact one after it is never skipped. This doesn't cover damage that passes the
-   checksums: a header joined to a later payload of the same size, a payload of 4 bytes that's erased
-   to `FF` with its checksum, a lost last byte of `B5`, or a lost payload of 16 bytes that's followed
-   by a damaged record's intact header. The format stays as it is, since old traces must still decode.
+   decoded, and an intact one after it is never skipped. The format stays as it is, since old traces
+   must still decode, so there are exceptions:
+   - Some damage passes the checksums: a header joined to a later payload of the same size, a payload
+     of 4 bytes that's erased to `FF` with its checksum, or a lost payload of 16 bytes that's followed
+     by a damaged record's intact header.
+   - A record that loses its last bytes is decoded if the next one starts with the same bytes, such as
+     `B5` or `B5 7C`. That next one is skipped, though it's intact.
+   - Nothing marks the loss of whole records, or of the bytes from early in one header to the same
+     place in a later one that began alike. If a `define` is lost so, later events rest on the old one.
+   - A whole record inside a damaged one's payload is accepted, and takes effect.
+   - An intact record whose payload is a 16-byte header is skipped if the bytes after it complete that
+     record, and start no other. The record that it quotes then takes effect, though none was written.
 3. Entries come out in the trace's order, whichever decoder is quickest.
 4. A restarted decoder gets the definitions that were in force where it resumes, and no older or
    later ones, before it gets anything else.

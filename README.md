@@ -76,6 +76,7 @@ Clocks differ and restart, so each record is judged by its own time, and the who
   line or was answered with `error`. That one stands for it, and keeps its offset and place in a replay.
 - **A `define` is only a repeat while the earlier one is in force.** After an `undefine`, or if the
   earlier one was marked for killing its decoder, it's tried as usual, since later events need it.
+  So one that's always fatal costs its deaths and a marker each time it's given.
 - A skipped range is left out if the records on its two sides, of any source, are both earlier than
   `--from` or both later than `--to`. The trace's start counts as 0, and its end as later than any time.
 - Damage that's left out may have cost a definition. So if there's any just before a line, one
@@ -106,10 +107,16 @@ may rest on a definition that the lost bytes replaced or withdrew. Its marker is
 **Some damage passes the checksums.** These are decoded as if they were intact, with no marker:
 - A header and a later record's payload of the same size, if all the bytes between them are lost.
 - A payload of 4 bytes that's overwritten with `FF` along with its checksum, as in erased flash.
-- A record that loses its last byte, if that was `B5`. It takes the next record's first byte, and
-  that record is skipped.
+- A record that loses its last bytes, if the next record starts with the same ones, such as `B5` or
+  `B5 7C`. It takes those, and that intact record is skipped.
+- The start of one header and the rest of a later one that began alike, if all between them is lost.
+  Nor does losing whole records leave a marker.
 - A record that loses a payload of 16 bytes and its checksum, if the next record is damaged after its
   header. That header is taken for the payload.
+
+**A record that's only quoted in a payload can take effect.** That happens if the outer record is
+damaged, or if its payload is just a header and the bytes after it complete that record and start no
+other. The outer one is skipped, even if it's intact, and that marker is the only warning.
 
 ## Writing a decoder
 A decoder reads lines on standard input, and answers each with one line, in order. It has to flush
@@ -161,7 +168,8 @@ line is killed, along with every process that it started, and restarted.
   Definitions, `undefine` records and events that are left out or marked for failed starts don't count.
 
 **Good events in a stretch lose their text.** A `define` or `undefine` is always tried, also within a
-stretch, so **each fatal definition still costs its own deaths.**
+stretch, so **each fatal definition still costs its own deaths.** REVIEWS.md has more cases where
+these rules are costly, under "For the owner to decide". The owner has accepted those as limits.
 
 ## What's proved
 These hold for every trace and whatever the decoders do. They don't say that a run ends.
