@@ -655,6 +655,7 @@ fn radio_has_text(output: Str) -> List<Bool> {
 test "on a quiet live trace, a decoder comes back after a minute though others never do" (
   timeout: TimeoutSeconds,
 ) with scenarios {
+  set_time_limit(120s)
   with_tool(() => {
     for _ in 0..3 { Exec.register_once("/bin/sh", Script { code: 1 }) }
     process = start_command("--radio ok --scheduler mute --control mute --timeout {timeout}s")
