@@ -104,18 +104,20 @@ Each source has its own ids. A definition is in force from its `define` until th
 **Take care with text after a skipped range.** Only accepted records change the definitions, so it
 may rest on a definition that the lost bytes replaced or withdrew. Its marker is the only warning.
 
-**Some damage passes the checksums.** These are decoded as if they were intact, with no marker:
+### Damage that passes the checksums
+These are decoded as if they were intact, with no marker:
 - A header and a later record's payload of the same size, if all the bytes between them are lost.
 - A payload of 4 bytes that's overwritten with `FF` along with its checksum, as in erased flash.
 - A record that loses its last bytes, if the next record starts with the same ones, such as `B5` or
   `B5 7C`. It takes those, and that intact record is skipped.
 - The start of one header and the rest of a later one that began alike, if all between them is lost.
-  Nor does losing whole records leave a marker.
+  Nor does losing whole records leave a marker. If a `define` is lost in either way, later events rest
+  on the old one.
 - A record that loses a payload of 16 bytes and its checksum, if the next record is damaged after its
   header. That header is taken for the payload.
 
-**A record that's only quoted in a payload can take effect.** That happens if the outer record is
-damaged, or if its payload is just a header and the bytes after it complete that record and start no
+A record that's quoted in a payload is normally just data, but it takes effect if the outer record is
+damaged, or if that payload is just a header and the bytes after it complete that record and start no
 other. The outer one is skipped, even if it's intact, and that marker is the only warning.
 
 ## Writing a decoder
