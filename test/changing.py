@@ -1,16 +1,13 @@
 #!/usr/bin/env python3
 """Changes a trace's file while the built program is reading it."""
 import os
-import shlex
 import subprocess
-import sys
 from subprocess import PIPE
 
-sys.path.insert(0, os.path.join(os.path.dirname(os.path.abspath(__file__)), "..", "demo"))
-from make_trace import record
+from harness import PROGRAM, python, record, run_tests
 
 # Answers with the id's definition and its offset. Some payloads make it change the trace's file.
-DECODER = shlex.join([sys.executable, "-S", "-c", """
+DECODER = python("-c", """
 import os, sys
 known = {}
 sys.stdin.readline()
@@ -29,8 +26,8 @@ for line in sys.stdin:
         os.remove("old.bin")
     assert word != "two", "this event is from the other trace"
     print(offset, "ok", known.get(id), flush=True)
-"""])
-COMMAND = [os.environ["PROGRAM"], "--only", "radio", "--radio", DECODER]
+""")
+COMMAND = [PROGRAM, "--only", "radio", "--radio", DECODER]
 
 OLD = record("radio", "define", 1, b"old.....") + record("radio", "event", 1, b"one.....") * 100_000
 NEW = record("radio", "define", 1, b"new.....") + record("radio", "event", 1, b"two.....") * 100_000
@@ -97,11 +94,11 @@ def test_a_long_file_that_grows_and_is_replaced_by_a_rename():
 def test_appending_renaming_and_deleting():
     write("trace.bin", b"".join([
         b"\xc2",
-        record("radio", "define", 1, b"power.aad", 1_000_004),
-        record("radio", "event", 1, b"append.aaf", 2_031_616),
-        record("radio", "event", 1, b"rename.adc", 3_014_721),
-        record("radio", "event", 1, b"delete.aba", 4_000_096),
-        record("radio", "event", 1, b"good.aba", 5_000_032),
+        record("radio", "define", 1, b"power.aad", 1.000004),
+        record("radio", "event", 1, b"append.aaf", 2.031616),
+        record("radio", "event", 1, b"rename.adc", 3.014721),
+        record("radio", "event", 1, b"delete.aba", 4.000096),
+        record("radio", "event", 1, b"good.aba", 5.000032),
     ]))
     result = subprocess.run(COMMAND + ["trace.bin"], capture_output=True, text=True)
     assert result.stdout == """\
@@ -116,6 +113,4 @@ def test_appending_renaming_and_deleting():
     assert result.returncode == 1
 
 
-for name, test in list(globals().items()):
-    if name.startswith("test_"):
-        test()
+run_tests(globals())

@@ -1,16 +1,13 @@
 #!/usr/bin/env python3
 """The owner's examples of --from, --to and --only, with real decoders."""
 import os
-import shlex
 import subprocess
-import sys
 import tempfile
 
-sys.path.insert(0, os.path.join(os.path.dirname(os.path.abspath(__file__)), "..", "demo"))
-from make_trace import SOURCES, record
+from harness import PROGRAM, SOURCES, python, record, run_tests
 
 # Answers with the first word of the definition in force. An event that says "out" spoils the run.
-DECODER = shlex.join([sys.executable, "-S", "-c", """
+DECODER = python("-c", """
 import os, sys
 known = {}
 sys.stdin.readline()
@@ -25,14 +22,14 @@ for line in sys.stdin:
     if kind != "event":
         known[id] = word if kind == "define" else None
     print(offset, "error refused" if word == "refuse" else f"ok {known.get(id)}", flush=True)
-"""])
+""")
 
 NOISE = b"\xc2"
 
 
 def check(options, trace, output, left_out, commands=dict.fromkeys(SOURCES, DECODER), code=1):
     folder = tempfile.mkdtemp(dir=".")
-    command = [os.environ["PROGRAM"], *options.split()]
+    command = [PROGRAM, *options.split()]
     for source, decoder in commands.items():
         command += [f"--{source}", decoder]
     result = subprocess.run(command, input=b"".join(trace), capture_output=True, cwd=folder)
@@ -44,20 +41,20 @@ def check(options, trace, output, left_out, commands=dict.fromkeys(SOURCES, DECO
 def test_a_window_keeps_its_definitions_across_a_restart():
     check("--from 5.000032 --to 8.000004", [
         NOISE,
-        record("radio", "define", 1, b"power.aad", 1_000_004),
-        record("radio", "define", 2, b"noise.abm", 1_000_192),
-        record("scheduler", "define", 1, b"grant.abn", 1_000_032),
-        record("radio", "event", 1, b"out.afh", 2_031_712),
-        record("radio", "define", 1, b"heat.adn", 3_014_692),
-        record("radio", "undefine", 2, b"gone.abe", 3_014_660),
-        record("scheduler", "event", 1, b"out.afh", 4_000_036),
-        record("radio", "event", 1, b"good.abc", 5_000_032),
-        record("scheduler", "event", 1, b"good.abc", 6_029_377),
-        record("radio", "event", 1, b"die.aaa", 6_029_409),
-        record("radio", "event", 1, b"good.abc", 7_012_453),
-        record("radio", "event", 2, b"good.abc", 8_000_004),
-        record("radio", "define", 1, b"late.adc", 16_777_221),
-        record("radio", "event", 1, b"out.aao", 16_777_216),
+        record("radio", "define", 1, b"power.aad", 1.000004),
+        record("radio", "define", 2, b"noise.abm", 1.000192),
+        record("scheduler", "define", 1, b"grant.abn", 1.000032),
+        record("radio", "event", 1, b"out.afh", 2.031712),
+        record("radio", "define", 1, b"heat.adn", 3.014692),
+        record("radio", "undefine", 2, b"gone.abe", 3.014660),
+        record("scheduler", "event", 1, b"out.afh", 4.000036),
+        record("radio", "event", 1, b"good.abc", 5.000032),
+        record("scheduler", "event", 1, b"good.abc", 6.029377),
+        record("radio", "event", 1, b"die.aaa", 6.029409),
+        record("radio", "event", 1, b"good.abc", 7.012453),
+        record("radio", "event", 2, b"good.abc", 8.000004),
+        record("radio", "define", 1, b"late.adc", 16.777221),
+        record("radio", "event", 1, b"out.aao", 16.777216),
     ], """
 ! 0+226           LEFT OUT 7 records and 1 skipped range
   226+32              5.000032 radio     event 1    heat
@@ -71,14 +68,14 @@ def test_a_window_keeps_its_definitions_across_a_restart():
 def test_an_unlisted_source_is_not_started():
     check("--only scheduler", [
         NOISE,
-        record("scheduler", "define", 1, b"grant.abn", 1_000_032),
-        record("radio", "define", 1, b"die.aaa", 1_000_037),
-        record("radio", "event", 1, b"out.afh", 2_031_712),
-        record("scheduler", "event", 1, b"good.abc", 2_031_680),
-        record("control", "event", 1, b"out.aao", 3_014_724),
+        record("scheduler", "define", 1, b"grant.abn", 1.000032),
+        record("radio", "define", 1, b"die.aaa", 1.000037),
+        record("radio", "event", 1, b"out.afh", 2.031712),
+        record("scheduler", "event", 1, b"good.abc", 2.031680),
+        record("control", "event", 1, b"out.aao", 3.014724),
         NOISE,
-        record("radio", "event", 1, b"out.afh", 4_000_000),
-        record("scheduler", "event", 1, b"good.aba", 5_000_004),
+        record("radio", "event", 1, b"out.afh", 4.000000),
+        record("scheduler", "event", 1, b"good.aba", 5.000004),
     ], """
 ! 0+1             SKIPPED 1 byte: no record starts here
   1+33                1.000032 scheduler define 1   grant
@@ -91,19 +88,19 @@ def test_an_unlisted_source_is_not_started():
 def test_damage_is_judged_by_records_of_any_source():
     check("--from 4 --to 8 --only scheduler,radio", [
         NOISE,
-        record("radio", "define", 1, b"power.aad", 1_000_004),
-        record("radio", "event", 1, b"out.aao", 2_031_712),
+        record("radio", "define", 1, b"power.aad", 1.000004),
+        record("radio", "event", 1, b"out.aao", 2.031712),
         NOISE,
-        record("control", "event", 1, b"out.aao", 3_014_724),
+        record("control", "event", 1, b"out.aao", 3.014724),
         NOISE,
-        record("radio", "event", 1, b"good.aba", 5_000_032),
+        record("radio", "event", 1, b"good.aba", 5.000032),
         NOISE,
-        record("radio", "event", 1, b"good.abc", 6_029_413),
-        record("control", "event", 1, b"out.aao", 7_012_356),
+        record("radio", "event", 1, b"good.abc", 6.029413),
+        record("control", "event", 1, b"out.aao", 7.012356),
         NOISE,
-        record("radio", "event", 1, b"out.aao", 16_777_216),
+        record("radio", "event", 1, b"out.aao", 16.777216),
         NOISE,
-        record("radio", "event", 1, b"out.aao", 16_777_216),
+        record("radio", "event", 1, b"out.aao", 16.777216),
     ], """
 ! 0+97            LEFT OUT 3 records and 2 skipped ranges
 ! 97+1            SKIPPED 1 byte: no record starts here
@@ -117,12 +114,12 @@ def test_damage_is_judged_by_records_of_any_source():
 def test_damage_across_the_whole_window():
     check("--from 4.5 --to 5.5", [
         NOISE,
-        record("radio", "define", 1, b"power.aad", 1_000_004),
-        record("radio", "event", 1, b"out.aao", 2_031_712),
+        record("radio", "define", 1, b"power.aad", 1.000004),
+        record("radio", "event", 1, b"out.aao", 2.031712),
         NOISE,
-        record("radio", "event", 1, b"out.aao", 16_777_216),
+        record("radio", "event", 1, b"out.aao", 16.777216),
         NOISE,
-        record("radio", "event", 1, b"out.aao", 16_777_216),
+        record("radio", "event", 1, b"out.aao", 16.777216),
     ], """
 ! 0+65            LEFT OUT 2 records and 1 skipped range
 ! 65+1            SKIPPED 1 byte: no record starts here
@@ -132,20 +129,20 @@ def test_damage_across_the_whole_window():
 def test_failed_definitions_and_a_clock_that_restarts():
     check("--from 4 --to 6", [
         NOISE,
-        record("radio", "define", 1, b"power.aad", 1_000_004),
-        record("radio", "define", 2, b"noise.abm", 1_000_192),
-        record("radio", "define", 2, b"die.aaa", 2_031_649),
-        record("radio", "event", 1, b"out.afh", 2_031_712),
-        record("radio", "event", 1, b"good.abc", 5_000_032),
-        record("radio", "event", 2, b"good.abc", 5_000_225),
-        record("radio", "event", 1, b"out.aao", 16_777_216),
+        record("radio", "define", 1, b"power.aad", 1.000004),
+        record("radio", "define", 2, b"noise.abm", 1.000192),
+        record("radio", "define", 2, b"die.aaa", 2.031649),
+        record("radio", "event", 1, b"out.afh", 2.031712),
+        record("radio", "event", 1, b"good.abc", 5.000032),
+        record("radio", "event", 2, b"good.abc", 5.000225),
+        record("radio", "event", 1, b"out.aao", 16.777216),
         NOISE,
-        record("radio", "define", 1, b"heat.adn", 16_777_221),
-        record("control", "define", 1, b"refuse.adj", 16_777_220),
-        record("radio", "event", 1, b"out.afh", 16_777_216),
-        record("radio", "event", 1, b"out.afh", 1_000_036),
-        record("radio", "event", 1, b"good.abc", 5_000_032),
-        record("radio", "event", 1, b"out.aao", 16_777_216),
+        record("radio", "define", 1, b"heat.adn", 16.777221),
+        record("control", "define", 1, b"refuse.adj", 16.777220),
+        record("radio", "event", 1, b"out.afh", 16.777216),
+        record("radio", "event", 1, b"out.afh", 1.000036),
+        record("radio", "event", 1, b"good.abc", 5.000032),
+        record("radio", "event", 1, b"out.aao", 16.777216),
     ], """
 ! 0+67            LEFT OUT 2 records and 1 skipped range
 ! 67+31               2.031649 radio     define 2   FAILED: the decoder exited with code 9, so this id is now undefined
@@ -160,16 +157,16 @@ def test_failed_definitions_and_a_clock_that_restarts():
 def test_left_out_events_count_toward_no_row_or_stretch():
     check("--to 4", [
         NOISE,
-        record("radio", "define", 1, b"power.aad", 16_777_248),
-        record("radio", "event", 1, b"die.aaa", 16_777_216) * 8,
-        record("radio", "event", 1, b"good.abc", 1_000_032),
-        record("radio", "event", 1, b"die.aaa", 1_000_036) * 4,
-        record("radio", "event", 1, b"out.afh", 16_777_216),
-        record("radio", "event", 1, b"die.aaa", 1_000_036) * 4,
-        record("radio", "event", 1, b"good.abc", 2_031_716) * 4,
-        record("radio", "event", 1, b"out.afh", 16_777_216) * 3,
-        record("radio", "event", 1, b"good.abc", 3_014_693) * 4,
-        record("radio", "event", 1, b"good.aba", 3_014_693),
+        record("radio", "define", 1, b"power.aad", 16.777248),
+        record("radio", "event", 1, b"die.aaa", 16.777216) * 8,
+        record("radio", "event", 1, b"good.abc", 1.000032),
+        record("radio", "event", 1, b"die.aaa", 1.000036) * 4,
+        record("radio", "event", 1, b"out.afh", 16.777216),
+        record("radio", "event", 1, b"die.aaa", 1.000036) * 4,
+        record("radio", "event", 1, b"good.abc", 2.031716) * 4,
+        record("radio", "event", 1, b"out.afh", 16.777216) * 3,
+        record("radio", "event", 1, b"good.abc", 3.014693) * 4,
+        record("radio", "event", 1, b"good.aba", 3.014693),
     ], """
 ! 0+1             SKIPPED 1 byte: no record starts here
   282+32              1.000032 radio     event 1    power
@@ -196,10 +193,8 @@ def test_left_out_events_count_toward_no_row_or_stretch():
 def test_nothing_is_chosen():
     check("--from 60", [
         NOISE,
-        record("radio", "define", 1, b"power.aaf", 1_000_004),
+        record("radio", "define", 1, b"power.aaf", 1.000004),
     ], "", "1 record and 1 skipped range", code=0)
 
 
-for name, test in list(globals().items()):
-    if name.startswith("test_"):
-        test()
+run_tests(globals())

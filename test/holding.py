@@ -2,13 +2,10 @@
 """Checks the lines and counts the restarts of real decoders, both ones that write each answer at
 once and ones that hold their answers until they have to wait for input."""
 import os
-import shlex
 import subprocess
-import sys
 import tempfile
 
-sys.path.insert(0, os.path.join(os.path.dirname(os.path.abspath(__file__)), "..", "demo"))
-from make_trace import record
+from harness import PROGRAM, SOURCES, python, record, run_tests
 
 # Answers with the payload of the definition that it has. Some payloads make it misbehave. It notes
 # each start and each read in a file.
@@ -78,10 +75,9 @@ def check(steps, deaths, deaths_if_holding, timeout="10s"):
     reads = 0
     for holds, most_deaths in [(False, deaths), (True, deaths_if_holding)]:
         folder = tempfile.mkdtemp(dir=".")
-        command = [os.environ["PROGRAM"], "--timeout", timeout]
-        for source in ["radio", "scheduler", "control"]:
-            decoder = [sys.executable, "-c", DECODER, source, str(holds)]
-            command += [f"--{source}", shlex.join(decoder)]
+        command = [PROGRAM, "--timeout", timeout]
+        for source in SOURCES:
+            command += [f"--{source}", python("-c", DECODER, source, holds)]
         trace = b"?" + b"".join(written for written, _ in steps)
         result = subprocess.run(command, input=trace, capture_output=True, cwd=folder)
 
@@ -178,6 +174,4 @@ def test_each_source_has_its_own_row():
     check(steps + event("power"), 16, 17)
 
 
-for name, test in list(globals().items()):
-    if name.startswith("test_"):
-        test()
+run_tests(globals())

@@ -2,16 +2,13 @@
 """Runs a long, damaged trace through decoders that keep dying, and compares every line with a
 plain model's, for the whole trace and for parts of it. The argument is how many records to write."""
 import math
-import os
 import random
-import shlex
 import struct
 import subprocess
 import sys
 import zlib
 
-sys.path.insert(0, os.path.join(os.path.dirname(os.path.abspath(__file__)), "..", "demo"))
-from make_trace import KINDS, SOURCES, record
+from harness import KINDS, PROGRAM, SOURCES, python, record
 
 # Answers with the offset of the definition that it has, and with how many it has. It dies at the
 # payload "die", and also once it has decoded as many events as its first argument says. The second
@@ -52,7 +49,7 @@ def make_trace(count, has_repeats=False):
         if 0 < number % 100_000 < 150 and kind == "event":  # A burst, for every source.
             payload = b"die"
         source = rng.choice(list(SOURCES))
-        micros = 1000 * (number % 70_000 + 500 * SOURCES[source])  # The clocks differ and restart.
+        seconds = (number % 70_000 + 500 * SOURCES[source]) / 1000  # The clocks differ and restart.
         definition_id = rng.randrange(300)
         if has_repeats and kind == "define":
             if rng.random() < 0.8:
@@ -60,7 +57,7 @@ def make_trace(count, has_repeats=False):
             elif rng.random() < 0.002:
                 payload = b"die"
             last_given[source, definition_id] = payload
-        written = bytearray(record(source, kind, definition_id, payload, micros))
+        written = bytearray(record(source, kind, definition_id, payload, seconds))
         if rng.random() < 0.01:
             at = rng.randrange(len(written))
             written[at:at + rng.randrange(8)] = rng.randbytes(rng.randrange(8))
@@ -148,9 +145,9 @@ def check(trace, habit, options="", sources=SOURCES, earliest=0, latest=math.inf
         expected.append(words)
         gap = {}
 
-    command = [os.environ["PROGRAM"], *options.split()]
+    command = [PROGRAM, *options.split()]
     for source, lifetime in zip(SOURCES, [5_000, 17_000, 10**9]):
-        command += [f"--{source}", shlex.join([sys.executable, "-c", DECODER, str(lifetime), habit])]
+        command += [f"--{source}", python("-c", DECODER, lifetime, habit)]
     result = subprocess.run(command, input=trace, capture_output=True)
     assert result.returncode == 1, result.stderr[-500:]
     count = f"traceweave: left out {tally(left_out)}\n".encode()

@@ -4,27 +4,19 @@ import itertools
 import os
 import random
 import select
-import shlex
 import subprocess
-import sys
 import tempfile
 import time
-from concurrent.futures import ThreadPoolExecutor
 from subprocess import PIPE, STDOUT
 
-sys.path.insert(0, os.path.join(os.path.dirname(os.path.abspath(__file__)), "..", "demo"))
-from make_trace import record
-
-
-def python(program, *arguments):
-    return shlex.join([sys.executable, "-ES", "-c", program, *map(str, arguments)])
+from harness import PROGRAM, python, record, run_tests, together
 
 
 def start(trace, decoder, options="", stderr=PIPE, folder=None):
     folder = folder or tempfile.mkdtemp(dir=".")
     with open(f"{folder}/trace", "wb") as file:
         file.writelines(trace)
-    command = [os.environ["PROGRAM"], "--only", "radio,control", *options.split(), "trace"]
+    command = [PROGRAM, "--only", "radio,control", *options.split(), "trace"]
     command += ["--radio", decoder, "--control", decoder]
     return subprocess.Popen(command, stdout=PIPE, stderr=stderr, bufsize=0, cwd=folder)
 
@@ -33,14 +25,8 @@ def count(records):
     return f"traceweave: left out {records:,} records and 0 skipped ranges\n"
 
 
-def together(function, cases):
-    """These tests mostly sleep."""
-    with ThreadPoolExecutor(len(cases)) as threads:
-        return list(threads.map(function, cases))
-
-
 def test_both_outputs_through_a_pager():
-    decoder = python("""
+    decoder = python("-c", """
 import sys
 input(); print("ready", flush=True)
 for line in sys.stdin:
@@ -48,7 +34,7 @@ for line in sys.stdin:
     print(line.split()[0], "ok fine", flush=True)
 """)
     trace = [record("radio", "define", id, b"abc") for id in range(1500)]
-    trace += [record("radio", "event", 1, micros=1_000_000)] * 1000
+    trace += [record("radio", "event", 1, seconds=1)] * 1000
     program = start(trace, decoder, "--from 1 --timeout 2s", stderr=STDOUT)
     output = b""
     for _ in range(5):
@@ -86,10 +72,10 @@ for line in sys.stdin:
 def test_the_last_words_before_a_crash():
     program = start([
         b"\xc2",
-        record("radio", "define", 1, b"power.aad", 1_000_004),
-        record("radio", "event", 1, b"die.aaa", 2_031_712),
-        record("radio", "event", 1, b"good.aba", 3_014_693),
-    ], python(EXAMPLE, 5000))
+        record("radio", "define", 1, b"power.aad", 1.000004),
+        record("radio", "event", 1, b"die.aaa", 2.031712),
+        record("radio", "event", 1, b"good.aba", 3.014693),
+    ], python("-c", EXAMPLE, 5000))
     output, errors = program.communicate()
     assert output.decode() == """\
 ! 0+1             SKIPPED 1 byte: no record starts here
@@ -106,10 +92,10 @@ def test_the_last_words_before_a_crash():
 def test_a_decoder_that_only_prints_is_timed_out():
     program = start([
         b"\xc2",
-        record("radio", "define", 1, b"power.aad", 1_000_004),
-        record("radio", "event", 1, b"spin.abm", 2_031_716),
-        record("radio", "event", 1, b"good.aba", 3_014_693),
-    ], python(EXAMPLE, 0), "--timeout 1s")
+        record("radio", "define", 1, b"power.aad", 1.000004),
+        record("radio", "event", 1, b"spin.abm", 2.031716),
+        record("radio", "event", 1, b"good.aba", 3.014693),
+    ], python("-c", EXAMPLE, 0), "--timeout 1s")
     output, errors = program.communicate()
     assert output.decode() == """\
 ! 0+1             SKIPPED 1 byte: no record starts here
@@ -151,7 +137,7 @@ def test_no_reader_changes_what_is_written_whenever_the_prints_come():
     def check(case):
         moment, stderr = case
         rng = random.Random(str(case))
-        program = start(trace, python(TALKER, moment), "--timeout 2s", stderr)
+        program = start(trace, python("-c", TALKER, moment), "--timeout 2s", stderr)
 
         def read_slowly(stream):
             taken = b""
@@ -230,4 +216,4 @@ def test_prints_that_cannot_be_written_cost_no_text():
         assert program.stdout.read().endswith(b" fine\n") and program.wait() == 0
 
 
-together(lambda test: test(), [test for name, test in globals().items() if name.startswith("test_")])
+run_tests(globals(), side_by_side=True)  # These tests mostly sleep.

@@ -5,12 +5,10 @@ import random
 import select
 import signal
 import subprocess
-import sys
 import time
 from subprocess import PIPE
 
-sys.path.insert(0, os.path.join(os.path.dirname(os.path.abspath(__file__)), "..", "demo"))
-from make_trace import record
+from harness import PROGRAM, record, run_tests
 
 # The id says what to do: 1 segfaults, 2 hangs with a helper in a session of its own, 3 closes its
 # output and 4 closes its input. Any other is answered.
@@ -29,7 +27,7 @@ done
 
 
 def start(*arguments, radio=DECODER, trace=PIPE):
-    command = [os.environ["PROGRAM"], "--radio", radio, "--scheduler", DECODER, "--control", DECODER]
+    command = [PROGRAM, "--radio", radio, "--scheduler", DECODER, "--control", DECODER]
     return subprocess.Popen(command + list(arguments), stdin=trace, stdout=PIPE, stderr=PIPE)
 
 
@@ -160,8 +158,8 @@ def test_a_named_pipe_is_decoded_as_it_arrives():
 
 def test_a_line_after_the_last_answer_is_reported():
     decoder = 'read h; echo ready; while read o rest; do echo "$o ok link down"; sleep 0.1; echo "cause 17"; done'
-    event = record("radio", "event", 1, b"good.aba", 1_000_032)
-    define = record("radio", "define", 1, b"power.aaf", 1_000_004)
+    event = record("radio", "event", 1, b"good.aba", 1.000032)
+    define = record("radio", "define", 1, b"power.aaf", 1.000004)
     lines = """\
 ! 0+1             SKIPPED 1 byte: no record starts here
   1+32                1.000032 radio     event 1    link down
@@ -179,6 +177,4 @@ def test_a_line_after_the_last_answer_is_reported():
         ], errors
 
 
-for name, test in list(globals().items()):
-    if name.startswith("test_"):
-        test()
+run_tests(globals())

@@ -1,18 +1,14 @@
 #!/usr/bin/env python3
 """The owner's examples of --no-repeats, and some harder ones, with real decoders."""
-import os
-import shlex
 import subprocess
-import sys
 import tempfile
 import zlib
 
-sys.path.insert(0, os.path.join(os.path.dirname(os.path.abspath(__file__)), "..", "demo"))
-from make_trace import SOURCES, record
+from harness import PROGRAM, SOURCES, python, record, run_tests
 
 # Answers with the id's definition, that definition's offset, and how many requests it has had.
 # "flaky" kills only the first two processes that read it.
-DECODER = shlex.join([sys.executable, "-S", "-c", """
+DECODER = python("-c", """
 import os, sys
 known = {}
 sys.stdin.readline()
@@ -27,13 +23,13 @@ for number, line in enumerate(sys.stdin, 1):
         known[id] = f"{word} from {offset}" if kind == "define" else None
     answer = "error refused" if word == "refuse" else f"ok {known.get(id)}, request {number}"
     print(offset, answer, flush=True)
-"""])
+""")
 
 NOISE = b"\xc2"
 
 
 def check(options, trace, output, left_out, sources=SOURCES, code=1, decoder=DECODER):
-    command = [os.environ["PROGRAM"], *options.split()]
+    command = [PROGRAM, *options.split()]
     for source in sources:
         command += [f"--{source}", decoder]
     folder = tempfile.mkdtemp(dir=".")
@@ -47,18 +43,18 @@ def check(options, trace, output, left_out, sources=SOURCES, code=1, decoder=DEC
 def test_each_source_and_id_has_its_own_last_definition():
     trace = [
         NOISE,
-        record("radio", "define", 1, b"power.aad", 1_000_004),
-        record("radio", "define", 2, b"power.aad", 1_000_192),
-        record("scheduler", "define", 1, b"power.aad", 1_000_032),
-        record("radio", "event", 1, b"good.abc", 1_000_032),
-        record("radio", "define", 1, b"power.aad", 2_031_680),
-        record("radio", "define", 2, b"power.aad", 2_031_616),
-        record("scheduler", "define", 1, b"power.aad", 2_031_716),
-        record("scheduler", "event", 1, b"good.abc", 2_031_680),
-        record("radio", "define", 1, b"power.aad", 3_014_657),
-        record("radio", "define", 2, b"power.aad", 3_014_721),
-        record("scheduler", "define", 1, b"power.aad", 3_014_693),
-        record("radio", "event", 2, b"good.aba", 3_014_757),
+        record("radio", "define", 1, b"power.aad", 1.000004),
+        record("radio", "define", 2, b"power.aad", 1.000192),
+        record("scheduler", "define", 1, b"power.aad", 1.000032),
+        record("radio", "event", 1, b"good.abc", 1.000032),
+        record("radio", "define", 1, b"power.aad", 2.031680),
+        record("radio", "define", 2, b"power.aad", 2.031616),
+        record("scheduler", "define", 1, b"power.aad", 2.031716),
+        record("scheduler", "event", 1, b"good.abc", 2.031680),
+        record("radio", "define", 1, b"power.aad", 3.014657),
+        record("radio", "define", 2, b"power.aad", 3.014721),
+        record("scheduler", "define", 1, b"power.aad", 3.014693),
+        record("radio", "event", 2, b"good.aba", 3.014757),
     ]
     check("--no-repeats", trace, """
 ! 0+1             SKIPPED 1 byte: no record starts here
@@ -89,13 +85,13 @@ def test_each_source_and_id_has_its_own_last_definition():
 def test_only_the_last_definition_counts():
     check("--no-repeats", [
         NOISE,
-        record("radio", "define", 1, b"power.aad", 1_000_004),
-        record("radio", "define", 1, b"heat.adn", 2_031_717),
-        record("radio", "define", 1, b"heat.adn", 3_014_692),
-        record("radio", "event", 1, b"good.abc", 3_014_693),
-        record("radio", "define", 1, b"power.aad", 4_000_032),
-        record("radio", "define", 1, b"power.aad", 5_000_004),
-        record("radio", "event", 1, b"good.aba", 5_000_032),
+        record("radio", "define", 1, b"power.aad", 1.000004),
+        record("radio", "define", 1, b"heat.adn", 2.031717),
+        record("radio", "define", 1, b"heat.adn", 3.014692),
+        record("radio", "event", 1, b"good.abc", 3.014693),
+        record("radio", "define", 1, b"power.aad", 4.000032),
+        record("radio", "define", 1, b"power.aad", 5.000004),
+        record("radio", "event", 1, b"good.aba", 5.000032),
     ], """
 ! 0+1             SKIPPED 1 byte: no record starts here
   1+33                1.000004 radio     define 1   power from 1, request 1
@@ -109,14 +105,14 @@ def test_only_the_last_definition_counts():
 def test_a_refused_definition_stands_and_only_definitions_repeat():
     check("--no-repeats", [
         NOISE,
-        record("radio", "define", 1, b"refuse.adj", 1_000_193),
-        record("radio", "define", 2, b"noise.abm", 1_000_192),
-        record("radio", "define", 1, b"refuse.adj", 2_031_617),
-        record("radio", "event", 1, b"good.abc", 2_031_716),
-        record("radio", "event", 1, b"good.abc", 2_031_716),
-        record("radio", "undefine", 2, b"gone.abe", 3_014_660),
-        record("radio", "undefine", 2, b"gone.abe", 3_014_660),
-        record("radio", "event", 1, b"good.aba", 4_000_004),
+        record("radio", "define", 1, b"refuse.adj", 1.000193),
+        record("radio", "define", 2, b"noise.abm", 1.000192),
+        record("radio", "define", 1, b"refuse.adj", 2.031617),
+        record("radio", "event", 1, b"good.abc", 2.031716),
+        record("radio", "event", 1, b"good.abc", 2.031716),
+        record("radio", "undefine", 2, b"gone.abe", 3.014660),
+        record("radio", "undefine", 2, b"gone.abe", 3.014660),
+        record("radio", "event", 1, b"good.aba", 4.000004),
     ], """
 ! 0+1             SKIPPED 1 byte: no record starts here
 ! 1+34                1.000193 radio     define 1   FAILED: refused
@@ -132,13 +128,13 @@ def test_a_refused_definition_stands_and_only_definitions_repeat():
 def test_the_earlier_definition_is_replayed():
     check("--no-repeats", [
         NOISE,
-        record("radio", "define", 1, b"power.aad", 1_000_004),
-        record("radio", "define", 2, b"noise.abm", 1_000_192),
-        record("radio", "define", 1, b"power.aad", 2_031_680),
-        record("radio", "event", 1, b"die.aaa", 2_031_712),
-        record("radio", "define", 2, b"noise.abm", 3_014_721),
-        record("radio", "event", 1, b"good.abc", 3_014_693),
-        record("radio", "event", 2, b"good.aba", 3_014_757),
+        record("radio", "define", 1, b"power.aad", 1.000004),
+        record("radio", "define", 2, b"noise.abm", 1.000192),
+        record("radio", "define", 1, b"power.aad", 2.031680),
+        record("radio", "event", 1, b"die.aaa", 2.031712),
+        record("radio", "define", 2, b"noise.abm", 3.014721),
+        record("radio", "event", 1, b"good.abc", 3.014693),
+        record("radio", "event", 2, b"good.aba", 3.014757),
     ], """
 ! 0+1             SKIPPED 1 byte: no record starts here
   1+33                1.000004 radio     define 1   power from 1, request 1
@@ -152,19 +148,19 @@ def test_the_earlier_definition_is_replayed():
 def test_repeats_with_a_window_and_a_source():
     check("--no-repeats --from 4 --to 8 --only radio", [
         NOISE,
-        record("radio", "define", 1, b"power.aad", 1_000_004),
-        record("scheduler", "define", 1, b"grant.abn", 1_000_032),
-        record("radio", "define", 1, b"power.aad", 2_031_680),
-        record("radio", "event", 1, b"good.aba", 2_031_716),
+        record("radio", "define", 1, b"power.aad", 1.000004),
+        record("scheduler", "define", 1, b"grant.abn", 1.000032),
+        record("radio", "define", 1, b"power.aad", 2.031680),
+        record("radio", "event", 1, b"good.aba", 2.031716),
         NOISE,
-        record("radio", "define", 1, b"power.aad", 3_014_657),
-        record("scheduler", "define", 1, b"grant.abn", 3_014_693),
-        record("radio", "define", 1, b"power.aad", 5_000_004),
-        record("radio", "event", 1, b"good.abc", 5_000_032),
-        record("radio", "define", 1, b"heat.adn", 6_029_412),
-        record("radio", "define", 1, b"heat.adn", 6_029_412),
-        record("radio", "event", 1, b"good.abc", 6_029_413),
-        record("radio", "event", 1, b"good.aba", 16_777_220),
+        record("radio", "define", 1, b"power.aad", 3.014657),
+        record("scheduler", "define", 1, b"grant.abn", 3.014693),
+        record("radio", "define", 1, b"power.aad", 5.000004),
+        record("radio", "event", 1, b"good.abc", 5.000032),
+        record("radio", "define", 1, b"heat.adn", 6.029412),
+        record("radio", "define", 1, b"heat.adn", 6.029412),
+        record("radio", "event", 1, b"good.abc", 6.029413),
+        record("radio", "event", 1, b"good.aba", 16.777220),
     ], """
 ! 0+232           LEFT OUT 7 records and 2 skipped ranges
   232+32              5.000032 radio     event 1    power from 1, request 2
@@ -176,12 +172,12 @@ def test_repeats_with_a_window_and_a_source():
 def test_the_time_of_a_repeat_decides_whether_damage_is_printed():
     check("--no-repeats --from 4", [
         NOISE,
-        record("radio", "define", 1, b"power.aad", 1_000_004),
-        record("radio", "event", 1, b"good.aba", 2_031_716),
+        record("radio", "define", 1, b"power.aad", 1.000004),
+        record("radio", "event", 1, b"good.aba", 2.031716),
         NOISE,
-        record("radio", "define", 1, b"power.aad", 5_000_004),
-        record("control", "event", 1, b"good.abc", 3_014_720),
-        record("radio", "event", 1, b"good.aba", 6_029_413),
+        record("radio", "define", 1, b"power.aad", 5.000004),
+        record("control", "event", 1, b"good.abc", 3.014720),
+        record("radio", "event", 1, b"good.aba", 6.029413),
     ], """
 ! 0+66            LEFT OUT 2 records and 1 skipped range
 ! 66+1            SKIPPED 1 byte: no record starts here
@@ -228,7 +224,7 @@ def test_more_repeats_in_a_row_than_are_ever_read_ahead():
 
 def shaky_decoder(failures):
     """It fails this many replays of the definition "shaky", and then recovers."""
-    return shlex.join([sys.executable, "-S", "-c", """
+    return python("-c", """
 import os, sys
 known = {}
 sys.stdin.readline()
@@ -246,20 +242,20 @@ for line in sys.stdin:
     if word == "die":
         os._exit(9)
     print(offset, "ok", known.get(id), flush=True)
-""", str(failures)])
+""", failures)
 
 
 def test_only_a_repeat_of_the_definition_that_failed_its_replays_brings_a_try():
     check("--no-repeats --only radio", [
         NOISE,
-        record("radio", "define", 1, b"shaky.adh", 1_000_004),
-        record("radio", "define", 2, b"noise.abm", 1_000_192),
-        record("radio", "event", 1, b"die.aaa", 1_000_036),
-        record("radio", "define", 2, b"noise.abm", 2_031_616),
-        record("radio", "event", 2, b"good.abc", 2_031_652),
-        record("radio", "define", 1, b"shaky.adh", 3_014_657),
-        record("radio", "event", 1, b"good.abc", 3_014_693),
-        record("radio", "event", 2, b"good.aba", 3_014_757),
+        record("radio", "define", 1, b"shaky.adh", 1.000004),
+        record("radio", "define", 2, b"noise.abm", 1.000192),
+        record("radio", "event", 1, b"die.aaa", 1.000036),
+        record("radio", "define", 2, b"noise.abm", 2.031616),
+        record("radio", "event", 2, b"good.abc", 2.031652),
+        record("radio", "define", 1, b"shaky.adh", 3.014657),
+        record("radio", "event", 1, b"good.abc", 3.014693),
+        record("radio", "event", 2, b"good.aba", 3.014757),
     ], """
 ! 0+1             SKIPPED 1 byte: no record starts here
   1+33                1.000004 radio     define 1   shaky from 1
@@ -274,15 +270,15 @@ def test_only_a_repeat_of_the_definition_that_failed_its_replays_brings_a_try():
 def test_each_such_repeat_brings_one_try():
     check("--no-repeats --only radio", [
         NOISE,
-        record("radio", "define", 1, b"shaky.adh", 1_000_004),
-        record("radio", "event", 1, b"die.aaa", 1_000_036),
-        record("radio", "define", 1, b"shaky.adh", 2_031_680),
-        record("radio", "event", 1, b"good.abc", 2_031_716),
-        record("radio", "event", 1, b"good.abc", 2_031_716),
-        record("radio", "define", 1, b"shaky.adh", 3_014_657),
-        record("radio", "event", 1, b"good.abc", 3_014_693),
-        record("radio", "define", 1, b"shaky.adh", 4_000_032),
-        record("radio", "event", 1, b"good.aba", 4_000_004),
+        record("radio", "define", 1, b"shaky.adh", 1.000004),
+        record("radio", "event", 1, b"die.aaa", 1.000036),
+        record("radio", "define", 1, b"shaky.adh", 2.031680),
+        record("radio", "event", 1, b"good.abc", 2.031716),
+        record("radio", "event", 1, b"good.abc", 2.031716),
+        record("radio", "define", 1, b"shaky.adh", 3.014657),
+        record("radio", "event", 1, b"good.abc", 3.014693),
+        record("radio", "define", 1, b"shaky.adh", 4.000032),
+        record("radio", "event", 1, b"good.aba", 4.000004),
     ], """
 ! 0+1             SKIPPED 1 byte: no record starts here
   1+33                1.000004 radio     define 1   shaky from 1
@@ -294,6 +290,4 @@ def test_each_such_repeat_brings_one_try():
 """, "3 records and 0 skipped ranges", ["radio"], decoder=shaky_decoder(6))
 
 
-for name, test in list(globals().items()):
-    if name.startswith("test_"):
-        test()
+run_tests(globals())

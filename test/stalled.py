@@ -3,15 +3,12 @@
 others were allowed to write ahead of the output."""
 import os
 import random
-import shlex
 import subprocess
-import sys
 import tempfile
 from collections import namedtuple
 from subprocess import PIPE
 
-sys.path.insert(0, os.path.join(os.path.dirname(os.path.abspath(__file__)), "..", "demo"))
-from make_trace import SOURCES, record
+from harness import PROGRAM, SOURCES, python, record, run_tests
 
 MOST_HELD = 2 * (10 << 20)  # Two decoders may be ahead, each by as much as README.md allows.
 LONGEST = 0xFFFF
@@ -65,10 +62,9 @@ def check(steps, habits=dict.fromkeys(SOURCES, Habits())):
     folder = tempfile.mkdtemp(dir=".")
     with open(os.path.join(folder, "trace"), "wb") as trace:
         trace.writelines(record(source, "event", id, word.encode()) for source, id, word in steps)
-    command = [os.environ["PROGRAM"], "--timeout", "2s", "trace"]
+    command = [PROGRAM, "--timeout", "2s", "trace"]
     for source in SOURCES:
-        decoder = [sys.executable, "-S", "-c", DECODER, *map(str, habits[source])]
-        command += [f"--{source}", shlex.join(decoder)]
+        command += [f"--{source}", python("-c", DECODER, *habits[source])]
 
     offset, total, written_before = 0, 0, {}
     with open(os.path.join(folder, "errors"), "w+b") as errors:
@@ -121,6 +117,4 @@ def test_drawn_stalls():
         check(steps, habits)
 
 
-for name, test in list(globals().items()):
-    if name.startswith("test_"):
-        test()
+run_tests(globals())
