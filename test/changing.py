@@ -4,33 +4,13 @@ import os
 import subprocess
 from subprocess import PIPE
 
-from harness import PROGRAM, python, record, run_tests
+from harness import PROGRAM, fake_decoder, record, run_tests
 
-# Answers with the id's definition and its offset. Some payloads make it change the trace's file.
-DECODER = python("-c", """
-import os, sys
-known = {}
-sys.stdin.readline()
-print("ready", flush=True)
-for line in sys.stdin:
-    offset, kind, id, payload = line.split()
-    word = bytes.fromhex(payload).decode().split(".")[0]
-    if kind == "define":
-        known[id] = f"{word} from {offset}"
-    if word == "append":
-        with open("trace.bin", "a") as file:
-            file.write("more")
-    if word == "rename":
-        os.rename("trace.bin", "old.bin")
-    if word == "delete":
-        os.remove("old.bin")
-    assert word != "two", "this event is from the other trace"
-    print(offset, "ok", known.get(id), flush=True)
-""")
-COMMAND = [PROGRAM, "--only", "radio", "--radio", DECODER]
+COMMAND = [PROGRAM, "--only", "radio", "--radio", fake_decoder()]
 
+# Standard error shows it if one of the new trace's events reaches the decoder.
 OLD = record("radio", "define", 1, b"old.....") + record("radio", "event", 1, b"one.....") * 100_000
-NEW = record("radio", "define", 1, b"new.....") + record("radio", "event", 1, b"two.....") * 100_000
+NEW = record("radio", "define", 1, b"new.....") + record("radio", "event", 1, b"die.....") * 100_000
 WAYS = ["by name", "as input", "as input that's writable", "as input that's partly read"]
 
 

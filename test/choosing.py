@@ -1,41 +1,7 @@
 #!/usr/bin/env python3
-"""The owner's examples of --from, --to and --only, with real decoders."""
-import os
-import subprocess
-import tempfile
-
-from harness import PROGRAM, SOURCES, python, record, run_tests
-
-# Answers with the first word of the definition in force. An event that says "out" spoils the run.
-DECODER = python("-c", """
-import os, sys
-known = {}
-sys.stdin.readline()
-print("ready", flush=True)
-for line in sys.stdin:
-    offset, kind, id, payload = line.split()
-    word = bytes.fromhex(payload).decode().split(".")[0]
-    if word == "out":
-        open("spoiled", "w").close()
-    if word == "die":
-        os._exit(9)
-    if kind != "event":
-        known[id] = word if kind == "define" else None
-    print(offset, "error refused" if word == "refuse" else f"ok {known.get(id)}", flush=True)
-""")
-
-NOISE = b"\xc2"
-
-
-def check(options, trace, output, left_out, commands=dict.fromkeys(SOURCES, DECODER), code=1):
-    folder = tempfile.mkdtemp(dir=".")
-    command = [PROGRAM, *options.split()]
-    for source, decoder in commands.items():
-        command += [f"--{source}", decoder]
-    result = subprocess.run(command, input=b"".join(trace), capture_output=True, cwd=folder)
-    assert result.stdout.decode() == output.lstrip("\n"), result.stdout.decode()
-    assert result.stderr.decode().splitlines()[-1] == f"traceweave: left out {left_out}", result
-    assert result.returncode == code and os.listdir(folder) == []
+"""The owner's examples of --from, --to and --only, with real decoders. An event that says
+"out" fails its test if it reaches one."""
+from harness import DIED, NOISE, check, fake_decoder, record, run_tests
 
 
 def test_a_window_keeps_its_definitions_across_a_restart():
@@ -57,12 +23,12 @@ def test_a_window_keeps_its_definitions_across_a_restart():
         record("radio", "event", 1, b"out.aao", 16.777216),
     ], """
 ! 0+226           LEFT OUT 7 records and 1 skipped range
-  226+32              5.000032 radio     event 1    heat
-  258+32              6.029377 scheduler event 1    grant
+  226+32              5.000032 radio     event 1    heat from 131
+  258+32              6.029377 scheduler event 1    grant from 67
 ! 290+31              6.029409 radio     event 1    FAILED: the decoder exited with code 9
-  321+32              7.012453 radio     event 1    heat
+  321+32              7.012453 radio     event 1    heat from 131
   353+32              8.000004 radio     event 2    None
-""", "9 records and 1 skipped range")
+""", "9 records and 1 skipped range", [DIED] * 2)
 
 
 def test_an_unlisted_source_is_not_started():
@@ -78,11 +44,11 @@ def test_an_unlisted_source_is_not_started():
         record("scheduler", "event", 1, b"good.aba", 5.000004),
     ], """
 ! 0+1             SKIPPED 1 byte: no record starts here
-  1+33                1.000032 scheduler define 1   grant
-  96+32               2.031680 scheduler event 1    grant
+  1+33                1.000032 scheduler define 1   grant from 1
+  96+32               2.031680 scheduler event 1    grant from 1
 ! 159+1           SKIPPED 1 byte: no record starts here
-  191+32              5.000004 scheduler event 1    grant
-""", "4 records and 0 skipped ranges", {"scheduler": DECODER, "radio": "touch spoiled"})
+  191+32              5.000004 scheduler event 1    grant from 1
+""", "4 records and 0 skipped ranges", commands={"scheduler": fake_decoder(), "radio": "touch spoiled"})
 
 
 def test_damage_is_judged_by_records_of_any_source():
@@ -104,11 +70,11 @@ def test_damage_is_judged_by_records_of_any_source():
     ], """
 ! 0+97            LEFT OUT 3 records and 2 skipped ranges
 ! 97+1            SKIPPED 1 byte: no record starts here
-  98+32               5.000032 radio     event 1    power
+  98+32               5.000032 radio     event 1    power from 1
 ! 130+1           SKIPPED 1 byte: no record starts here
-  131+32              6.029413 radio     event 1    power
+  131+32              6.029413 radio     event 1    power from 1
 ! 194+1           SKIPPED 1 byte: no record starts here
-""", "6 records and 3 skipped ranges", {"scheduler": DECODER, "radio": DECODER})
+""", "6 records and 3 skipped ranges", commands={"scheduler": fake_decoder(), "radio": fake_decoder()})
 
 
 def test_damage_across_the_whole_window():
@@ -146,12 +112,12 @@ def test_failed_definitions_and_a_clock_that_restarts():
     ], """
 ! 0+67            LEFT OUT 2 records and 1 skipped range
 ! 67+31               2.031649 radio     define 2   FAILED: the decoder exited with code 9, so this id is now undefined
-  129+32              5.000032 radio     event 1    power
+  129+32              5.000032 radio     event 1    power from 1
   161+32              5.000225 radio     event 2    None
 ! 193+64          LEFT OUT 2 records and 1 skipped range
 ! 257+34             16.777220 control   define 1   FAILED: refused
-  353+32              5.000032 radio     event 1    heat
-""", "8 records and 2 skipped ranges")
+  353+32              5.000032 radio     event 1    heat from 225
+""", "8 records and 2 skipped ranges", [DIED] * 2)
 
 
 def test_left_out_events_count_toward_no_row_or_stretch():
@@ -169,7 +135,7 @@ def test_left_out_events_count_toward_no_row_or_stretch():
         record("radio", "event", 1, b"good.aba", 3.014693),
     ], """
 ! 0+1             SKIPPED 1 byte: no record starts here
-  282+32              1.000032 radio     event 1    power
+  282+32              1.000032 radio     event 1    power from 1
 ! 314+31              1.000036 radio     event 1    FAILED: the decoder exited with code 9
 ! 345+31              1.000036 radio     event 1    FAILED: the decoder exited with code 9
 ! 376+31              1.000036 radio     event 1    FAILED: the decoder exited with code 9
@@ -186,8 +152,8 @@ def test_left_out_events_count_toward_no_row_or_stretch():
 ! 846+32              3.014693 radio     event 1    FAILED: not tried, since the decoder keeps failing
 ! 878+32              3.014693 radio     event 1    FAILED: not tried, since the decoder keeps failing
 ! 910+32              3.014693 radio     event 1    FAILED: not tried, since the decoder keeps failing
-  942+32              3.014693 radio     event 1    power
-""", "13 records and 0 skipped ranges")
+  942+32              3.014693 radio     event 1    power from 1
+""", "13 records and 0 skipped ranges", [DIED] * 16)
 
 
 def test_nothing_is_chosen():

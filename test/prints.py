@@ -9,7 +9,7 @@ import tempfile
 import time
 from subprocess import PIPE, STDOUT
 
-from harness import PROGRAM, python, record, run_tests, together
+from harness import PROGRAM, fake_decoder, python, record, run_tests, together
 
 
 def start(trace, decoder, options="", stderr=PIPE, folder=None):
@@ -46,36 +46,13 @@ for line in sys.stdin:
     assert sum(line.startswith("debug") and line.endswith("about it\n") for line in lines) == 2500
 
 
-# Answers with the id's definition and its offset, after as many prints as its argument says.
-EXAMPLE = """
-import os, sys, time
-known = {}
-sys.stdin.readline()
-print("ready", flush=True)
-for line in sys.stdin:
-    offset, kind, id, payload = line.split()
-    word = bytes.fromhex(payload).decode().split(".")[0]
-    if kind == "define":
-        known[id] = f"{word} from {offset}"
-    sys.stderr.write("debug: still working\\n" * int(sys.argv[1]))
-    while word == "spin":
-        print("debug: still working", file=sys.stderr, flush=True)
-        time.sleep(0.01)
-    if word == "die":
-        sys.stderr.write("last words")
-        sys.stderr.flush()
-        os._exit(9)
-    print(offset, "ok", known.get(id), flush=True)
-"""
-
-
 def test_the_last_words_before_a_crash():
     program = start([
         b"\xc2",
         record("radio", "define", 1, b"power.aad", 1.000004),
-        record("radio", "event", 1, b"die.aaa", 2.031712),
+        record("radio", "event", 1, b"gasp.aa", 2.031712),
         record("radio", "event", 1, b"good.aba", 3.014693),
-    ], python("-c", EXAMPLE, 5000))
+    ], fake_decoder("--prints 5000"))
     output, errors = program.communicate()
     assert output.decode() == """\
 ! 0+1             SKIPPED 1 byte: no record starts here
@@ -95,7 +72,7 @@ def test_a_decoder_that_only_prints_is_timed_out():
         record("radio", "define", 1, b"power.aad", 1.000004),
         record("radio", "event", 1, b"spin.abm", 2.031716),
         record("radio", "event", 1, b"good.aba", 3.014693),
-    ], python("-c", EXAMPLE, 0), "--timeout 1s")
+    ], fake_decoder(), "--timeout 1s")
     output, errors = program.communicate()
     assert output.decode() == """\
 ! 0+1             SKIPPED 1 byte: no record starts here

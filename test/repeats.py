@@ -1,43 +1,13 @@
 #!/usr/bin/env python3
 """The owner's examples of --no-repeats, and some harder ones, with real decoders."""
-import subprocess
-import tempfile
 import zlib
 
-from harness import PROGRAM, SOURCES, python, record, run_tests
+from harness import DIED, NOISE, check, fake_decoder, for_each_source, record, run_tests
 
-# Answers with the id's definition, that definition's offset, and how many requests it has had.
-# "flaky" kills only the first two processes that read it.
-DECODER = python("-c", """
-import os, sys
-known = {}
-sys.stdin.readline()
-print("ready", flush=True)
-for number, line in enumerate(sys.stdin, 1):
-    offset, kind, id, payload = line.split()
-    word = bytes.fromhex(payload).decode().split(".")[0]
-    if word == "die" or (word == "flaky" and len(os.listdir()) < 2):
-        open(f"death{len(os.listdir())}", "w").close()
-        os._exit(9)
-    if kind != "event":
-        known[id] = f"{word} from {offset}" if kind == "define" else None
-    answer = "error refused" if word == "refuse" else f"ok {known.get(id)}, request {number}"
-    print(offset, answer, flush=True)
-""")
+# The numbers of its requests show that no repeat was sent.
+NUMBERED = for_each_source(fake_decoder("--numbered"))
 
-NOISE = b"\xc2"
-
-
-def check(options, trace, output, left_out, sources=SOURCES, code=1, decoder=DECODER):
-    command = [PROGRAM, *options.split()]
-    for source in sources:
-        command += [f"--{source}", decoder]
-    folder = tempfile.mkdtemp(dir=".")
-    result = subprocess.run(command, input=b"".join(trace), capture_output=True, cwd=folder)
-    assert result.stdout.decode() == output.lstrip("\n"), result.stdout.decode()
-    count = [f"traceweave: left out {left_out}"] if left_out else []
-    assert result.stderr.decode().splitlines()[-1:] == count, result
-    assert result.returncode == code
+FAILED_REPLAY = "the radio decoder exited with code 7"
 
 
 def test_each_source_and_id_has_its_own_last_definition():
@@ -64,7 +34,7 @@ def test_each_source_and_id_has_its_own_last_definition():
   100+32              1.000032 radio     event 1    power from 1, request 3
   231+32              2.031680 scheduler event 1    power from 67, request 2
   362+32              3.014757 radio     event 2    power from 34, request 4
-""", "6 records and 0 skipped ranges")
+""", "6 records and 0 skipped ranges", commands=NUMBERED)
     check("", trace, """
 ! 0+1             SKIPPED 1 byte: no record starts here
   1+33                1.000004 radio     define 1   power from 1, request 1
@@ -79,7 +49,7 @@ def test_each_source_and_id_has_its_own_last_definition():
   296+33              3.014721 radio     define 2   power from 296, request 7
   329+33              3.014693 scheduler define 1   power from 329, request 4
   362+32              3.014757 radio     event 2    power from 296, request 8
-""", None)
+""", commands=NUMBERED)
 
 
 def test_only_the_last_definition_counts():
@@ -99,7 +69,7 @@ def test_only_the_last_definition_counts():
   98+32               3.014693 radio     event 1    heat from 34, request 3
   130+33              4.000032 radio     define 1   power from 130, request 4
   196+32              5.000032 radio     event 1    power from 130, request 5
-""", "2 records and 0 skipped ranges")
+""", "2 records and 0 skipped ranges", commands=NUMBERED)
 
 
 def test_a_refused_definition_stands_and_only_definitions_repeat():
@@ -122,7 +92,7 @@ def test_a_refused_definition_stands_and_only_definitions_repeat():
   166+32              3.014660 radio     undefine 2 None, request 5
   198+32              3.014660 radio     undefine 2 None, request 6
   230+32              4.000004 radio     event 1    refuse from 1, request 7
-""", "1 record and 0 skipped ranges")
+""", "1 record and 0 skipped ranges", commands=NUMBERED)
 
 
 def test_the_earlier_definition_is_replayed():
@@ -142,7 +112,7 @@ def test_the_earlier_definition_is_replayed():
 ! 100+31              2.031712 radio     event 1    FAILED: the decoder exited with code 9
   164+32              3.014693 radio     event 1    power from 1, request 3
   196+32              3.014757 radio     event 2    noise from 34, request 4
-""", "2 records and 0 skipped ranges")
+""", "2 records and 0 skipped ranges", [DIED] * 2, commands=NUMBERED)
 
 
 def test_repeats_with_a_window_and_a_source():
@@ -166,7 +136,7 @@ def test_repeats_with_a_window_and_a_source():
   232+32              5.000032 radio     event 1    power from 1, request 2
   264+32              6.029412 radio     define 1   heat from 264, request 3
   328+32              6.029413 radio     event 1    heat from 264, request 4
-""", "9 records and 2 skipped ranges", ["radio"])
+""", "9 records and 2 skipped ranges", commands={"radio": NUMBERED["radio"]})
 
 
 def test_the_time_of_a_repeat_decides_whether_damage_is_printed():
@@ -182,7 +152,7 @@ def test_the_time_of_a_repeat_decides_whether_damage_is_printed():
 ! 0+66            LEFT OUT 2 records and 1 skipped range
 ! 66+1            SKIPPED 1 byte: no record starts here
   132+32              6.029413 radio     event 1    power from 1, request 2
-""", "4 records and 1 skipped range")
+""", "4 records and 1 skipped range", commands=NUMBERED)
 
 
 def test_a_definition_that_was_fatal_comes_into_force_when_it_is_given_again():
@@ -193,7 +163,7 @@ def test_a_definition_that_was_fatal_comes_into_force_when_it_is_given_again():
 ! 0+29                0.000000 radio     define 1   FAILED: the decoder exited with code 9, so this id is now undefined
   29+29               0.000000 radio     define 1   flaky from 29, request 1
   87+28               0.000000 radio     event 1    flaky from 29, request 2
-""", "1 record and 0 skipped ranges")
+""", "1 record and 0 skipped ranges", [DIED] * 2, commands=NUMBERED)
 
 
 def test_every_byte_is_compared_and_not_just_the_checksum():
@@ -209,7 +179,7 @@ def test_every_byte_is_compared_and_not_just_the_checksum():
   32+32               0.000000 radio     define 1   buckeroo from 32, request 2
   64+65559            0.000000 radio     define 1   big from 64, request 3
   131182+65559        0.000000 radio     define 1   big from 131182, request 4
-""", "1 record and 0 skipped ranges", code=0)
+""", "1 record and 0 skipped ranges", code=0, commands=NUMBERED)
 
 
 def test_more_repeats_in_a_row_than_are_ever_read_ahead():
@@ -219,30 +189,7 @@ def test_more_repeats_in_a_row_than_are_ever_read_ahead():
     ], """
   0+25                0.000000 radio     define 1   a from 0, request 1
   25000000+25         0.000000 radio     event 1    a from 0, request 2
-""", "999,999 records and 0 skipped ranges", code=0)
-
-
-def shaky_decoder(failures):
-    """It fails this many replays of the definition "shaky", and then recovers."""
-    return python("-c", """
-import os, sys
-known = {}
-sys.stdin.readline()
-print("ready", flush=True)
-for line in sys.stdin:
-    offset, kind, id, payload = line.split()
-    word = bytes.fromhex(payload).decode().split(".")[0]
-    if kind == "define":
-        known[id] = f"{word} from {offset}"
-    if word == "shaky":
-        with open("tries", "a") as file:
-            file.write("x")
-        if 1 < os.path.getsize("tries") <= 1 + int(sys.argv[1]):
-            os._exit(7)
-    if word == "die":
-        os._exit(9)
-    print(offset, "ok", known.get(id), flush=True)
-""", failures)
+""", "999,999 records and 0 skipped ranges", code=0, commands=NUMBERED)
 
 
 def test_only_a_repeat_of_the_definition_that_failed_its_replays_brings_a_try():
@@ -264,7 +211,8 @@ def test_only_a_repeat_of_the_definition_that_failed_its_replays_brings_a_try():
 ! 131+32              2.031652 radio     event 2    FAILED: the decoder couldn't be restored: given definition 1, it exited with code 7
   196+32              3.014693 radio     event 1    shaky from 1
   228+32              3.014757 radio     event 2    noise from 34
-""", "2 records and 0 skipped ranges", ["radio"], decoder=shaky_decoder(3))
+""", "2 records and 0 skipped ranges", [DIED] + [FAILED_REPLAY] * 3,
+        commands={"radio": fake_decoder("--failed-replays 3")})
 
 
 def test_each_such_repeat_brings_one_try():
@@ -287,7 +235,8 @@ def test_each_such_repeat_brings_one_try():
 ! 130+32              2.031716 radio     event 1    FAILED: the decoder couldn't be restored: given definition 1, it exited with code 7
   195+32              3.014693 radio     event 1    shaky from 1
   260+32              4.000004 radio     event 1    shaky from 1
-""", "3 records and 0 skipped ranges", ["radio"], decoder=shaky_decoder(6))
+""", "3 records and 0 skipped ranges", [DIED] + [FAILED_REPLAY] * 6,
+        commands={"radio": fake_decoder("--failed-replays 6")})
 
 
 run_tests(globals())
