@@ -8,9 +8,15 @@ from harness import PROGRAM, fake_decoder, record, run_tests
 
 COMMAND = [PROGRAM, "--only", "radio", "--radio", fake_decoder()]
 
-# Standard error shows it if one of the new trace's events reaches the decoder.
-OLD = record("radio", "define", 1, b"old.....") + record("radio", "event", 1, b"one.....") * 100_000
-NEW = record("radio", "define", 1, b"new.....") + record("radio", "event", 1, b"die.....") * 100_000
+
+def long_trace(definition, event):
+    """Each record has 32 bytes. So reading pauses between two, and a change there is no damage."""
+    events = record("radio", "event", 1, event.ljust(8)) * 100_000
+    return record("radio", "define", 1, definition.ljust(8)) + events
+
+
+OLD = long_trace(b"old", b"good")
+NEW = long_trace(b"new", b"die")  # Standard error shows it if one of these reaches the decoder.
 WAYS = ["by name", "as input", "as input that's writable", "as input that's partly read"]
 
 
@@ -73,24 +79,22 @@ def test_a_long_file_that_grows_and_is_replaced_by_a_rename():
 
 def test_appending_renaming_and_deleting():
     write("trace.bin", b"".join([
-        b"\xc2",
-        record("radio", "define", 1, b"power.aad", 1.000004),
-        record("radio", "event", 1, b"append.aaf", 2.031616),
-        record("radio", "event", 1, b"rename.adc", 3.014721),
-        record("radio", "event", 1, b"delete.aba", 4.000096),
-        record("radio", "event", 1, b"good.aba", 5.000032),
+        record("radio", "define", 1, b"power", 1),
+        record("radio", "event", 1, b"append", 2),
+        record("radio", "event", 1, b"rename", 3),
+        record("radio", "event", 1, b"delete", 4),
+        record("radio", "event", 1, b"good", 5),
     ]))
     result = subprocess.run(COMMAND + ["trace.bin"], capture_output=True, text=True)
     assert result.stdout == """\
-! 0+1             SKIPPED 1 byte: no record starts here
-  1+33                1.000004 radio     define 1   power from 1
-  34+34               2.031616 radio     event 1    power from 1
-  68+34               3.014721 radio     event 1    power from 1
-  102+34              4.000096 radio     event 1    power from 1
-  136+32              5.000032 radio     event 1    power from 1
+  0+29                1.000000 radio     define 1   power from 0
+  29+30               2.000000 radio     event 1    power from 0
+  59+30               3.000000 radio     event 1    power from 0
+  89+30               4.000000 radio     event 1    power from 0
+  119+28              5.000000 radio     event 1    power from 0
 """, result
     assert result.stderr == "traceweave: left out 0 records and 0 skipped ranges\n"
-    assert result.returncode == 1
+    assert result.returncode == 0
 
 
 run_tests(globals())

@@ -55,7 +55,7 @@ sys.stdin.readline()
 print("ready", flush=True)
 for number, line in enumerate(sys.stdin, 1):
     offset, kind, id, payload = line.split()
-    word = bytes.fromhex(payload).decode().split(".")[0]
+    word = bytes.fromhex(payload).decode().split(" ")[0]
     sys.stderr.write("debug: still working\n" * options.prints)
     misbehave(word)
     if kind != "event":

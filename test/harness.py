@@ -14,7 +14,7 @@ sys.path.insert(0, os.path.join(HERE, "..", "demo"))
 import make_trace
 from make_trace import KINDS, SOURCES
 
-NOISE = b"\xc2"
+NOISE = b"?"  # A byte of damage.
 DIED = "the radio decoder exited with code 9"
 
 

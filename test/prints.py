@@ -48,17 +48,15 @@ for line in sys.stdin:
 
 def test_the_last_words_before_a_crash():
     program = start([
-        b"\xc2",
-        record("radio", "define", 1, b"power.aad", 1.000004),
-        record("radio", "event", 1, b"gasp.aa", 2.031712),
-        record("radio", "event", 1, b"good.aba", 3.014693),
+        record("radio", "define", 1, b"power", 1),
+        record("radio", "event", 1, b"gasp", 2),
+        record("radio", "event", 1, b"good", 3),
     ], fake_decoder("--prints 5000"))
     output, errors = program.communicate()
     assert output.decode() == """\
-! 0+1             SKIPPED 1 byte: no record starts here
-  1+33                1.000004 radio     define 1   power from 1
-! 34+31               2.031712 radio     event 1    FAILED: the decoder exited with code 9
-  65+32               3.014693 radio     event 1    power from 1
+  0+29                1.000000 radio     define 1   power from 0
+! 29+28               2.000000 radio     event 1    FAILED: the decoder exited with code 9
+  57+28               3.000000 radio     event 1    power from 0
 """, output
     prints = "debug: still working\n" * 5000
     death = prints + "last wordstraceweave: the radio decoder exited with code 9\n"
@@ -68,17 +66,15 @@ def test_the_last_words_before_a_crash():
 
 def test_a_decoder_that_only_prints_is_timed_out():
     program = start([
-        b"\xc2",
-        record("radio", "define", 1, b"power.aad", 1.000004),
-        record("radio", "event", 1, b"spin.abm", 2.031716),
-        record("radio", "event", 1, b"good.aba", 3.014693),
+        record("radio", "define", 1, b"power", 1),
+        record("radio", "event", 1, b"spin", 2),
+        record("radio", "event", 1, b"good", 3),
     ], fake_decoder(), "--timeout 1s")
     output, errors = program.communicate()
     assert output.decode() == """\
-! 0+1             SKIPPED 1 byte: no record starts here
-  1+33                1.000004 radio     define 1   power from 1
-! 34+32               2.031716 radio     event 1    FAILED: the decoder gave no answer in 1s
-  66+32               3.014693 radio     event 1    power from 1
+  0+29                1.000000 radio     define 1   power from 0
+! 29+28               2.000000 radio     event 1    FAILED: the decoder gave no answer in 1s
+  57+28               3.000000 radio     event 1    power from 0
 """, output
     assert errors.count(b"gave no answer in 1s") == 2 and program.returncode == 1
 

@@ -158,19 +158,14 @@ def test_a_named_pipe_is_decoded_as_it_arrives():
 
 def test_a_line_after_the_last_answer_is_reported():
     decoder = 'read h; echo ready; while read o rest; do echo "$o ok link down"; sleep 0.1; echo "cause 17"; done'
-    event = record("radio", "event", 1, b"good.aba", 1.000032)
-    define = record("radio", "define", 1, b"power.aaf", 1.000004)
-    lines = """\
-! 0+1             SKIPPED 1 byte: no record starts here
-  1+32                1.000032 radio     event 1    link down
-"""
-    for trace, options, code, expected, left_out in [
-        (event, [], 1, lines, "0 records and 0 skipped ranges"),
-        (define, ["--from", "5"], 0, "", "1 record and 1 skipped range"),
+    line = "  0+28                1.000000 radio     event 1    link down\n"
+    for kind, options, expected, left_out in [
+        ("event", [], line, "0 records and 0 skipped ranges"),
+        ("define", ["--from", "5"], "", "1 record and 0 skipped ranges"),
     ]:
         program = start("--only", "radio", *options, radio=decoder)
-        output, errors = program.communicate(b"\xc2" + trace)
-        assert (program.returncode, output.decode()) == (code, expected), output
+        output, errors = program.communicate(record("radio", kind, 1, b"good", 1))
+        assert (program.returncode, output.decode()) == (0, expected), output
         assert errors.decode().splitlines() == [
             'traceweave: the radio decoder wrote an unexpected line, "cause 17"',
             f"traceweave: left out {left_out}",
