@@ -19,19 +19,28 @@ def count_try():
     return os.path.getsize("tries")
 
 
-def misbehave(word):
+def misbehave(offset, word):
     # These kill it.
     if word == "die":
         os._exit(9)
     if word == "gasp":
         os.write(2, b"last words")
         os._exit(9)
+    if word == "signal":
+        os.kill(os.getpid(), 9)
+    if word == "half":
+        print(offset, "ok the first ha", end="", flush=True)
+        os._exit(4)
     if word == "flaky" and count_try() <= 2:
         os._exit(9)
     if word == "shaky" and 1 < count_try() <= 1 + options.failed_replays:
         os._exit(7)
 
-    # This one gets no answer.
+    # These get it killed.
+    if word == "other":
+        print("0 ok for another record", flush=True)
+    if word == "long":
+        print(offset, "ok", "x" * (1 << 20), flush=True)
     while word == "spin":
         os.write(2, b"debug: still working\n")
         time.sleep(0.01)
@@ -57,7 +66,7 @@ for number, line in enumerate(sys.stdin, 1):
     offset, kind, id, payload = line.split()
     word = bytes.fromhex(payload).decode().split(" ")[0]
     sys.stderr.write("debug: still working\n" * options.prints)
-    misbehave(word)
+    misbehave(offset, word)
     if kind != "event":
         known[id] = f"{word} from {offset}" if kind == "define" else None
     text = f"{known.get(id)}, request {number}" if options.numbered else known.get(id)

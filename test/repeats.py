@@ -149,6 +149,25 @@ def test_the_time_of_a_repeat_decides_whether_damage_is_printed():
 """, "4 records and 1 skipped range", commands=NUMBERED)
 
 
+def test_a_definition_that_was_withdrawn_or_fatal_is_no_repeat():
+    check("--no-repeats", [
+        record("radio", "define", 1, b"power", 1),
+        record("radio", "undefine", 1, b"gone", 2),
+        record("radio", "define", 1, b"power", 3),
+        record("radio", "define", 1, b"power", 4),
+        record("radio", "define", 2, b"die", 5),
+        record("radio", "define", 2, b"die", 6),
+        record("radio", "event", 1, b"good", 7),
+    ], """
+  0+29                1.000000 radio     define 1   power from 0
+  29+28               2.000000 radio     undefine 1 None
+  57+29               3.000000 radio     define 1   power from 57
+! 115+27              5.000000 radio     define 2   FAILED: the decoder exited with code 9, so this id is now undefined
+! 142+27              6.000000 radio     define 2   FAILED: the decoder exited with code 9, so this id is now undefined
+  169+28              7.000000 radio     event 1    power from 57
+""", "1 record and 0 skipped ranges", [DIED] * 4)
+
+
 def test_a_definition_that_was_fatal_comes_into_force_when_it_is_given_again():
     check("--no-repeats", [
         record("radio", "define", 1, b"flaky", 0) * 3,

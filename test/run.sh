@@ -24,6 +24,7 @@ expect_text out 'SKIPPED 5 bytes'
 
 expect_exit 2 "$PROGRAM" --radio false --scheduler false --control false missing
 expect_text err 'no such file or folder'
+test ! -s out
 
 expect_exit 2 "$PROGRAM" --only radio --radio true --from 2.5 --to 2.499999 in
 expect_text err '--from is later than --to'
