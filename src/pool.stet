@@ -25,14 +25,14 @@ pub fn Commands.of(self, source: Source) -> Str? {
 
 type Process {
   lines: LineReader = LineReader.new_fail_fast(protocol.max_line_bytes),
-  // Why it's being killed. Nothing that it writes from then on is believed.
-  fault: Text? = none,
+  // What it has done wrong, as that will be reported. Nothing that it writes after the first fault
+  // is believed.
+  faults: List<Text> = [],
+  is_killed: Bool = false,
   // How long it has had for the answer that it owes. Time spent on this program's own output
   // doesn't count, because while that's blocked, as under a pager, no decoder can go on. Nor does
   // time while its lane is paused, or its prints are held.
   silence: Duration = 0s,
-  owes_exit: Bool = false,  // Its input has been closed.
-  late_fault: Text? = none,  // The first line that it wrote after that, as it will be reported.
   awaited_since: MonotonicTime? = none,  // When the run first had to stop and wait for it.
 }
 
@@ -50,6 +50,7 @@ pub type Pool {
   lanes: List<Lane>,  // One for each source, in their order.
   children: Children<Source>,
   prints: Prints,
+  is_finishing: Bool = false,  // The processes' input has been closed, so each owes an exit.
 }
   claim @lanes.size == 3
   // A decoder only ever has records from its own source.
@@ -200,40 +201,54 @@ pub fn Pool.count_silence_since(edit self, began: MonotonicTime) {
 fn Pool.silence(self, source: Source) -> Duration? {
   lane = @lanes[Int(source)]
   process = try lane.process
-  if lane.is_paused or @prints.is_held(source) or process.fault is not none { return none }
-  if lane.decoder.owes_answer() or process.owes_exit { process.silence } else { none }
+  if lane.is_paused or @prints.is_held(source) or process.is_killed { return none }
+  if lane.decoder.owes_answer() or @is_finishing { process.silence } else { none }
 }
 
 // Handles what `wait` found.
 pub fn Pool.receive(edit self) {
   while @children.next() is some(event) {
     match take event {
-      :output(source, bytes) => if @lanes[Int(source)].receive(bytes) { @children.stop(source) }
+      :output(source, bytes) => @handle_output(source, bytes)
       :exited(source, result) => @handle_exit(source, result.status)
       :error(_, _) | :writable(_) => panic("Prints has the errors, and the queue is never full")
     }
   }
 
-  @stop_the_overdue()
+  @kill_the_overdue()
 }
 
-fn Pool.stop_the_overdue(edit self) {
+fn Pool.kill_the_overdue(edit self) {
   for source in Source.all {
     if @silence(source) is some(silence) and silence >= @timeout {
       edit process = @lanes[Int(source)].process else panic("only a running process is waited on")
-      process.fault = if process.owes_exit {
-        "didn't exit when its input ended"
-      } else {
-        "gave no answer in {@timeout}"
-      }
-
-      @children.stop(source)
+      process.faults.push(
+        if @is_finishing {
+          "didn't exit when its input ended"
+        } else {
+          "gave no answer in {@timeout}"
+        }
+      )
+      @kill(source)
     }
   }
 }
 
-// Returns true if these bytes show a fault, so that the process has to be killed. A last line with
-// no newline is never used, since the process may have died partway through it.
+fn Pool.kill(edit self, source: Source) {
+  edit process = @lanes[Int(source)].process else panic("only a running process is killed")
+  process.is_killed = true
+  @children.stop(source)
+}
+
+fn Pool.handle_output(edit self, source: Source, take bytes: List<u8>) {
+  shows_fault = @lanes[Int(source)].receive(bytes)
+
+  // Once its input is closed, a process's lines can spoil no text. So it's left to finish its work.
+  if shows_fault and not @is_finishing { @kill(source) }
+}
+
+// Returns true if these bytes show the process's first fault. A last line with no newline is never
+// used, since the process may have died partway through it.
 fn Lane.receive(edit self, take bytes: List<u8>) -> Bool {
   claim @decoder.owed() == (old @decoder).owed()
 
@@ -247,7 +262,7 @@ fn Lane.receive(edit self, take bytes: List<u8>) -> Bool {
   edit process = @process else panic("only a running process writes")
   loop {
     has_line = process.lines.next_from_buffer(edit bytes, false) catch _ {
-      process.fault = "wrote a line of more than {protocol.max_line_bytes} bytes"
+      process.faults.push("wrote a line of more than {protocol.max_line_bytes} bytes")
       return true
     }
 
@@ -255,26 +270,29 @@ fn Lane.receive(edit self, take bytes: List<u8>) -> Bool {
     process.silence = 0s
     @decoder.receive(process.lines.line()) catch _ {
       line = process.lines.line().first_items(60).utf8_lossy()
-      process.fault = "wrote an unexpected line, \"{line}\""
+      process.faults.push("wrote an unexpected line, \"{line}\"")
       return true
     }
   }
 }
 
-fn Lane.has_fault(self) -> Bool { @process is some(process) and process.fault is not none }
+fn Lane.has_fault(self) -> Bool { @process is some(process) and not process.faults.is_empty() }
 
 fn Pool.handle_exit(edit self, source: Source, status: exec.ExitStatus) {
-  process = @lanes[Int(source)].process.take() else panic("only a running process exits")
+  var process = @lanes[Int(source)].process.take() else panic("only a running process exits")
   if @lanes[Int(source)].decoder.is_starting() and process.awaited_since is some(began) {
     @put_off_retries(source, began)
   }
 
-  fault = process.fault else describe(status)
+  is_expected = process.is_killed or (@is_finishing and status is :exited(0))
+  if not is_expected { process.faults.push(describe(status)) }
   @prints.close(source)
-  report(source, fault)
+  for fault in process.faults { report(source, fault) }
+  if @is_finishing { return }
+
   edit lane = @lanes[Int(source)]
   lane.retry = Retry.new(Clock.monotonic(), @is_live)
-  lane.decoder.process_failed(fault)
+  lane.decoder.process_failed(process.faults[0])
 }
 
 fn Pool.put_off_retries(edit self, failed: Source, began: MonotonicTime) {
@@ -285,43 +303,11 @@ fn Pool.put_off_retries(edit self, failed: Source, began: MonotonicTime) {
 
 // Closes the processes' input once every record has its entry, and gives them time to exit.
 pub fn Pool.finish(take self) {
-  for source in Source.all {
-    @children.close(source)
-    if edit @lanes[Int(source)].process is some(process) { process.owes_exit = true }
-  }
-
+  @is_finishing = true
+  for source in Source.all { @children.close(source) }
   while not @children.is_empty() {
     @wait()
-    while @children.next() is some(event) {
-      match take event {
-        :output(source, bytes) => @lanes[Int(source)].receive_late(bytes)
-        :exited(source, result) => @handle_last_exit(source, result.status)
-        :error(_, _) | :writable(_) => panic("Prints has the errors, and the queue is never full")
-      }
-    }
-
-    @stop_the_overdue()
-  }
-}
-
-// Once its input is closed, a process's lines can spoil no text. So it's left to finish its work.
-fn Lane.receive_late(edit self, take bytes: List<u8>) {
-  claim @decoder.owed() == (old @decoder).owed()
-
-  if @process?.late_fault is none and @receive(bytes) {
-    edit process = @process else panic("only a running process writes")
-    process.late_fault = process.fault.take()
-  }
-}
-
-fn Pool.handle_last_exit(edit self, source: Source, status: exec.ExitStatus) {
-  process = @lanes[Int(source)].process.take() else panic("only a running process exits")
-  @prints.close(source)
-  if process.late_fault is some(fault) { report(source, fault) }
-  if process.fault is some(fault) {
-    report(source, fault)
-  } else if status is not :exited(0) {
-    report(source, describe(status))
+    @receive()
   }
 }
 
