@@ -9,7 +9,7 @@ import ./entries { Entry }
 import ./prints { Prints }
 import ./protocol
 import ./records { Record, Source }
-import ./retry { Retry }
+import ./retry { Retries }
 import ./scanner { Piece }
 
 // The operator's shell command for each source. One whose records are never added needs none.
@@ -33,23 +33,17 @@ type Process {
   // doesn't count, because while that's blocked, as under a pager, no decoder can go on. Nor does
   // time while its lane is paused, or its prints are held.
   silence: Duration = 0s,
-  awaited_since: MonotonicTime? = none,  // When the run first had to stop and wait for it.
 }
 
-type Lane {
-  decoder: Decoder,
-  process: Process? = none,
-  retry: Retry? = none,  // This only matters while the decoder is given up on.
-  is_paused: Bool = false,
-}
+type Lane { decoder: Decoder, process: Process? = none, is_paused: Bool = false }
 
 pub type Pool {
   commands: Commands,
   timeout: Duration,
-  is_live: Bool,
   lanes: List<Lane>,  // One for each source, in their order.
   children: Children<Source>,
   prints: Prints,
+  retries: Retries,
   is_finishing: Bool = false,  // The processes' input has been closed, so each owes an exit.
 }
   claim @lanes.size == 3
@@ -83,10 +77,10 @@ pub fn Pool.new(
   Pool {
     commands,
     timeout,
-    is_live,
     lanes: Source.all.map(_ => Lane { decoder: Decoder.new(no_repeats) }),
     children: Children<Source>.new(system.no_limit),
     prints: Prints.new(),
+    retries: Retries.new(is_live),
   }
 }
 
@@ -99,8 +93,8 @@ pub fn Pool.add(edit self, take record: Record) {
   }
 
   edit lane = @lanes[Int(record.source)]
-  if lane.decoder.has_given_up() and lane.retry is some(next_try) {
-    if next_try.is_due(Clock.monotonic()) { lane.decoder.try_again() }
+  if lane.decoder.has_given_up() and @retries.is_due(record.source, Clock.monotonic()) {
+    lane.decoder.try_again()
   }
 
   lane.decoder.add(record)
@@ -138,6 +132,7 @@ pub fn Pool.send(edit self) {
       if not @children.add(source, started) { panic("its last process ended") }
       lane.process = Process {}
       lane.decoder.process_started()
+      @retries.process_started(source)
     }
 
     requests = lane.decoder.take_requests()
@@ -174,9 +169,10 @@ pub fn Pool.wait(edit self) {
 
 // Like `wait`, when the run can't go on until the record at this offset has its entry.
 pub fn Pool.wait_for_record(edit self, offset: Size) {
-  for edit lane in @lanes {
-    if lane.decoder.next_offset() == offset and edit lane.process is some(process) {
-      process.awaited_since = process.awaited_since else Clock.monotonic()
+  for source in Source.all {
+    lane = @lanes[Int(source)]
+    if lane.decoder.next_offset() == offset and lane.process is not none {
+      @retries.process_awaited(source, Clock.monotonic())
     }
   }
 
@@ -279,10 +275,9 @@ fn Lane.receive(edit self, take bytes: List<u8>) -> Bool {
 fn Lane.has_fault(self) -> Bool { @process is some(process) and not process.faults.is_empty() }
 
 fn Pool.handle_exit(edit self, source: Source, status: exec.ExitStatus) {
-  var process = @lanes[Int(source)].process.take() else panic("only a running process exits")
-  if @lanes[Int(source)].decoder.is_starting() and process.awaited_since is some(began) {
-    @put_off_retries(source, began)
-  }
+  edit lane = @lanes[Int(source)]
+  var process = lane.process.take() else panic("only a running process exits")
+  if lane.decoder.is_starting() { @retries.start_failed(source, Clock.monotonic()) }
 
   is_expected = process.is_killed or (@is_finishing and status is :exited(0))
   if not is_expected { process.faults.push(describe(status)) }
@@ -290,15 +285,8 @@ fn Pool.handle_exit(edit self, source: Source, status: exec.ExitStatus) {
   for fault in process.faults { report(source, fault) }
   if @is_finishing { return }
 
-  edit lane = @lanes[Int(source)]
-  lane.retry = Retry.new(Clock.monotonic(), @is_live)
   lane.decoder.process_failed(process.faults[0])
-}
-
-fn Pool.put_off_retries(edit self, failed: Source, began: MonotonicTime) {
-  for edit lane in @lanes {
-    if edit lane.retry is some(next_try) { next_try.put_off(failed, began, Clock.monotonic()) }
-  }
+  if lane.decoder.has_given_up() { @retries.give_up(source, Clock.monotonic()) }
 }
 
 // Closes the processes' input once every record has its entry, and gives them time to exit.

@@ -22,3 +22,19 @@ test "every failed start puts a try off in a file, but only three of each source
 
   retry.expect_due_after(if is_live { 120s } else { 1060s })
 }
+
+test "a failed start only puts a try off from when the run first waited for that process" {
+  start = Clock.monotonic()
+  var retries = Retries.new(is_live: each(false, true))
+  retries.give_up(:radio, start)
+
+  retries.process_started(:control)
+  retries.process_awaited(:control, start + 4s)
+  retries.process_awaited(:control, start + 7s)
+  retries.start_failed(:control, start + 10s)
+
+  // The run never waits for this one.
+  retries.process_started(:control)
+  retries.start_failed(:control, start + 20s)
+  expect not retries.is_due(:radio, start + 66s - 1ms) and retries.is_due(:radio, start + 66s)
+}
