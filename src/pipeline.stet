@@ -195,7 +195,7 @@ fn Pipeline.write_entries(edit self) {
     text.add(@listing.add(entry))
   }
 
-  if not text.is_empty() { @pool.during(() => io.write_stdout(text)) }
+  if not text.is_empty() { @pool.pass_on_prints_during(() => io.write_stdout(text)) }
 }
 
 // The decoder that the output is waiting for is never paused, since its entries come in order, and

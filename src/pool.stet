@@ -52,7 +52,7 @@ pub type Pool {
     every piece in @owed_by(source) { piece is :record(record) and record.source == source }
   }
   // Whatever the processes do, no record is lost, repeated or moved.
-  claim every method except [add, take_entries] {
+  claim every method except [add, take_entries, lane] {
     every source: Source { @owed_by(source) == (old self).owed_by(source) }
   }
 
@@ -84,6 +84,8 @@ pub fn Pool.new(
   }
 }
 
+fn Pool.lane(self, source: Source) -> edit Lane { @lanes[Int(source)] }
+
 pub fn Pool.add(edit self, take record: Record) {
   spec added = old record
   claim every source: Source {
@@ -92,7 +94,7 @@ pub fn Pool.add(edit self, take record: Record) {
         + if source == added.source { [Piece.record(added)] } else { [] }
   }
 
-  edit lane = @lanes[Int(record.source)]
+  edit lane = @lane(record.source)
   if lane.decoder.has_given_up() and @retries.is_due(record.source, Clock.monotonic()) {
     lane.decoder.try_again()
   }
@@ -116,7 +118,7 @@ pub fn Pool.take_entries(edit self) -> List<Entry> {
 // A paused decoder isn't started, sent anything, read from or timed out. If it exits, what's left
 // in its pipe is still read.
 pub fn Pool.set_paused(edit self, source: Source, is_paused: Bool) {
-  if replace(edit @lanes[Int(source)].is_paused, is_paused) != is_paused {
+  if replace(edit @lane(source).is_paused, is_paused) != is_paused {
     @children.pause(source, :output, is_paused)
   }
 }
@@ -124,7 +126,7 @@ pub fn Pool.set_paused(edit self, source: Source, is_paused: Bool) {
 // Starts the processes that are needed, and queues their requests for `wait` to write.
 pub fn Pool.send(edit self) {
   for source in Source.all {
-    edit lane = @lanes[Int(source)]
+    edit lane = @lane(source)
     if lane.is_paused { continue }
     if lane.decoder.needs_process() {
       command = @commands.of(source) else panic("a source with records has a command")
@@ -170,7 +172,7 @@ pub fn Pool.wait(edit self) {
 // Like `wait`, when the run can't go on until the record at this offset has its entry.
 pub fn Pool.wait_for_record(edit self, offset: Size) {
   for source in Source.all {
-    lane = @lanes[Int(source)]
+    lane = @lane(source)
     if lane.decoder.next_offset() == offset and lane.process is not none {
       @retries.process_awaited(source, Clock.monotonic())
     }
@@ -179,15 +181,16 @@ pub fn Pool.wait_for_record(edit self, offset: Size) {
   @wait()
 }
 
-// Runs `write_output`, and sees to the processes' prints meanwhile.
-pub fn Pool.during<E>(edit self, write_output: fn() fails E) { @prints.during(write_output) }
+pub fn Pool.pass_on_prints_during<E>(edit self, write_output: fn() fails E) {
+  @prints.pass_on_during(write_output)
+}
 
 // Counts this time against each process that owes an answer. `wait` has to come before the next
 // `receive`, so that an answer that was written meanwhile isn't taken for a timeout.
 pub fn Pool.count_silence_since(edit self, began: MonotonicTime) {
   elapsed = Clock.monotonic() - began
   for source in Source.all {
-    if @silence(source) is not none and edit @lanes[Int(source)].process is some(process) {
+    if @silence(source) is not none and edit @lane(source).process is some(process) {
       process.silence += elapsed
     }
   }
@@ -195,7 +198,7 @@ pub fn Pool.count_silence_since(edit self, began: MonotonicTime) {
 
 // Returns none unless the process is being waited on for an answer, or to exit.
 fn Pool.silence(self, source: Source) -> Duration? {
-  lane = @lanes[Int(source)]
+  lane = @lane(source)
   process = try lane.process
   if lane.is_paused or @prints.is_held(source) or process.is_killed { return none }
   if lane.decoder.owes_answer() or @is_finishing { process.silence } else { none }
@@ -217,27 +220,26 @@ pub fn Pool.receive(edit self) {
 fn Pool.kill_the_overdue(edit self) {
   for source in Source.all {
     if @silence(source) is some(silence) and silence >= @timeout {
-      edit process = @lanes[Int(source)].process else panic("only a running process is waited on")
-      process.faults.push(
-        if @is_finishing {
-          "didn't exit when its input ended"
-        } else {
-          "gave no answer in {@timeout}"
-        }
-      )
+      fault = @overdue_fault()
+      edit process = @lane(source).process else panic("only a running process is waited on")
+      process.faults.push(fault)
       @kill(source)
     }
   }
 }
 
+fn Pool.overdue_fault(self) -> Text {
+  if @is_finishing { "didn't exit when its input ended" } else { "gave no answer in {@timeout}" }
+}
+
 fn Pool.kill(edit self, source: Source) {
-  edit process = @lanes[Int(source)].process else panic("only a running process is killed")
+  edit process = @lane(source).process else panic("only a running process is killed")
   process.is_killed = true
   @children.stop(source)
 }
 
 fn Pool.handle_output(edit self, source: Source, take bytes: List<u8>) {
-  shows_fault = @lanes[Int(source)].receive(bytes)
+  shows_fault = @lane(source).receive(bytes)
 
   // Once its input is closed, a process's lines can spoil no text. So it's left to finish its work.
   if shows_fault and not @is_finishing { @kill(source) }
@@ -275,12 +277,13 @@ fn Lane.receive(edit self, take bytes: List<u8>) -> Bool {
 fn Lane.has_fault(self) -> Bool { @process is some(process) and not process.faults.is_empty() }
 
 fn Pool.handle_exit(edit self, source: Source, status: exec.ExitStatus) {
-  edit lane = @lanes[Int(source)]
+  edit lane = @lane(source)
   var process = lane.process.take() else panic("only a running process exits")
   if lane.decoder.is_starting() { @retries.start_failed(source, Clock.monotonic()) }
 
-  is_expected = process.is_killed or (@is_finishing and status is :exited(0))
-  if not is_expected { process.faults.push(describe(status)) }
+  // A process that was killed already has the fault that it was killed for.
+  is_clean_exit = @is_finishing and status is :exited(0)
+  if not process.is_killed and not is_clean_exit { process.faults.push(describe(status)) }
   @prints.close(source)
   for fault in process.faults { report(source, fault) }
   if @is_finishing { return }

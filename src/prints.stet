@@ -119,7 +119,7 @@ fn Prints.flush(edit self) {
 
 // Runs `write_output`, which takes as long as its reader likes. Prints go on meanwhile, unless they
 // would land in the middle of its lines. Then those that have been made so far go first.
-pub fn Prints.during<E>(edit self, write_output: fn() fails E) {
+pub fn Prints.pass_on_during<E>(edit self, write_output: fn() fails E) {
   if @is_with_output {
     for source in Source.all { @read_from(source) }
     @flush()
