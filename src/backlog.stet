@@ -1,5 +1,6 @@
 // One source's records that are waiting to be decoded, and the definitions that they rely on.
-import ./backoff { Backoff, Outcome, is_stretch_due }
+import ./backoff { Backoff, is_stretch_due }
+import ./outcome { Outcome }
 import ./records { Record }
 import ./scanner { Piece }
 
@@ -76,7 +77,7 @@ spec fn event_outcomes(history: [Settled]) -> [Outcome] {
 // and not when it's read, and `definitions` and `backoff` are always as they were just before the
 // first waiting record.
 pub type Backlog {
-  pub readonly finds_repeats: Bool,
+  pub readonly no_repeats: Bool,
   pub readonly waiting: Deque<Waiting> = Deque(),
   definitions: Map<u16, Record> = Map(),
   // What will be in force after the waiting records, if none is fatal. It's only kept to find
@@ -92,17 +93,16 @@ pub type Backlog {
   // Just the repeats are left out, and only if that was asked for.
   claim every at, settled in @history {
     (settled.outcome is :repeat)
-      == (@finds_repeats
-        and repeats(settled.record, payload_after(@history[..at], settled.record.id)))
+      == (@no_repeats and repeats(settled.record, payload_after(@history[..at], settled.record.id)))
   }
   claim every at, each in @waiting.items() {
     each.is_repeat
-      == (@finds_repeats
+      == (@no_repeats
         and repeats(each.record, payload_ahead(@history, @waiting.items(), at, each.record.id)))
   }
   claim every id: u16 {
     @last_payloads.get(id)
-      == if @finds_repeats {
+      == if @no_repeats {
         payload_ahead(@history, @waiting.items(), @waiting.size, id)
       } else {
         none
@@ -141,26 +141,27 @@ pub spec fn to_try(waiting: [Waiting]) -> [Record] {
   waiting.filter(each => not each.is_repeat).map(each => each.record)
 }
 
-spec fn skipped(each: Waiting) -> Settled {
+spec fn bypassed(each: Waiting) -> Settled {
   Settled { record: each.record, outcome: if each.is_repeat { :repeat } else { :untried } }
 }
 
 pub spec fn Backlog.answered(self) -> Int { @history.count(each => each.outcome is :answered) }
 
-// All that has changed since `earlier` is that some of the first waiting records were skipped.
-pub spec fn Backlog.only_skipped_since(self, earlier: Backlog) -> Bool {
+// All that has changed since `earlier` is that some of the first waiting records bypassed the
+// decoder.
+pub spec fn Backlog.only_bypassed_since(self, earlier: Backlog) -> Bool {
   count = @history.size - earlier.history.size
   records = earlier.waiting.items()
   0 <= count <= records.size
     and @waiting.items() == records[count..]
-    and @history == earlier.history + records[..count].map(skipped)
-    and @finds_repeats == earlier.finds_repeats
+    and @history == earlier.history + records[..count].map(bypassed)
+    and @no_repeats == earlier.no_repeats
     and (earlier.backoff.is_in_stretch() or not @backoff.is_in_stretch())
     and @answered() == earlier.answered()
     and every from in 0..=earlier.history.size { @tried_since(from) == earlier.tried_since(from) }
 }
 
-pub fn Backlog.new(finds_repeats: Bool = false) -> Backlog { Backlog { finds_repeats } }
+pub fn Backlog.new(no_repeats: Bool = false) -> Backlog { Backlog { no_repeats } }
 
 pub fn Backlog.add(edit self, take record: Record) {
   claim @history == old @history
@@ -168,7 +169,7 @@ pub fn Backlog.add(edit self, take record: Record) {
   claim every at in 0..old @waiting.size { @waiting[at] == (old @waiting)[at] }
 
   var is_repeat = false
-  if @finds_repeats {
+  if @no_repeats {
     match record.kind {
       :event => {}
       :define if @last_payloads.get(record.id) == record.payload => is_repeat = true
@@ -191,14 +192,14 @@ pub fn Backlog.is_event_in_stretch(self, at: Size) -> Bool {
   @backoff.is_in_stretch() and @waiting.get(at) is some(each) and each.record.kind is :event
 }
 
-// Whether the first waiting record can have its outcome without being sent.
-pub fn Backlog.can_skip_first(self) -> Bool { @is_repeat(0) or @is_event_in_stretch(0) }
+// A repeat or an event in a stretch bypasses the decoder: it has its outcome without being sent.
+pub fn Backlog.can_bypass_first(self) -> Bool { @is_repeat(0) or @is_event_in_stretch(0) }
 
 // Removes and returns the first waiting record, now that its outcome is known.
 pub fn Backlog.settle(edit self, outcome: Outcome) -> Record {
   proved require outcome is :no_process or (outcome is :untried) == @is_event_in_stretch(0)
   proved require (outcome is :repeat) == @is_repeat(0)
-  claim @finds_repeats == old @finds_repeats
+  claim @no_repeats == old @no_repeats
   claim result == (old @waiting)[0].record and @waiting.size == old @waiting.size - 1
   claim every at in 0..@waiting.size { @waiting[at].record == (old @waiting)[at + 1].record }
   claim outcome is :fatal or @waiting.items() == (old @waiting).items()[1..]

@@ -48,14 +48,14 @@ fn Backlog.repeats(self) -> List<Int> {
 }
 
 test "only the last definition of the same id is repeated, and only if repeats are asked for" {
-  var backlog = Backlog.new(finds_repeats: each(false, true))
+  var backlog = Backlog.new(no_repeats: each(false, true))
   backlog.add_all([(:define, 1, "a"), (:define, 2, "a"), (:define, 1, each("b", "", "a\0"))])
   backlog.add_all([(:define, 1, "a"), (:event, 1, "a"), (:event, 1, "b"), (:define, 1, "a")])
-  expect backlog.repeats() == if backlog.finds_repeats { [6] } else { [] }
+  expect backlog.repeats() == if backlog.no_repeats { [6] } else { [] }
 }
 
 test "an undefine is no repeat, and nor is the definition after it" {
-  var backlog = Backlog.new(finds_repeats: true)
+  var backlog = Backlog.new(no_repeats: true)
   for kind in [Kind.define, :undefine, :undefine, :define, :define] {
     backlog.add_all([(kind, 1, "")])
   }
@@ -64,14 +64,14 @@ test "an undefine is no repeat, and nor is the definition after it" {
 }
 
 test "the earlier definition keeps its offset and its place in a replay" {
-  var backlog = Backlog.new(finds_repeats: true)
+  var backlog = Backlog.new(no_repeats: true)
   backlog.add_all([(:define, 1, "a"), (:define, 2, "b"), (:define, 1, "a")])
   for outcome in [Outcome.answered, :answered, :repeat] { _ = backlog.settle(outcome) }
   expect backlog.replayed() == [0, 1]
 }
 
 test "the definition after a fatal one is no repeat, whenever it arrives" {
-  var backlog = Backlog.new(finds_repeats: true)
+  var backlog = Backlog.new(no_repeats: true)
   steps: List<(Kind, u16, Str)> = [
     (:define, 1, "a"),
     (:event, 1, "a"),

@@ -1,16 +1,9 @@
 // Decides which of a source's events go untried, once its decoder has failed on many in a row.
+import ./outcome { Outcome }
 
 // How many events in a row have to be fatal before any go untried.
 const fatal_row = 8
 const first_stretch = 8
-
-// What became of a record.
-pub type Outcome =
-  | answered    // With `ok` or `error`.
-  | fatal       // It failed twice.
-  | untried     // It's an event in a stretch.
-  | no_process  // Three starts in a row had failed.
-  | repeat      // It's a `define` that was left out, since the one in force stands for it.
 
 // How many of these events have had this outcome since the last one that was answered.
 spec fn since_answer(events: [Outcome], outcome: Outcome) -> Int {

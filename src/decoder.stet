@@ -119,15 +119,15 @@ pub type Decoder {
   // No record is left waiting for a process that won't be started.
   claim @backlog.waiting.is_empty() or @phase is not :given_up(_)
   // Nor is a repeat or an untried event, and no process is started or kept waiting for one.
-  claim @phase is :stopped or not @backlog.can_skip_first()
+  claim @phase is :stopped or not @backlog.can_bypass_first()
   claim every pub method {
-    old @backlog.can_skip_first() or not @backlog.can_skip_first()
+    old @backlog.can_bypass_first() or not @backlog.can_bypass_first()
   }
   // A record's entry has no line just if it was left out as a repeat.
   claim @finished.size <= @backlog.history.size and every at, entry in @finished {
-    is_entry_of(entry, @backlog.history[@backlog.history.size - @finished.size + at])
+    matches_outcome(entry, @backlog.history[@backlog.history.size - @finished.size + at])
   }
-  claim every method { @backlog.finds_repeats == old @backlog.finds_repeats }
+  claim every method { @backlog.no_repeats == old @backlog.no_repeats }
   // Only starting a process, sending and receiving change the session.
   claim every method except [process_started, take_requests, receive] { @session == old @session }
   // Each record gets exactly one entry, in order. Whatever a process does, none is lost or made up.
@@ -140,7 +140,8 @@ spec fn owed(finished: [Entry], backlog: Backlog) -> [Piece] {
   finished.map(entry => entry.piece()) + backlog.pieces()
 }
 
-spec fn is_entry_of(entry: Entry, settled: Settled) -> Bool {
+// The entry is for this record, and has no line just if that was a repeat.
+spec fn matches_outcome(entry: Entry, settled: Settled) -> Bool {
   entry.piece() == :record(settled.record)
     and (entry is :unwanted(_)) == (settled.outcome is :repeat)
 }
@@ -172,9 +173,9 @@ spec fn Decoder.finished_just(self, count: Int, earlier: Decoder) -> Bool {
 }
 
 pub fn Decoder.new(no_repeats: Bool = false) -> Decoder {
-  claim result.owed().size == 0 and result.backlog.finds_repeats == no_repeats
+  claim result.owed().size == 0 and result.backlog.no_repeats == no_repeats
 
-  Decoder { backlog: Backlog.new(finds_repeats: no_repeats) }
+  Decoder { backlog: Backlog.new(no_repeats) }
 }
 
 pub fn Decoder.add(edit self, take record: Record) {
@@ -192,7 +193,7 @@ pub fn Decoder.add(edit self, take record: Record) {
     @give_up(obstacle)
   }
 
-  skip_records(edit @backlog, edit @blame, edit @finished)
+  bypass_records(edit @backlog, edit @blame, edit @finished)
 }
 
 // Returns the entries that have been finished since the last call.
@@ -204,7 +205,7 @@ pub fn Decoder.take_entries(edit self) -> List<Entry> {
 }
 
 pub fn Decoder.needs_process(self) -> Bool {
-  @phase is :stopped and not @backlog.waiting.is_empty() and not @backlog.can_skip_first()
+  @phase is :stopped and not @backlog.waiting.is_empty() and not @backlog.can_bypass_first()
 }
 
 pub fn Decoder.has_process(self) -> Bool { @phase is not :stopped | :given_up(_) }
@@ -317,7 +318,7 @@ spec fn answers(line: [u8], record: Record) -> Bool {
 }
 
 // The line answers this entry's record, and the entry says what the line does.
-spec fn is_entry_for(entry: Entry, line: [u8]) -> Bool {
+spec fn has_text_from(entry: Entry, line: [u8]) -> Bool {
   match entry {
     :decoded(record, text) => text_in(line, record, "ok") is some(raw) and text == raw.utf8_lossy()
     :failed(record, text) =>
@@ -348,7 +349,7 @@ pub fn Decoder.receive(edit self, line: [u8]) {
     @finished_just(1, old self)
       and @backlog.history[old @backlog.history.size].outcome is :answered
       and @finished[old @finished.size].piece() == :record(@session.sent[old @session.answered])
-      and is_entry_for(@finished[old @finished.size], line)
+      and has_text_from(@finished[old @finished.size], line)
   } else {
     @finished == old @finished
   }
@@ -406,20 +407,21 @@ pub fn Decoder.receive(edit self, line: [u8]) {
     every at in 0..@unanswered { not @backlog.is_event_in_stretch(at) }
   }
 
-  skipped = skip_records(edit @backlog, edit @blame, edit @finished)
+  bypassed = bypass_records(edit @backlog, edit @blame, edit @finished)
   prove if old @phase is :decoding {
-    to_try(@backlog.waiting.items()[..max(@unanswered - skipped, 0)]) == to_try(rest[..@unanswered])
+    to_try(@backlog.waiting.items()[..max(@unanswered - bypassed, 0)])
+        == to_try(rest[..@unanswered])
       and to_try(rest[..@unanswered]).is_prefix_of(to_try(@backlog.waiting.items()))
   } by {
-    skipping_keeps_sent(rest, @unanswered, skipped)
+    bypassing_keeps_sent(rest, @unanswered, bypassed)
   }
 
   prove if old @phase is :decoding {
-    every at in 0..@unanswered - skipped { not @backlog.is_event_in_stretch(at) }
+    every at in 0..@unanswered - bypassed { not @backlog.is_event_in_stretch(at) }
   }
 
   // Some of those may have been too far back to be passed over yet.
-  @unanswered -= min(skipped, @unanswered)
+  @unanswered -= min(bypassed, @unanswered)
 }
 
 // Handles the end of the process, once all of its lines have been received. `fault` completes a
@@ -477,7 +479,7 @@ pub fn Decoder.process_failed(edit self, fault: Str) {
     }
   }
 
-  skip_records(edit @backlog, edit @blame, edit @finished)
+  bypass_records(edit @backlog, edit @blame, edit @finished)
 }
 
 // The request whose answer is due next, or the last one if the process has answered them all. A
@@ -531,7 +533,7 @@ fn Decoder.give_up(edit self, take obstacle: Obstacle) {
 // Settles the first waiting records for as long as they're repeats or events in a stretch, and
 // returns how many. Any other definition among them has to have its outcome before those behind it,
 // since it may end in three failed starts.
-fn skip_records(
+fn bypass_records(
   edit backlog: Backlog,
   edit blame: Blame,
   edit finished: List<Entry>,
@@ -541,13 +543,13 @@ fn skip_records(
   spec first = old backlog.history.size
   spec records = (old backlog).waiting.items()
   claim never panics
-  claim not backlog.can_skip_first()
-  claim if not old backlog.can_skip_first() {
+  claim not backlog.can_bypass_first()
+  claim if not old backlog.can_bypass_first() {
     identical(backlog, old backlog) and finished == old finished
   }
 
   claim owed(finished, backlog) == owed(old finished, old backlog)
-  claim backlog.only_skipped_since(old backlog)
+  claim backlog.only_bypassed_since(old backlog)
   claim result == backlog.history.size - first
   claim every at in 0..result {
     records[at].is_repeat or (old backlog).is_event_in_stretch(at)
@@ -557,24 +559,24 @@ fn skip_records(
     not backlog.is_event_in_stretch(at) or (old backlog).is_event_in_stretch(result + at)
   }
 
-  claim finished == old finished + records[..result].map(skipped_entry)
+  claim finished == old finished + records[..result].map(bypassed_entry)
   claim blame.history == History { ..old blame.history, settled: backlog.history.size }
   claim blame.suspects <= min(old blame.suspects, backlog.waiting.size)
 
   var count = 0
-  while backlog.can_skip_first() {
-    invariant if not old backlog.can_skip_first() {
+  while backlog.can_bypass_first() {
+    invariant if not old backlog.can_bypass_first() {
       identical(backlog, old backlog) and finished == old finished
     }
 
     invariant owed(finished, backlog) == owed(old finished, old backlog)
-    invariant backlog.only_skipped_since(old backlog)
+    invariant backlog.only_bypassed_since(old backlog)
     invariant count == backlog.history.size - first
     invariant every at in 0..count {
       records[at].is_repeat or (old backlog).is_event_in_stretch(at)
     }
 
-    invariant finished == old finished + records[..count].map(skipped_entry)
+    invariant finished == old finished + records[..count].map(bypassed_entry)
     invariant blame.history == History { ..old blame.history, settled: backlog.history.size }
     invariant blame.suspects <= min(old blame.suspects, backlog.waiting.size)
 
@@ -596,22 +598,22 @@ proof fn split_to_try(waiting: [Waiting], at: Int) {
   claim to_try(waiting) == to_try(waiting[..at]) + to_try(waiting[at..])
 }
 
-// The requests that are still unanswered stay first in line, if only repeats are skipped among
+// The requests that are still unanswered stay first in line, if only repeats are bypassed among
 // them.
-proof fn skipping_keeps_sent(waiting: [Waiting], sent: Int, skipped: Int) {
-  require 0 <= sent <= waiting.size and 0 <= skipped <= waiting.size
-  require every at in 0..min(sent, skipped) { waiting[at].is_repeat }
-  claim to_try(waiting[skipped..][..max(sent - skipped, 0)]) == to_try(waiting[..sent])
-  claim to_try(waiting[..sent]).is_prefix_of(to_try(waiting[skipped..]))
+proof fn bypassing_keeps_sent(waiting: [Waiting], sent: Int, bypassed: Int) {
+  require 0 <= sent <= waiting.size and 0 <= bypassed <= waiting.size
+  require every at in 0..min(sent, bypassed) { waiting[at].is_repeat }
+  claim to_try(waiting[bypassed..][..max(sent - bypassed, 0)]) == to_try(waiting[..sent])
+  claim to_try(waiting[..sent]).is_prefix_of(to_try(waiting[bypassed..]))
 }
 
-spec fn skipped_entry(each: Waiting) -> Entry {
+spec fn bypassed_entry(each: Waiting) -> Entry {
   if each.is_repeat { :unwanted(each.record) } else { :failed(each.record, untried_reason) }
 }
 
 fn Decoder.blame_first_record(edit self, fault: Str, unanswered: Size) {
   proved require @phase is :stopped and (unanswered <= 1 or not @blame.is_first_suspect())
-  proved require 1 <= unanswered <= @backlog.waiting.size and not @backlog.can_skip_first()
+  proved require 1 <= unanswered <= @backlog.waiting.size and not @backlog.can_bypass_first()
 
   if not @blame.count_death(unanswered) { return }
   record = @backlog.settle(:fatal)
