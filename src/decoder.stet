@@ -3,6 +3,7 @@
 import ./backlog { Backlog, Settled, Waiting, is_replay, to_try }
 import ./blame { Blame, Death, History, strikes }
 import ./entries { Entry }
+import ./outcome { Outcome }
 import ./protocol { request_line, text_in }
 import ./records { Record }
 import ./scanner { Piece }
@@ -29,6 +30,11 @@ type Request = greeting | replayed(definition_id: u16) | record
 
 // Why no process can be brought into service. If it's a definition, that may change later.
 data Obstacle { reason: Text, definition_id: u16? }
+
+// Whether this record replaces, withdraws or repeats that definition, which brings the next try.
+fn Obstacle.is_lifted_by(self, record: Record) -> Bool {
+  record.kind is not :event and @definition_id == record.id
+}
 
 // The process wrote a line that isn't the answer that was due.
 pub data StrayLine {}
@@ -187,12 +193,13 @@ pub fn Decoder.add(edit self, take record: Record) {
     @has_given_up() == (old record.kind is :event or obstacle.definition_id != old record.id)
   }
 
+  brings_try = @phase is :given_up(obstacle) and obstacle.is_lifted_by(record)
   @backlog.add(record)
-  if copy @phase is :given_up(obstacle) {
-    @phase = :stopped
-    @give_up(obstacle)
+  if @phase is :given_up(obstacle) {
+    @finished.push(settle_unsent(edit @backlog, edit @blame, :no_process, obstacle.reason))
   }
 
+  if brings_try { @phase = :stopped }
   bypass_records(edit @backlog, edit @blame, edit @finished)
 }
 
@@ -510,7 +517,7 @@ fn Decoder.count_failed_start(edit self, take obstacle: Obstacle) {
 
 // Marks the waiting records as failed, since decoding them with some definitions missing could give
 // text that looks right and isn't. Their own definitions still take effect, for a later process. It
-// stops early if one of them replaces, withdraws or repeats the definition that's the obstacle.
+// stops early if one of them lifts the obstacle.
 fn Decoder.give_up(edit self, take obstacle: Obstacle) {
   proved require @phase is :stopped
   claim @only_marked_since(old self)
@@ -519,15 +526,22 @@ fn Decoder.give_up(edit self, take obstacle: Obstacle) {
     invariant @owed() == (old self).owed() and @only_marked_since(old self)
     invariant @backlog.answered() == (old @backlog).answered()
 
-    @blame.clear_first()
-    is_repeat = @backlog.is_repeat(0)
-    record = @backlog.settle(if is_repeat { :repeat } else { :no_process })
-    brings_try = record.kind is not :event and obstacle.definition_id == record.id
-    @finished.push(if is_repeat { :unwanted(record) } else { :failed(record, obstacle.reason) })
+    brings_try = obstacle.is_lifted_by(@backlog.waiting[0].record)
+    @finished.push(settle_unsent(edit @backlog, edit @blame, :no_process, obstacle.reason))
     if brings_try { return }
   }
 
   @phase = :given_up(obstacle)
+}
+
+// Settles the first waiting record without sending it, and returns its entry. A repeat is left out,
+// and any other record is marked, with this outcome and reason.
+fn settle_unsent(edit backlog: Backlog, edit blame: Blame, outcome: Outcome, reason: Str) -> Entry {
+  proved require outcome is :no_process or (outcome is :untried and backlog.can_bypass_first())
+
+  blame.clear_first()
+  if backlog.is_repeat(0) { return :unwanted(backlog.settle(:repeat)) }
+  :failed(backlog.settle(outcome), reason)
 }
 
 // Settles the first waiting records for as long as they're repeats or events in a stretch, and
@@ -580,13 +594,7 @@ fn bypass_records(
     invariant blame.history == History { ..old blame.history, settled: backlog.history.size }
     invariant blame.suspects <= min(old blame.suspects, backlog.waiting.size)
 
-    blame.clear_first()
-    if backlog.is_repeat(0) {
-      finished.push(:unwanted(backlog.settle(:repeat)))
-    } else {
-      finished.push(:failed(backlog.settle(:untried), untried_reason))
-    }
-
+    finished.push(settle_unsent(edit backlog, edit blame, :untried, untried_reason))
     count += 1
   }
 
