@@ -121,7 +121,9 @@ pub type Decoder {
     @finished == old @finished
   }
   // A row of fatal events is only broken by an answer.
-  claim every method except [receive] { @backlog.answered() == (old @backlog).answered() }
+  claim every method except [receive, receive_decoded] {
+    @backlog.answered() == (old @backlog).answered()
+  }
   // No record is left waiting for a process that won't be started.
   claim @backlog.waiting.is_empty() or @phase is not :given_up(_)
   // Nor is a repeat or an untried event, and no process is started or kept waiting for one.
@@ -135,7 +137,14 @@ pub type Decoder {
   }
   claim every method { @backlog.no_repeats == old @backlog.no_repeats }
   // Only starting a process, sending and receiving change the session.
-  claim every method except [process_started, take_requests, receive] { @session == old @session }
+  claim every method except [
+    process_started,
+    take_requests,
+    receive,
+    receive_ready,
+    receive_replayed,
+    receive_decoded,
+  ] { @session == old @session }
   // Each record gets exactly one entry, in order. Whatever a process does, none is lost or made up.
   claim every method except [add, take_entries] { @owed() == (old self).owed() }
 
@@ -368,64 +377,53 @@ pub fn Decoder.receive(edit self, line: [u8]) {
 
   match @phase {
     :stopped | :rejected | :given_up(_) => panic("nothing is owed without a working process")
-    :starting => {
-      if not protocol.is_ready(line) { fail StrayLine {} }
-      @replay = Deque.of(@backlog.definitions_to_replay())
-      @phase = :restoring
-      @session = proof_only(Session { ..@session, replay: @replay.items() })
-    }
-    :restoring => {
-      // The definition has had its entry already, so this answer's text isn't needed.
-      if protocol.parse_answer(line, @replay[0]) is none { fail StrayLine {} }
-      @last_answered = :replayed(@replay[0].id)
-      _ = @replay.pop_front()
-    }
-    :decoding => {
-      prove @session.sent.get(@session.answered) == @backlog.waiting[0].record by {
-        split_to_try(@backlog.waiting.items(), 1)
-        split_to_try(@backlog.waiting.items()[..@unanswered], 1)
-      }
-
-      answer = protocol.parse_answer(line, @backlog.waiting[0].record) else fail StrayLine {}
-      @last_answered = :record
-      @blame.clear_first()
-      record = @backlog.settle(:answered)
-      @finished.push(match take answer {
-        :ok(text) => :decoded(record, text)
-        :error(reason) => :failed(record, reason)
-      })
-    }
+    :starting => @receive_ready(line)
+    :restoring => @receive_replayed(line)
+    :decoding => @receive_decoded(line)
   }
+}
 
-  spec answered = @session.answered + Int(old @phase is not :starting)
-  @session = proof_only(Session { ..@session, answered })
+fn Decoder.receive_ready(edit self, line: [u8]) {
+  proved require @phase is :starting and @owes_answer()
+
+  if not protocol.is_ready(line) { fail StrayLine {} }
   @unanswered -= 1
-  if @phase is :restoring and @replay.is_empty() { @phase = :decoding }
-  spec rest = @backlog.waiting.items()
-  prove if old @phase is :decoding {
-    @session.sent
-      == @session.replay + @backlog.tried_since(@session.before.size) + to_try(rest[..@unanswered])
-  } by {
-    split_to_try((old @backlog).waiting.items(), old @unanswered)
-    split_to_try((old @backlog).waiting.items()[..old @unanswered], 1)
-  }
+  @replay = Deque.of(@backlog.definitions_to_replay())
+  @phase = if @replay.is_empty() { :decoding } else { :restoring }
+  @session = proof_only(Session { ..@session, replay: @replay.items() })
+}
 
-  prove if old @phase is :decoding {
-    every at in 0..@unanswered { not @backlog.is_event_in_stretch(at) }
-  }
+// The definition has had its entry already, so this answer's text isn't needed.
+fn Decoder.receive_replayed(edit self, line: [u8]) {
+  proved require @phase is :restoring and @owes_answer()
 
+  if protocol.parse_answer(line, @replay[0]) is none { fail StrayLine {} }
+  @unanswered -= 1
+  @last_answered = :replayed(@replay[0].id)
+  _ = @replay.pop_front()
+  if @replay.is_empty() { @phase = :decoding }
+  @session = proof_only(Session { ..@session, answered: @session.answered + 1 })
+}
+
+fn Decoder.receive_decoded(edit self, line: [u8]) {
+  proved require @phase is :decoding and @owes_answer()
+
+  proof first_waiting_is_due(self)
+
+  answer = protocol.parse_answer(line, @backlog.waiting[0].record) else fail StrayLine {}
+  @unanswered -= 1
+  @last_answered = :record
+  @blame.clear_first()
+  record = @backlog.settle(:answered)
+  @finished.push(match take answer {
+    :ok(text) => :decoded(record, text)
+    :error(reason) => :failed(record, reason)
+  })
+
+  @session = proof_only(Session { ..@session, answered: @session.answered + 1 })
+  spec rest = @backlog
   bypassed = bypass_records(edit @backlog, edit @blame, edit @finished)
-  prove if old @phase is :decoding {
-    to_try(@backlog.waiting.items()[..max(@unanswered - bypassed, 0)])
-        == to_try(rest[..@unanswered])
-      and to_try(rest[..@unanswered]).is_prefix_of(to_try(@backlog.waiting.items()))
-  } by {
-    bypassing_keeps_sent(rest, @unanswered, bypassed)
-  }
-
-  prove if old @phase is :decoding {
-    every at in 0..@unanswered - bypassed { not @backlog.is_event_in_stretch(at) }
-  }
+  proof bypassing_keeps_sent(rest, @backlog, @unanswered, bypassed)
 
   // Some of those may have been too far back to be passed over yet.
   @unanswered -= min(bypassed, @unanswered)
@@ -606,13 +604,35 @@ proof fn split_to_try(waiting: [Waiting], at: Int) {
   claim to_try(waiting) == to_try(waiting[..at]) + to_try(waiting[at..])
 }
 
+// The first waiting record is the one whose answer is due, and those sent after it come next.
+proof fn first_waiting_is_due(decoder: Decoder) {
+  require decoder.phase is :decoding and decoder.owes_answer()
+
+  spec session = decoder.session
+  spec waiting = decoder.backlog.waiting.items()
+  claim session.sent.get(session.answered) == waiting[0].record
+  claim session.sent
+    == session.replay
+      + decoder.backlog.tried_since(session.before.size)
+      + [waiting[0].record]
+      + to_try(waiting[1..][..decoder.unanswered - 1])
+
+  split_to_try(waiting, 1)
+  split_to_try(waiting, decoder.unanswered)
+  split_to_try(waiting[..decoder.unanswered], 1)
+}
+
 // The requests that are still unanswered stay first in line, if only repeats are bypassed among
 // them.
-proof fn bypassing_keeps_sent(waiting: [Waiting], sent: Int, bypassed: Int) {
-  require 0 <= sent <= waiting.size and 0 <= bypassed <= waiting.size
-  require every at in 0..min(sent, bypassed) { waiting[at].is_repeat }
-  claim to_try(waiting[bypassed..][..max(sent - bypassed, 0)]) == to_try(waiting[..sent])
-  claim to_try(waiting[..sent]).is_prefix_of(to_try(waiting[bypassed..]))
+proof fn bypassing_keeps_sent(before: Backlog, after: Backlog, sent: Int, count: Int) {
+  spec waiting = before.waiting.items()
+
+  require 0 <= sent <= waiting.size and 0 <= count <= waiting.size
+  require after.waiting.items() == waiting[count..]
+  require every at in 0..min(sent, count) { waiting[at].is_repeat }
+
+  claim to_try(after.waiting.items()[..max(sent - count, 0)]) == to_try(waiting[..sent])
+  claim to_try(waiting[..sent]).is_prefix_of(to_try(after.waiting.items()))
 }
 
 spec fn bypassed_entry(each: Waiting) -> Entry {
