@@ -6,7 +6,7 @@ import ./input { Input }
 import ./listing { Listing, Tally }
 import ./pool { Pool }
 import ./records { Source }
-import ./scanner { Piece, Scanner, covers, no_piece_repeats, only_piece_at, start_of }
+import ./scanner { Piece, Scanner, no_piece_repeats, only_piece_at, start_of }
 import ./selection { Selection, is_sent }
 import ./weave { Weave }
 

@@ -30,8 +30,8 @@ pub table Damage | message: Str {
 pub type Parsed = intact(Record) | damaged(Damage) | incomplete
 
 pub const sync: [u8; 2] = [0xB5, 0x7C]
-const header_size = 20
-const checksum_size = 4
+pub const header_size = 20  // This includes its checksum.
+pub const checksum_size = 4
 
 pub fn Record.size(self) -> Int { header_size + @payload.size + checksum_size }
 

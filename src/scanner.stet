@@ -1,7 +1,12 @@
 // Cuts a trace into records and skipped ranges, as its bytes arrive.
 import ./records { Damage, Parsed, Record, is_beyond_repair, is_written_at, starts_with_record }
 
-// A run of bytes at none of which a record starts. `damage` is what was wrong at the first.
+// A payload of this size, with its checksum, can't be told from a header.
+const header_like_size = records.header_size - records.checksum_size
+
+// A run of bytes at none of which a record starts, unless it's one that has lost a payload of 16
+// bytes and only passes its checksums by taking the next header for it. `damage` is what was wrong
+// at the first byte.
 pub data Skip {
   offset: Size,
   size: Size,
@@ -215,20 +220,19 @@ fn examine(bytes: [u8], offset: Size, has_ended: Bool) -> Parsed {
 
   parsed = records.parse(bytes, offset)
   if parsed is :incomplete and has_ended { return :damaged(:cut_short) }
-  if parsed is :intact(record) and record.payload.size == 16 {
-    is_lost = is_payload_lost(bytes, has_ended) else return :incomplete
+  if parsed is :intact(record) and record.payload.size == header_like_size {
+    is_lost = is_payload_lost(record, bytes, has_ended) else return :incomplete
     if is_lost { return :damaged(:bad_payload) }
   }
 
   parsed
 }
 
-// `bytes` start with a record that has a payload of 16 bytes. Returns none if it takes more to
-// tell.
-fn is_payload_lost(bytes: [u8], has_ended: Bool) -> Bool? {
-  is_at_payload = is_record(bytes[20..], has_ended)
+// `bytes` start with this record. Returns none if it takes more of them to tell.
+fn is_payload_lost(record: Record, bytes: [u8], has_ended: Bool) -> Bool? {
+  is_at_payload = is_record(bytes[records.header_size..], has_ended)
   if is_at_payload == false { return false }
-  is_after = try is_record(bytes[40..], has_ended)
+  is_after = try is_record(bytes[record.size()..], has_ended)
   if is_after { false } else { is_at_payload }
 }
 
