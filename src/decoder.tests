@@ -250,17 +250,6 @@ fn FakeProcess.answer(edit self, request: Str) -> Text {
   "{offset} ok {@known.get(id) else "undefined"}"
 }
 
-// Lets the process answer one request.
-fn Decoder.advance(edit self, edit process: FakeProcess) {
-  if @needs_process() {
-    @process_started()
-    process = FakeProcess {}
-  }
-
-  for line in @take_requests().lines() { process.unread.push_back(line) }
-  if process.unread.pop_front() is some(request) { @receive(process.answer(request)) }
-}
-
 fn was_fatal(entry: Entry) -> Bool {
   entry is :failed(_, reason) and reason.starts_with("the decoder crashed")
 }
@@ -271,37 +260,38 @@ type Step = add(Kind, SmallId) | answer(count: SmallId) | crash
 test "wherever it crashes, each record is decoded with the definition before it" (
   steps: List<Step>,
 ) {
-  var decoder = Decoder.new(), process = FakeProcess {}, added = List<Record>()
+  var rig = Rig { plan: [], holds_answers: false, read_size: 1 }, crashes = 0
   for step in steps {
     match step {
       :add(kind, id) => {
-        record = samples.record(:radio, kind, id, offset: added.size)
-        decoder.add(record)
-        added.push(record)
+        rig.plan.push(Planned { kind, id, trouble: :harmless })
+        rig.add(1)
       }
-      :answer(count) => for _ in 0..=count * 2 { decoder.advance(edit process) }
-      :crash => if decoder.phase is :starting | :restoring | :decoding {
-        decoder.process_failed("crashed")
-        process = FakeProcess {}
+      :answer(count) => for _ in 0..=count * 2 { rig.serve() }
+      :crash => if rig.decoder.has_process() {
+        rig.crash()
+        crashes += 1
       }
     }
   }
 
   // The greeting, three definitions and then the records.
-  for _ in 0..4 + added.size { decoder.advance(edit process) }
+  for _ in 0..4 + rig.plan.size { rig.serve() }
 
-  finished = decoder.take_entries()
-  crashes = steps.count(step => step is :crash)
-  expect finished.map(entry => entry.offset()) == added.map(record => record.offset)
+  finished = rig.decoder.take_entries()
+  expect rig.deaths == crashes and finished.size == rig.plan.size
+  for at, entry in finished { expect entry.offset() == at }
   expect 2 * finished.count(was_fatal) <= crashes
   expect crashes >= 3 or finished.all(entry => not entry.is_marker() or was_fatal(entry))
   for at, entry in finished {
     :decoded(record, text) = entry else continue
-    latest = added[..at + 1].last_where(other => other.id == record.id and other.kind is not :event)
-    if latest is some(change)
-        and change.kind is :define
-        and not was_fatal(finished[change.offset]) {
-      expect text == "{change.offset}"
+    latest = rig.plan[..at + 1].find_last_where(
+      other => other.id == record.id and other.kind is not :event
+    )
+    if latest is some(offset)
+        and rig.plan[offset].kind is :define
+        and not was_fatal(finished[offset]) {
+      expect text == "{offset}"
     } else {
       expect text == "undefined"
     }
@@ -312,14 +302,15 @@ test "wherever it crashes, each record is decoded with the definition before it"
 type Trouble = harmless | fatal | fatal_once | chatty
 data Planned { kind: Kind, id: SmallId, trouble: Trouble, has_payload: Bool = false }
 
-// How many records arrive at a time, or how many requests a process reads before it waits.
-type Burst = Int where 1 <= it <= 50
+// How many records are in a run or arrive at a time, or how many requests a process reads before
+// it waits.
+type Count = Int where 1 <= it <= 50
 
 // Plays a planned trace to a Decoder. Each record's offset is its position in the plan.
 type Rig {
   plan: List<Planned>,
   holds_answers: Bool,
-  read_size: Burst,
+  read_size: Count,
   decoder: Decoder = Decoder.new(),
   process: FakeProcess = FakeProcess {},
   seen: Set<Int> = Set(),  // The records that some process has read.
@@ -334,7 +325,7 @@ fn Rig.add(edit self, count: Size) {
   }
 }
 
-fn Rig.run(edit self, arrivals: Burst) {
+fn Rig.run(edit self, arrivals: Count) {
   while @added < @plan.size or not @decoder.backlog.waiting.is_empty() {
     @add(arrivals)
     @serve()
@@ -350,11 +341,7 @@ fn Rig.fail_greetings(edit self, count: Size) {
 
 // Lets the process read once, and answer what it read unless it dies first.
 fn Rig.serve(edit self) {
-  if @decoder.needs_process() {
-    @decoder.process_started()
-    @process = FakeProcess {}
-  }
-
+  if @decoder.needs_process() { @decoder.process_started() }
   for line in @decoder.take_requests().lines() { @process.unread.push_back(line) }
 
   var answers = List<Text>(), has_died = false
@@ -375,10 +362,13 @@ fn Rig.serve(edit self) {
     }
   }
 
-  if has_died {
-    @deaths += 1
-    @decoder.process_failed("crashed")
-  }
+  if has_died { @crash() }
+}
+
+fn Rig.crash(edit self) {
+  @deaths += 1
+  @process = FakeProcess {}
+  @decoder.process_failed("crashed")
 }
 
 // Returns what the request does to the process this time.
@@ -462,7 +452,7 @@ fn events(count: Size, trouble: Trouble) -> List<Planned> {
 }
 
 // Puts a run of good events before each record, since it's their number that mustn't matter.
-fn padded(steps: [(Burst, Quiet)]) -> List<Planned> {
+fn padded(steps: [(Count, Quiet)]) -> List<Planned> {
   var plan = List<Planned>()
   for (count, planned) in steps {
     plan.grow_by(count - 1, Planned { kind: :event, id: planned.id, trouble: :harmless })
@@ -473,25 +463,38 @@ fn padded(steps: [(Burst, Quiet)]) -> List<Planned> {
 }
 
 type Quiet = Planned where it.trouble is not :chatty
-type Steps = List<(Burst, Quiet)> where it.size <= 12
+type Steps = List<(Count, Quiet)> where it.size <= 12
+
+// Plays the plan with a process that writes each answer at once, and with one that holds them. Both
+// have to give the model's lines, and only the bad records that are tried may cost deaths.
+fn play_both_ways(
+  plan: [Planned],
+  read_size: Count,
+  arrivals: Count,
+  no_repeats: Bool = false,
+) -> ignorable List<Rig> {
+  fatal = count_tried(plan, :fatal, no_repeats)
+  passing = count_tried(plan, :fatal_once, no_repeats)
+  [false, true].map(holds_answers => {
+    var rig = Rig { plan, holds_answers, read_size, decoder: Decoder.new(no_repeats) }
+    rig.run(arrivals)
+    expect rig.decoder.outcomes() == expected_outcomes(plan, no_repeats: no_repeats)
+    most_each = if holds_answers { 3 } else { 2 }
+    expect 2 * fatal + passing <= rig.deaths <= most_each * fatal + passing
+    rig
+  })
+}
 
 test "however answers are held, the lines are the same and only bad records cost restarts" (
   steps: Steps,
-  read_size: Burst,
-  arrivals: Burst,
+  read_size: Count,
+  arrivals: Count,
 ) {
   plan = padded(steps)
-  fatal = count_tried(plan, :fatal)
-  passing = count_tried(plan, :fatal_once)
   later = expected_outcomes(plan + events(16, :harmless))
   rest_of_stretch = later[plan.size..].count(outcome => outcome.ends_with(not_tried))
-  for holds_answers in [false, true] {
-    var rig = Rig { plan, holds_answers, read_size }
-    rig.run(arrivals)
-    expect rig.decoder.outcomes() == expected_outcomes(plan)
-    most_each = if holds_answers { 3 } else { 2 }
-    expect 2 * fatal + passing <= rig.deaths <= most_each * fatal + passing
-
+  var rigs = play_both_ways(plan, read_size, arrivals)
+  for edit rig in rigs {
     // The trouble is past, so records are sent ahead of their answers again.
     for offset in 0..rest_of_stretch + 3 {
       rig.decoder.add(samples.record(:radio, :event, 0, offset: plan.size + offset))
@@ -504,16 +507,16 @@ test "however answers are held, the lines are the same and only bad records cost
 
 // A record whose effect on a process is the same every time.
 type Steady = Planned where it.trouble is not :fatal_once
-type Stretch = List<Steady> where 1 <= it.size <= 12
+type SteadyPlan = List<Steady> where 1 <= it.size <= 12
 type FailedGreetings = Int where 0 <= it < 3
 
 // A fatal definition comes into force if it arrives while no process can be started.
 test "however answers are held, a failed replay is blamed on the definition that caused it" (
-  missed: Stretch,
-  later: Stretch,
+  missed: SteadyPlan,
+  later: SteadyPlan,
   failed_greetings: FailedGreetings,
-  read_size: Burst,
-  arrivals: Burst,
+  read_size: Count,
+  arrivals: Count,
 ) {
   plan: List<Planned> = (missed + later).map(planned => planned)
   for holds_answers in [false, true] {
@@ -547,7 +550,7 @@ test "a definition that's marked unsent gets three replays, though it killed a p
 }
 
 // Fatal events come in runs here, so that rows are long enough to start stretches.
-type Run = bad(Burst) | good(Burst) | one(Quiet)
+type Run = bad(Count) | good(Count) | one(Quiet)
 type Runs = List<Run> where it.size <= 8
 
 fn plan_of(runs: [Run]) -> List<Planned> {
@@ -560,27 +563,18 @@ fn plan_of(runs: [Run]) -> List<Planned> {
 
 test "however answers are held, the same events go untried, and they cost no death" (
   runs: Runs,
-  read_size: Burst,
-  arrivals: Burst,
+  read_size: Count,
+  arrivals: Count,
 ) {
-  plan = plan_of(runs)
-  fatal = count_tried(plan, :fatal)
-  passing = count_tried(plan, :fatal_once)
-  for holds_answers in [false, true] {
-    var rig = Rig { plan, holds_answers, read_size }
-    rig.run(arrivals)
-    expect rig.decoder.outcomes() == expected_outcomes(plan)
-    most_each = if holds_answers { 3 } else { 2 }
-    expect 2 * fatal + passing <= rig.deaths <= most_each * fatal + passing
-  }
+  play_both_ways(plan_of(runs), read_size, arrivals)
 }
 
 test "events that are marked for failed starts count toward neither a row nor a stretch" (
-  burst: Burst,
-  missed: Stretch,
+  burst: Count,
+  missed: SteadyPlan,
   later: Runs,
-  read_size: Burst,
-  arrivals: Burst,
+  read_size: Count,
+  arrivals: Count,
 ) {
   for holds_answers in [false, true] {
     var rig = Rig { plan: events(burst, :fatal), holds_answers, read_size }
@@ -626,8 +620,8 @@ type LongBurst = Int where 8 <= it <= 600
 test "a burst costs one more fatal event as it doubles, and no more good events than its length" (
   burst: LongBurst,
   holds_answers: Bool,
-  read_size: Burst,
-  arrivals: Burst,
+  read_size: Count,
+  arrivals: Count,
 ) {
   define = Planned { kind: :define, id: 0, trouble: :harmless }
   plan = [define] + events(burst, :fatal) + [define] + events(burst + 1, :harmless)
@@ -675,26 +669,18 @@ fn with_repeats(plan: [Planned]) -> List<Planned> {
 
 test "however answers are held, the same repeats are left out, and they cost no death" (
   runs: Runs,
-  read_size: Burst,
-  arrivals: Burst,
+  read_size: Count,
+  arrivals: Count,
 ) {
   plan = with_repeats(plan_of(runs)) + plan_of(runs)
-  fatal = count_tried(plan, :fatal, no_repeats: true)
-  passing = count_tried(plan, :fatal_once, no_repeats: true)
-  for holds_answers in [false, true] {
-    var rig = Rig { plan, holds_answers, read_size, decoder: Decoder.new(no_repeats: true) }
-    rig.run(arrivals)
-    expect rig.decoder.outcomes() == expected_outcomes(plan, no_repeats: true)
-    most_each = if holds_answers { 3 } else { 2 }
-    expect 2 * fatal + passing <= rig.deaths <= most_each * fatal + passing
-  }
+  play_both_ways(plan, read_size, arrivals, no_repeats: true)
 }
 
 test "repeats are left out through failed starts, and replace no definition that fails its replay" (
-  missed: Stretch,
-  later: Stretch,
-  read_size: Burst,
-  arrivals: Burst,
+  missed: SteadyPlan,
+  later: SteadyPlan,
+  read_size: Count,
+  arrivals: Count,
 ) {
   plan = with_repeats((missed + later).map(planned => planned))
   outage_end = 2 * missed.size
@@ -713,7 +699,7 @@ type Sound = List<(Kind, SmallId, Bool)> where it.size <= 12
 test "once a decoder has recovered, leaving out repeats doesn't change which events are decoded" (
   later: Sound,
   shaky: SmallId,
-  arrivals: Burst,
+  arrivals: Count,
 ) {
   var plan = List.filled_by(3, id => Planned { kind: :define, id: u16(id), trouble: :harmless })
   plan.append(events(1, :fatal_once))
