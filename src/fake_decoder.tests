@@ -3,9 +3,15 @@
 import codec
 import io
 import tasks
+import server/scenarios
+
+// Runs the scene on a simulated machine that has this program, and this decoder.
+pub fn with_program(program: concurrent fn() -> u8, scene: fn()) {
+  scenarios.run(program, autostart: false, other_programs: _ => run(), scene)
+}
 
 // The shell command is "ok", "slow", "missing", "mute", "grumpy", "clingy" or "impatient".
-pub fn run() -> u8 {
+fn run() -> u8 {
   [_, command] = Env.args() else panic("it's run as sh -c COMMAND")
   if command == "missing" { return 127 }
   if command == "mute" { _ = tasks.sleep(24h) }

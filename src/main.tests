@@ -2,21 +2,12 @@
 import exec { Script, ScriptStep }
 import server/scenarios { CommandResult, main_host, run_command, start_command, wait, write_file }
 import ./fake_decoder
-import ./records { Kind, Record, Source }
-import ./samples
+import ./records { Kind, Source }
+import ./samples { written }
 
 const all_ok = "--radio ok --scheduler ok --control ok"
 
-fn with_tool(scene: fn()) {
-  scenarios.run(main, autostart: false, other_programs: _ => fake_decoder.run(), scene)
-}
-
-fn record(source: Source, kind: Kind, id: u16, payload: Str = "", seconds: u64 = 0) -> List<u8> {
-  samples.encode(Record {
-    ..samples.record(source, kind, id, payload),
-    micros: seconds * 1_000_000,
-  })
-}
+fn with_tool(scene: fn()) { fake_decoder.with_program(main, scene) }
 
 // The output's lines, without their padding or a time of 0.
 fn brief(output: Str) -> List<Text> {
@@ -24,7 +15,7 @@ fn brief(output: Str) -> List<Text> {
 }
 
 test "a trace is read from a file or from standard input" with scenarios {
-  trace = record(:control, :define, 1, "ab")
+  trace = written(:control, :define, 1, "ab")
   stdout = "  0+26                0.000000 control   define 1   ab\n"
   with_tool(() => {
     write_file("trace", trace)
@@ -54,19 +45,19 @@ test "a reader that goes away ends the run quietly with 3" with scenarios {
   with_tool(() => {
     process = start_command(all_ok)
     process.close_output()
-    process.type_bytes(record(:radio, :define, 1))
+    process.type_bytes(written(:radio, :define, 1))
     expect process.wait_for_exit(1m) == 3 and process.stderr() == ""
   })
 }
 
 test "each source has its own definitions, and a slow decoder changes nothing" with scenarios {
   trace = concat([
-    record(:radio, :define, 1, "rssi"),
-    record(:scheduler, :define, 1, "slot"),
+    written(:radio, :define, 1, "rssi"),
+    written(:scheduler, :define, 1, "slot"),
     "noise",
-    record(:radio, :event, 1, "-71"),
-    record(:control, :event, 1, "up"),
-    record(:scheduler, :event, 1, "4"),
+    written(:radio, :event, 1, "-71"),
+    written(:control, :event, 1, "up"),
+    written(:scheduler, :event, 1, "4"),
   ])
 
   with_tool(() => {
@@ -96,11 +87,11 @@ table Misbehavior | payload: Str | fault: Str {
 test "a record that breaks its decoder is marked, and the next has its definition" with scenarios {
   how = each(Misbehavior.all)
   trace = concat([
-    record(:radio, :define, 1, "old"),
-    record(:radio, :event, 1, how.payload),
-    record(:radio, :event, 1, "a"),
-    record(:radio, :define, 1, "new"),
-    record(:radio, :event, 1, "b"),
+    written(:radio, :define, 1, "old"),
+    written(:radio, :event, 1, how.payload),
+    written(:radio, :event, 1, "a"),
+    written(:radio, :define, 1, "new"),
+    written(:radio, :event, 1, "b"),
   ])
 
   with_tool(() => {
@@ -120,9 +111,9 @@ test "a record that breaks its decoder is marked, and the next has its definitio
 
 test "a missing decoder costs only its own records" with scenarios {
   trace = concat([
-    record(:radio, :define, 1),
-    record(:control, :define, 1, "a"),
-    record(:radio, :event, 1),
+    written(:radio, :define, 1),
+    written(:control, :define, 1, "a"),
+    written(:radio, :event, 1),
   ])
   with_tool(() => {
     result = run_command("--radio missing --scheduler ok --control ok", input: trace)
@@ -140,7 +131,7 @@ test "each source is decoded by its own command" with scenarios {
   broken = each(Source.all)
   commands =
     Source.all.map(source => "--{source.name} {if source == broken { "missing" } else { "ok" }}")
-  trace = Source.all.flat_map(source => record(source, :define, 1))
+  trace = Source.all.flat_map(source => written(source, :define, 1))
   with_tool(() => {
     lines = run_command(commands.join(" "), input: trace).stdout
       .lines()
@@ -151,9 +142,9 @@ test "each source is decoded by its own command" with scenarios {
 
 test "each hung decoder is killed on time, whatever the others are doing" with scenarios {
   trace = concat([
-    record(:radio, :event, 1, "hang"),
-    record(:scheduler, :event, 1).repeat(3),
-    record(:scheduler, :event, 1, "hang"),
+    written(:radio, :event, 1, "hang"),
+    written(:scheduler, :event, 1).repeat(3),
+    written(:scheduler, :event, 1, "hang"),
   ])
 
   with_tool(() => {
@@ -175,7 +166,8 @@ test "each hung decoder is killed on time, whatever the others are doing" with s
 }
 
 test "the timeout is for each answer, and not for the whole queue" with scenarios {
-  trace = concat([record(:radio, :define, 1), record(:radio, :event, 1), record(:radio, :event, 1)])
+  trace =
+    concat([written(:radio, :define, 1), written(:radio, :event, 1), written(:radio, :event, 1)])
   with_tool(() => {
     result = run_command("--radio slow --scheduler ok --control ok --timeout 1.5s", input: trace)
     expect result.exit_code == 0 and result.stderr == ""
@@ -185,8 +177,8 @@ test "the timeout is for each answer, and not for the whole queue" with scenario
 test "a live trace is decoded as it arrives, and a quiet spell isn't a timeout" with scenarios {
   with_tool(() => {
     process = start_command(all_ok)
-    event = record(:radio, :event, 1, "a")
-    process.type_bytes(record(:radio, :define, 1, "x") + event[..10])
+    event = written(:radio, :event, 1, "a")
+    process.type_bytes(written(:radio, :define, 1, "x") + event[..10])
     wait(1h)
     expect brief(process.stdout()) == ["0+25 radio define 1 x"]
 
@@ -199,7 +191,7 @@ test "a live trace is decoded as it arrives, and a quiet spell isn't a timeout" 
 }
 
 test "a decoder that ends badly is reported, but the trace is still clean" with scenarios {
-  trace = record(:radio, :define, 1) + record(:control, :define, 1)
+  trace = written(:radio, :define, 1) + written(:control, :define, 1)
   with_tool(() => {
     result = run_command("--radio clingy --scheduler ok --control grumpy", input: trace)
     expect result.exit_code == 0 and brief(result.stdout).size == 2
@@ -216,10 +208,10 @@ test "a decoder that was given up on is tried again a minute later, with its def
   with_tool(() => {
     for _ in 0..3 { Exec.register_once("/bin/sh", Script { code: 1 }) }
     process = start_command(all_ok)
-    process.type_bytes(record(:radio, :define, 1, "x"))
+    process.type_bytes(written(:radio, :define, 1, "x"))
     for (pause, payload) in [(59s, "a"), (2s, "b")] {
       wait(pause)
-      process.type_bytes(record(:radio, :event, 1, payload))
+      process.type_bytes(written(:radio, :event, 1, payload))
     }
 
     process.close_input()
@@ -241,9 +233,9 @@ test "a decoder that prints a banner after `ready` hasn't started, and costs no 
     }
 
     process = start_command(all_ok)
-    process.type_bytes(record(:radio, :define, 1, "x") + record(:radio, :event, 1, "a"))
+    process.type_bytes(written(:radio, :define, 1, "x") + written(:radio, :event, 1, "a"))
     wait(61s)
-    process.type_bytes(record(:radio, :event, 1, "b"))
+    process.type_bytes(written(:radio, :event, 1, "b"))
     process.close_input()
     expect process.wait_for_exit(1s) == 1
     failed = "FAILED: the decoder couldn't be started: it wrote an unexpected line, \"v1.0\""
@@ -257,13 +249,13 @@ test "a decoder that prints a banner after `ready` hasn't started, and costs no 
 
 test "wherever decoders are killed or hang, each line is the right one or a marker" with scenarios {
   trace = concat([
-    record(:radio, :define, 1, "old"),
-    record(:control, :define, 1, "link"),
-    record(:radio, :event, 1, "a"),
-    record(:scheduler, :define, 1, "slot"),
-    record(:control, :event, 1, "up"),
-    record(:radio, :define, 1, "new"),
-    record(:radio, :event, 1, "b"),
+    written(:radio, :define, 1, "old"),
+    written(:control, :define, 1, "link"),
+    written(:radio, :event, 1, "a"),
+    written(:scheduler, :define, 1, "slot"),
+    written(:control, :event, 1, "up"),
+    written(:radio, :define, 1, "new"),
+    written(:radio, :event, 1, "b"),
   ])
 
   expected: List<Text> = [
@@ -307,10 +299,10 @@ test "wherever decoders are killed or hang, each line is the right one or a mark
 
 test "only a listed source's decoder is needed or started" with scenarios {
   trace = concat([
-    record(:radio, :define, 1, "a"),
-    record(:control, :define, 1, "b"),
-    record(:scheduler, :event, 1, "c"),
-    record(:control, :event, 1, "d"),
+    written(:radio, :define, 1, "a"),
+    written(:control, :define, 1, "b"),
+    written(:scheduler, :event, 1, "c"),
+    written(:control, :event, 1, "d"),
   ])
 
   with_tool(() => {
@@ -330,7 +322,7 @@ test "a listed source with no command exits with 2" with scenarios {
 }
 
 test "the count of what's left out comes after the decoders have ended" with scenarios {
-  trace = record(:radio, :define, 1) + record(:control, :event, 1).repeat(1204)
+  trace = written(:radio, :define, 1) + written(:control, :event, 1).repeat(1204)
   with_tool(() => {
     expect run_command("--only radio --radio grumpy", input: trace).stderr.lines() == [
       "traceweave: the radio decoder wrote an unexpected line, \"goodbye\"",
@@ -342,15 +334,15 @@ test "the count of what's left out comes after the decoders have ended" with sce
 
 test "each record is judged by its own time, and has the whole trace's definitions" with scenarios {
   trace = concat([
-    record(:radio, :define, 1, "old", seconds: 1),
-    record(:radio, :event, 1, "crash", seconds: 3),
-    record(:radio, :event, 1, "a", seconds: 4),
-    record(:radio, :define, 1, "new", seconds: 9),
-    record(:radio, :event, 1, "crash", seconds: 7),
-    record(:radio, :define, 2, "crash", seconds: 8),
-    record(:radio, :event, 1, "b", seconds: 6),
-    record(:radio, :undefine, 1, seconds: 2),
-    record(:radio, :event, 1, "c", seconds: 5),
+    written(:radio, :define, 1, "old", seconds: 1),
+    written(:radio, :event, 1, "crash", seconds: 3),
+    written(:radio, :event, 1, "a", seconds: 4),
+    written(:radio, :define, 1, "new", seconds: 9),
+    written(:radio, :event, 1, "crash", seconds: 7),
+    written(:radio, :define, 2, "crash", seconds: 8),
+    written(:radio, :event, 1, "b", seconds: 6),
+    written(:radio, :undefine, 1, seconds: 2),
+    written(:radio, :event, 1, "c", seconds: 5),
   ])
 
   with_tool(() => {
@@ -378,7 +370,7 @@ test "any one option brings the count, even if it leaves nothing out" with scena
     "--no-repeats",
   )
   with_tool(() => {
-    result = run_command("{all_ok} {option}", input: record(:radio, :define, 1))
+    result = run_command("{all_ok} {option}", input: written(:radio, :define, 1))
     expect result.exit_code == 0 and brief(result.stdout) == ["0+24 radio define 1"]
     expect result.stderr == "traceweave: left out 0 records and 0 skipped ranges\n"
   })
@@ -399,16 +391,16 @@ test "on a live trace, lines and markers don't wait for what's left out" with sc
     process = start_command("--only radio --radio ok --from 4 --to 6")
     var expected = List<Text>()
     steps: List<(List<u8>, List<Text>)> = [
-      (concat(["noise", record(:radio, :define, 1, "x", seconds: 1)]), []),
+      (concat(["noise", written(:radio, :define, 1, "x", seconds: 1)]), []),
       (
-        record(:radio, :event, 1, "a", seconds: 5),
+        written(:radio, :event, 1, "a", seconds: 5),
         ["! 0+30 LEFT OUT 1 record and 1 skipped range", "30+25 5.000000 radio event 1 x=a"],
       ),
       (
-        concat(["noise", record(:control, :event, 1, seconds: 7)]),
+        concat(["noise", written(:control, :event, 1, seconds: 7)]),
         ["! 55+5 SKIPPED 5 bytes: no record starts here"],
       ),
-      (concat(["noise", record(:radio, :event, 1, seconds: 8), "noise"]), []),
+      (concat(["noise", written(:radio, :event, 1, seconds: 8), "noise"]), []),
     ]
 
     for (bytes, lines) in steps {
@@ -425,7 +417,7 @@ test "on a live trace, lines and markers don't wait for what's left out" with sc
 }
 
 test "damage that's left out after the last line isn't marked, and exits with 0" with scenarios {
-  trace = concat(["noise", record(:radio, :define, 1, seconds: 1)])
+  trace = concat(["noise", written(:radio, :define, 1, seconds: 1)])
   with_tool(() => {
     stderr = "traceweave: left out 1 record and 1 skipped range\n"
     expect run_command("{all_ok} --from 60", input: trace) == CommandResult { stderr }
@@ -452,7 +444,7 @@ test "a chosen record has the same line as in a run with no options" (
     }
 
     payload = if step.crashes { "crash" } else { "step{at}" }
-    trace += record(step.source, step.kind, 1, payload, step.seconds)
+    trace += written(step.source, step.kind, 1, payload, step.seconds)
   }
 
   with_tool(() => {
@@ -470,11 +462,11 @@ test "a chosen record has the same line as in a run with no options" (
 test "a window keeps its definitions whatever fails, and only a finished run has a count"
     with scenarios {
   trace = concat([
-    record(:radio, :define, 1, "old", seconds: 1),
-    record(:radio, :event, 1, "crash", seconds: 2),
-    record(:radio, :event, 1, "a", seconds: 5),
-    record(:radio, :event, 1, "b", seconds: 5),
-    record(:radio, :define, 1, "new", seconds: 9),
+    written(:radio, :define, 1, "old", seconds: 1),
+    written(:radio, :event, 1, "crash", seconds: 2),
+    written(:radio, :event, 1, "a", seconds: 5),
+    written(:radio, :event, 1, "b", seconds: 5),
+    written(:radio, :define, 1, "new", seconds: 9),
   ])
 
   with_tool(() => {
@@ -498,7 +490,7 @@ test "a window keeps its definitions whatever fails, and only a finished run has
 
 test "--no-repeats takes no value" with scenarios {
   with_tool(() => {
-    write_file("trace", record(:radio, :define, 1).repeat(2))
+    write_file("trace", written(:radio, :define, 1).repeat(2))
     expect brief(run_command("{all_ok} --no-repeats trace").stdout) == ["0+24 radio define 1"]
     expect run_command("{all_ok} --no-repeats={each("yes", "true")} trace").exit_code == 2
   })
@@ -506,11 +498,11 @@ test "--no-repeats takes no value" with scenarios {
 
 test "a definition that was withdrawn or fatal is tried when it's given again" with scenarios {
   trace = concat([
-    record(:radio, :define, 1, "a"),
-    record(:radio, :undefine, 1),
-    record(:radio, :define, 1, "a").repeat(2),
-    record(:radio, :define, 2, "crash").repeat(2),
-    record(:radio, :event, 1, "b"),
+    written(:radio, :define, 1, "a"),
+    written(:radio, :undefine, 1),
+    written(:radio, :define, 1, "a").repeat(2),
+    written(:radio, :define, 2, "crash").repeat(2),
+    written(:radio, :event, 1, "b"),
   ])
 
   with_tool(() => {
@@ -531,12 +523,12 @@ test "a definition that was withdrawn or fatal is tried when it's given again" w
 test "on a live trace, a repeat holds up neither a line nor another decoder" with scenarios {
   with_tool(() => {
     process = start_command("--radio slow --scheduler ok --control slow --no-repeats")
-    definitions = record(:radio, :define, 1, "x").repeat(2) + record(:control, :define, 1, "x")
+    definitions = written(:radio, :define, 1, "x").repeat(2) + written(:control, :define, 1, "x")
     process.type_bytes(definitions)
     wait(1.1s)
     expect brief(process.stdout()) == ["0+25 radio define 1 x", "50+25 control define 1 x"]
 
-    process.type_bytes(definitions + record(:radio, :event, 1, "a") + definitions)
+    process.type_bytes(definitions + written(:radio, :event, 1, "a") + definitions)
     wait(1.1s)
     expect brief(process.stdout())[2..] == ["150+25 radio event 1 x=a"]
 
@@ -556,7 +548,7 @@ test "--no-repeats changes no line, and only takes away those of good definition
   from: Second,
 ) with scenarios {
   trace = changes.flat_map(((kind, payload, seconds, is_twice)) => {
-    record(:radio, kind, 1, payload.name, seconds).repeat(1 + Int(is_twice))
+    written(:radio, kind, 1, payload.name, seconds).repeat(1 + Int(is_twice))
   })
 
   with_tool(() => {
@@ -589,8 +581,8 @@ test "a change to any of the last 4 KiB that were read ends the trace there" (
   is_cut: Bool,
 ) with scenarios {
   // The first record and the one that reading has paused in are the only ones with lines.
-  filler = record(:control, :event, 1, "x".repeat(50_000))
-  trace = record(:radio, :define, 1) + filler.repeat(26)
+  filler = written(:control, :event, 1, "x".repeat(50_000))
+  trace = written(:radio, :define, 1) + filler.repeat(26)
   with_tool(() => {
     emptied = run_with_change(trace, (edit file) => file.clear())
     [_, marker] = brief(emptied.stdout) else panic("there are two lines")
@@ -610,7 +602,7 @@ test "a change to any of the last 4 KiB that were read ends the trace there" (
 // Events of these sources in turn, which come to more than is ever read ahead.
 fn long_run_of(sources: [Source]) -> List<u8> {
   payload = "x".repeat(65_000)
-  sources.flat_map(source => record(source, :event, 1, payload)).repeat(18 / sources.size)
+  sources.flat_map(source => written(source, :event, 1, payload)).repeat(18 / sources.size)
 }
 
 test "decoders that never get ready don't take turns to time out" with scenarios {
@@ -633,7 +625,7 @@ test "a decoder that never gets ready costs three timeouts, however long they ar
 ) with scenarios {
   set_time_limit(120s)
   trace = layout.flat_map(((one, other)) => long_run_of([one, other]))
-    + Source.all.flat_map(source => record(source, :event, 1))
+    + Source.all.flat_map(source => written(source, :event, 1))
   with_tool(() => {
     write_file("trace", trace)
     options = "--radio mute --scheduler mute --control mute --timeout {timeout}s"
@@ -661,7 +653,7 @@ test "on a quiet live trace, a decoder comes back after a minute though others n
     process = start_command("--radio ok --scheduler mute --control mute --timeout {timeout}s")
     for _ in 0..5 {
       for source in Source.all {
-        process.type_bytes(record(source, :define, 1))
+        process.type_bytes(written(source, :define, 1))
         wait(7s)
       }
     }
@@ -676,16 +668,16 @@ test "on a live trace, a decoder comes back though the run is always waiting on 
     with scenarios {
   with_tool(() => {
     // This comes into force unsent. From then on it fails every replay, and brings the next try.
-    hang = record(:scheduler, :define, 1, "hang")
+    hang = written(:scheduler, :define, 1, "hang")
     for _ in 0..3 { Exec.register_once("/bin/sh", Script { code: 1 }) }
     process = start_command("--only radio,scheduler --radio ok --scheduler ok --timeout 25s")
     process.type_bytes(hang)
     wait(61s)
 
     for _ in 0..3 { Exec.register_once("/bin/sh", Script { code: 1 }) }
-    process.type_bytes(record(:radio, :define, 1))
+    process.type_bytes(written(:radio, :define, 1))
     wait(1s)
-    process.type_bytes((hang + long_run_of([:control]) + record(:radio, :event, 1)).repeat(3))
+    process.type_bytes((hang + long_run_of([:control]) + written(:radio, :event, 1)).repeat(3))
     process.close_input()
     expect process.wait_for_exit(1h) == 1
     expect radio_has_text(process.stdout()) == [false, false, true, true]
@@ -716,7 +708,7 @@ test "the first stray line is reported once, however late and in whatever pieces
   with_tool(() => {
     Exec.register_once("/bin/sh", Script { steps })
     process = start_command("--only radio --radio ok")
-    process.type_bytes(record(:radio, :event, 1))
+    process.type_bytes(written(:radio, :event, 1))
     wait(Duration.from_ms(trace_ends_after))
     process.close_input()
     expect process.wait_for_exit(1m) == 0

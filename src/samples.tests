@@ -16,3 +16,14 @@ pub fn encode(record: Record) -> List<u8> {
   bytes.put_le32(crc.crc32(0, record.payload))
   bytes
 }
+
+// The bytes of a record.
+pub fn written(
+  source: Source,
+  kind: Kind,
+  id: u16,
+  payload: Str = "",
+  seconds: u64 = 0,
+) -> List<u8> {
+  encode(Record { ..record(source, kind, id, payload), micros: seconds * 1_000_000 })
+}
