@@ -618,8 +618,6 @@ proof fn first_waiting_is_due(decoder: Decoder) {
       + to_try(waiting[1..][..decoder.unanswered - 1])
 
   split_to_try(waiting, 1)
-  split_to_try(waiting, decoder.unanswered)
-  split_to_try(waiting[..decoder.unanswered], 1)
 }
 
 // The requests that are still unanswered stay first in line, if only repeats are bypassed among
