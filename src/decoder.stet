@@ -640,6 +640,9 @@ spec fn bypassed_entry(each: Waiting) -> Entry {
 fn Decoder.blame_first_record(edit self, fault: Str, unanswered: Size) {
   proved require @phase is :stopped and (unanswered <= 1 or not @blame.is_first_suspect())
   proved require 1 <= unanswered <= @backlog.waiting.size and not @backlog.can_bypass_first()
+  spec first = old @backlog.history.size
+  spec death = Death { first, end: first + unanswered }
+  claim @blame.history.deaths == old @blame.history.deaths + [death]
 
   if not @blame.count_death(unanswered) { return }
   record = @backlog.settle(:fatal)

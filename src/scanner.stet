@@ -221,18 +221,19 @@ fn examine(bytes: [u8], offset: Size, has_ended: Bool) -> Parsed {
   parsed = records.parse(bytes, offset)
   if parsed is :incomplete and has_ended { return :damaged(:cut_short) }
   if parsed is :intact(record) and record.payload.size == header_like_size {
-    is_lost = is_payload_lost(record, bytes, has_ended) else return :incomplete
+    is_lost = is_payload_lost(bytes, has_ended) else return :incomplete
     if is_lost { return :damaged(:bad_payload) }
   }
 
   parsed
 }
 
-// `bytes` start with this record. Returns none if it takes more of them to tell.
-fn is_payload_lost(record: Record, bytes: [u8], has_ended: Bool) -> Bool? {
+// `bytes` start with a record whose payload is like a header, so it's as long as two. Returns none
+// if it takes more bytes to tell.
+fn is_payload_lost(bytes: [u8], has_ended: Bool) -> Bool? {
   is_at_payload = is_record(bytes[records.header_size..], has_ended)
   if is_at_payload == false { return false }
-  is_after = try is_record(bytes[record.size()..], has_ended)
+  is_after = try is_record(bytes[2 * records.header_size..], has_ended)
   if is_after { false } else { is_at_payload }
 }
 
