@@ -1,15 +1,25 @@
 # traceweave
 
 A base station prototype writes one binary trace, with records from its radio, scheduler and control
-software. traceweave sends each record to its source's decoder command, and prints their text in the
-trace's order. It finds the records again after damage, and restarts a decoder that crashes or hangs,
-replaying the definitions that were in force. It runs on Linux.
+software. Each of those three *sources* has its own decoder, which is a command that turns records
+into text. traceweave sends each record to its source's decoder, and prints all of their text in the
+trace's order. It runs on Linux.
 
-## Try it
+A record is either an *event*, or it gives or withdraws a *definition* that later events rely on. If a
+decoder crashes or hangs, traceweave restarts it and *replays* the definitions that were in force. If
+the trace is damaged, it finds the next good record and goes on. Wherever bytes were skipped or a
+record couldn't be decoded, the output has a *marker*.
+
+## Decoding a trace
+These commands build the program, write a short, damaged trace and decode it with a sample decoder.
+Run them in this folder. They need Stet and Python 3.
 
     stet build
+    python3 demo/make_trace.py > tmp/trace
     decoder='python3 demo/decoder.py'
-    python3 demo/make_trace.py | tmp/main --radio "$decoder" --scheduler "$decoder" --control "$decoder"
+    tmp/main --radio "$decoder" --scheduler "$decoder" --control "$decoder" tmp/trace
+
+The last command prints this on standard output:
 
 ```
   0+48                0.000100 radio     define 1   cell %d hears %d dBm
@@ -24,14 +34,21 @@ replaying the definitions that were in force. It runs on Linux.
 ! 294+25              1.004000 control   event 9    FAILED: no such definition
 ```
 
-Each line starts with the bytes that it covers, as OFFSET+SIZE, and then has the record's time in
-seconds. Only markers start with `!`. Here the radio decoder died at offset 244, and the new one
-still knew definition 1. Each death is also reported on standard error.
+It also reports each death of a decoder on standard error:
 
-Each decoder is a line for `/bin/sh`. Name the trace as a last argument, or send it to standard
-input. From a pipe, it's decoded as it arrives. `--timeout 30s` changes how long a decoder may take
-over one answer, which is 10s by default. If it holds its answers, that has to cover all of its work
-between two flushes.
+```
+traceweave: the radio decoder exited with code 70
+traceweave: the radio decoder exited with code 70
+```
+
+Each line of the output starts with the bytes that it covers, as OFFSET+SIZE. A record's line then has
+its time in seconds, its source, its kind, its definition's id and its text. Only markers start with
+`!`. Here the record at offset 244 killed the radio decoder twice, so it was marked. The restarted
+decoder still knew definition 1, and decoded the next event.
+
+To decode a trace of your own, give each source's decoder as a line for `/bin/sh`. Name the trace as
+the last argument, or send it to standard input. From a pipe, it's decoded as it arrives. A decoder may
+take 10 seconds over one answer, and `--timeout 30s` changes that.
 
 | Exit code | Meaning |
 |-|-|
@@ -39,16 +56,6 @@ between two flushes.
 | 1 | The whole trace was read, and a marker was printed |
 | 2 | An option is wrong, or the trace couldn't be read to its end |
 | 3 | The output couldn't be written, or its reader went away |
-
-**If the trace's file changes during a run,** reading fails. Newly read bytes are only used if the last
-4 KiB read before them (or all, if fewer) are still as they were. If they aren't, or the file shrinks
-before its end is read, the earlier bytes get their lines, standard error says that it `changed while
-it was being read`, and the exit code is 2. This covers a file on standard input. Appending, renaming
-and deleting are harmless.
-
-**Not every change shows.** One that leaves those 4 KiB as they were goes unnoticed, as when the old
-and new traces agree there, so new events can still be decoded with old definitions. Nor is a file
-checked if it comes through a pipe, or once its last byte has been read.
 
 ## Decoding part of a trace
 These options work alone or together.
@@ -59,11 +66,20 @@ These options work alone or together.
 | `--only radio,control` | Records from these sources. Only they need a command, and no other's is started |
 | `--no-repeats` | All but the definitions that only repeat themselves |
 
-    python3 demo/make_trace.py | tmp/main --only radio --radio "$decoder" --from 1.003
+This command decodes the same trace's radio records, from 1.003 seconds on:
+
+    tmp/main --only radio --radio "$decoder" --from 1.003 tmp/trace
+
+It prints this on standard output:
 
 ```
 ! 0+268           LEFT OUT 7 records and 1 skipped range
   268+26              1.003500 radio     event 1    cell 2 hears -74 dBm
+```
+
+Once the trace is finished, standard error ends with a count of everything that was left out:
+
+```
 traceweave: left out 8 records and 1 skipped range
 ```
 
@@ -74,14 +90,12 @@ Clocks differ and restart, so each record is judged by its own time, and the who
   id, whatever their times and any damage between them. In A, B, A nothing is a repeat. With
   `--no-repeats` it's left out and isn't sent, inside the window or not, even if the earlier one had no
   line or was answered with `error`. That one stands for it, and keeps its offset and place in a replay.
-- **A `define` is only a repeat while the earlier one is in force.** After an `undefine`, or if the
-  earlier one was marked for killing its decoder, it's tried as usual, since later events need it.
-  So one that's always fatal costs its deaths and a marker each time it's given.
+- A `define` is only a repeat while the earlier one is in force. After an `undefine`, or if the earlier
+  one was marked for killing its decoder, it's tried as usual, since later events need it.
 - A skipped range is left out if the records on its two sides, of any source, are both earlier than
   `--from` or both later than `--to`. The trace's start counts as 0, and its end as later than any time.
 - Damage that's left out may have cost a definition. So if there's any just before a line, one
   `LEFT OUT` marker covers all the bytes back to the previous line. None comes after the last line.
-- Once the trace is finished, standard error ends with a count of everything that was left out.
 
 ## The trace format
 A trace is a series of records. Numbers are little-endian, and CRC-32 is zlib's.
@@ -99,30 +113,12 @@ A trace is a series of records. Numbers are little-endian, and CRC-32 is zlib's.
 | 20 + N | 4 | CRC-32 of the payload |
 
 Each source has its own ids. A definition is in force from its `define` until the next `define` or
-`undefine` of that id. Where no such record starts, traceweave skips one byte and looks again.
-
-**Take care with text after a skipped range.** Only accepted records change the definitions, so it
-may rest on a definition that the lost bytes replaced or withdrew. Its marker is the only warning.
-
-### Damage that passes the checksums
-These are decoded as if they were intact, with no marker:
-- A header and a later record's payload of the same size, if all the bytes between them are lost.
-- A payload of 4 bytes that's overwritten with `FF` along with its checksum, as in erased flash.
-- A record that loses its last bytes, if the next record starts with the same ones, such as `B5` or
-  `B5 7C`. It takes those, and that intact record is skipped.
-- The start of one header and the rest of a later one that began alike, if all between them is lost.
-  Nor does losing whole records leave a marker. If a `define` is lost in either way, later events rest
-  on the old one.
-- A record that loses a payload of 16 bytes and its checksum, if the next record is damaged after its
-  header. That header is taken for the payload.
-
-A record that's quoted in a payload is normally just data, but it takes effect if the outer record is
-damaged, or if that payload is just a header and the bytes after it complete that record and start no
-other. The outer one is skipped, even if it's intact, and that marker is the only warning.
+`undefine` of that id. Where no intact record starts, traceweave skips one byte and looks again.
 
 ## Writing a decoder
 A decoder reads lines on standard input, and answers each with one line, in order. It has to flush
-its output before it waits for more input. demo/decoder.py is a whole one.
+its output before it waits for more input. If it holds its answers until then, the timeout has to cover
+all of its work between two flushes. demo/decoder.py is a whole decoder.
 
 | It reads | It answers |
 |-|-|
@@ -144,103 +140,162 @@ even if you answer it with `error`.
 
 ## When a decoder fails
 An `error` answer just marks that record. A decoder that exits, takes too long or writes any other
-line is killed, along with every process that it started, and restarted.
+line is killed, along with every process that it started, and restarted. Each of those is a *death*.
 
-- The records that it hadn't answered are sent again one at a time, since it may have been holding
-  their answers. A record is marked once two processes have failed while its answer was the next one
-  due, and decoding resumes after it at full speed. So a bad record costs two deaths, or three if
-  the decoder was holding answers. A definition that's marked this way isn't in force, so it isn't
-  replayed, and its id is undefined from there on.
-- That limit of three deaths covers a decoder that fails before it answers the record at fault. A
-  stray line or a crash that comes after the answer is blamed on the next request, if one has been
+**A record that kills its decoder twice is marked.** After a death, the unanswered records are sent
+again one at a time, since the decoder may have been holding their answers. A record is *fatal* once two
+processes have died while its answer was the next one due. It's then marked, and decoding resumes after
+it at full speed. So a fatal record costs two deaths, or three if the decoder was holding answers. A
+fatal definition isn't in force, so it isn't replayed, and its id is undefined from there on.
+
+**A decoder that can't be started is given up on for a minute.** A *failed start* is a process that dies
+before it's sent a record, while it's starting or being given its replay. After three in a row, that
+source's records are marked without being sent. The decoder is tried again a minute later, or sooner if
+the trace replaces, withdraws or repeats the definition that couldn't be replayed, even with
+`--no-repeats`. To tell which definition that is, the second and third processes are given theirs one
+at a time.
+
+That minute leaves out the time that the run waits on another source's failed starts, with reading
+paused. So three decoders that never get ready cost nine timeouts, however far apart their sources
+appear. On a pipe, only three starts of each other source are left out of any one minute, so the next
+try always comes.
+
+**A decoder that fails on every event is tried less and less often.** Once 8 of a source's events in a
+row have been fatal, its next 8 are marked `not tried, since the decoder keeps failing`, and cost no
+start or timeout. The event after that *stretch* is tried. If it's fatal too, the next stretch is 16,
+then 32, and so on. An event that's answered, with `ok` or `error`, puts both numbers back to 8. Events
+that are left out or marked for failed starts don't count. Nor do `define` and `undefine` records, which
+are tried even within a stretch. A *burst* is a run of events from one fatal event to another, with
+none answered in between.
+
+## Limits
+The owner has accepted these limits.
+
+### Damage that's found
+- Text after a skipped range may rest on a definition that the lost bytes replaced or withdrew, since
+  only accepted records change the definitions. The range's marker is the only warning.
+- If the sources' clocks differ, damage inside the window of `--from` and `--to` can go unmarked. It's
+  judged by the records on its two sides, whose clock may put them outside. Then only the final count
+  shows it.
+
+### Damage that passes the checksums
+These kinds of damage are decoded as if they were intact, with no marker:
+- A header and a later record's payload of the same size, if all the bytes between them are lost.
+- A payload of 4 bytes that's overwritten with `FF` along with its checksum, as in erased flash.
+- A record that loses its last bytes, if the next record starts with the same ones, such as `B5` or
+  `B5 7C`. It takes those, and that intact record is skipped.
+- The start of one header and the rest of a later one that began alike, if all between them is lost.
+- A record that loses a payload of 16 bytes and its checksum, if the next record is damaged after its
+  header. That header is taken for the payload.
+
+Losing whole records leaves no marker either. If a `define` is lost with no marker, later events rest
+on the old one.
+
+A record that's quoted in a payload is normally just data, but it takes effect if the outer record is
+damaged, or if that payload is just a header and the bytes after it complete that record and start no
+other. The outer one is skipped, even if it's intact, and that marker is the only warning.
+
+### A file that changes during a run
+Reading fails if the trace's file is seen to have changed. Newly read bytes are only used if the last
+4 KiB read before them (or all, if fewer) are still as they were. If they aren't, or the file shrinks
+before its end is read, the earlier bytes get their lines, standard error says that it `changed while
+it was being read`, and the exit code is 2. This covers a file on standard input. Appending, renaming
+and deleting are harmless.
+
+Not every change shows. One that leaves those 4 KiB as they were goes unnoticed, as when the old
+and new traces agree there, so new events can still be decoded with old definitions. Nor is a file
+checked if it comes through a pipe, or once its last byte has been read.
+
+### Failures that are costly
+- Good events in a stretch lose their text, so stretches can swallow every good event of a regular
+  trace. With 8 fatal events and then 8 good ones, over and over, no good one is decoded.
+- Each fatal definition costs its own deaths and a marker every time that it's given, even within a
+  stretch or with `--no-repeats`.
+- The three starts come with no pause. So a decoder that's missing for 50 ms can lose a whole file,
+  which may be finished long before the next try is due.
+- A fatal definition that arrives while its decoder is given up on comes into force, and then fails
+  every replay. That blocks its whole source until the trace withdraws it or gives a sound one.
+- The limit of three deaths for a record only covers a decoder that fails before it answers that record.
+  A stray line or a crash that comes after the answer is blamed on the next request, if one has been
   sent. So a definition that does this can cost each later record two deaths and its text. If its
   stray line comes with its answer, it costs four deaths, and counts as one that can't be replayed.
-- If three processes in a row fail before they're sent a record, that source's records are marked
-  without being sent. It's tried again a minute later, or sooner if the trace replaces, withdraws or
-  repeats the definition that couldn't be replayed, even with `--no-repeats`. To tell which that is,
-  the second and third are given their definitions one at a time.
-- That minute leaves out the time that the run waits on another source's failed starts, with reading
-  paused. So three decoders that never get ready cost nine timeouts, however far apart their sources
-  appear. On a pipe, only three starts of each other source are left out of any one minute, so the next
-  try always comes.
-- An event that's marked because it failed twice is *fatal*. Once 8 of a source's events in a row
-  have been fatal, its next 8 are marked `not tried, since the decoder keeps failing`, and cost no
-  start or timeout. The one after that *stretch* is tried. If it's fatal too, the next stretch is 16,
-  then 32, and so on. An event that's answered, with `ok` or `error`, puts both numbers back to 8.
-  Definitions, `undefine` records and events that are left out or marked for failed starts don't count.
+- Text that ends in a newline makes such a stray line. In an event it costs a restart each time, and in
+  a definition it can cost its whole source.
+- A decoder is sent up to 8,192 records ahead of its answers, and after a crash that doesn't come again,
+  those all go one at a time. That took 0.1 to 0.5 seconds with local decoders. With a round trip of
+  10 ms, one such crash cost 84 seconds.
 
-**Good events in a stretch lose their text.** A `define` or `undefine` is always tried, also within a
-stretch, so **each fatal definition still costs its own deaths.** REVIEWS.md has more cases where
-these rules are costly, under "For the owner to decide". The owner has accepted those as limits.
+### Decoders' commands
+- A crash at the end of a shell pipeline, such as `tee requests.log | decoder`, can be taken for a hang.
+  It then costs a whole timeout, and its marker says that the decoder gave no answer.
+- A decoder doesn't get the caller's other open files. So `--radio 'decoder 2>&3' 3>log` can't start,
+  and nor can a script that's given as `<(…)`.
 
 ## What's proved
-These hold for every trace and whatever the decoders do. They don't say that a run ends.
-- **Every byte is accounted for.** Each byte that's read is scanned, unless its file is seen to have
-  changed. The records and skipped ranges that are found follow each other with no gap or overlap, up
-  to the last byte, however they arrive.
-- **A file's new bytes are only used if the 4 KiB before them read back the same.** If they don't,
-  the trace ends there.
-- **Only damage is skipped.** Each accepted record has the layout and the checksums above, and its
-  source, kind, id, time and payload are those in the trace. No such record starts inside a skipped
-  range, except one that passes only by taking the header of the intact record after it for its
-  payload.
-- **A record is found as soon as** the bytes that have arrived show that it's next.
-- **Each record and skipped range has one line, in the trace's order,** or else is counted once as
-  left out, by the rules above. None is lost, repeated or made up. The run only finishes when all have
-  been printed or counted, unless writing fails.
-- **An event that isn't chosen never reaches a decoder.** Each chosen record is queued for its own
-  source's decoder, and so is each `define` and `undefine` of a listed source. So the definitions in
-  force are those of the whole trace, also in a replay.
-- **`--no-repeats` leaves out all the repeats, and nothing else.** None is sent or has a line, and each
-  is counted once. Each id has the payload that it would have if they had all been sent and answered.
-  A `define` that differs from the last one is never taken for a repeat, and without the option,
-  nothing is.
-- **No text follows a skipped range without a marker in between.** A `LEFT OUT` marker comes just where
-  the rule above says, with the size and the counts of what was left out since the line before it.
-- **A record's text is its own.** Answers are matched to requests in order, and text only comes from a
-  line that has that record's offset. The answer that's due is accepted, if it's in time and not too
-  long. After a stray line, nothing more from that process is used.
-- **A new process gets the whole replay first.** That's exactly the definitions in force where it
-  resumes, once each and in the trace's order. Only when it has answered them all does it get the
-  records from that point on, with none left out but repeats and the events in a stretch. Each request
-  has the form shown above.
-- **A record is marked as fatal at its second death, and not before.** A death only counts against a
-  record if the process had been sent it and its answer was due next. At one of the two, no other record
-  was unanswered. Otherwise, only its own `error` answer, three failed starts in a row or a stretch can
-  mark a record.
-- **A process that dies having been sent no more than its replay is a failed start.** If a source is
-  left given up on because of a definition, the last process had been sent that one.
-- **A source's fatal records cost at most three times their number in deaths.** That counts the
-  deaths at which one of them was unanswered, and not failed starts.
-- **Failed starts aside, just the events in a stretch go untried,** by the rule above, and none is sent
-  once its stretch has begun. So with no event answered, it takes at least 16 events for 9 to be fatal,
-  32 for 10, and so on. After a burst of fatal events, no more go untried than there were events from
-  its first fatal one to its last.
+`stet prove` checks these rules for every trace, whatever the decoders do.
 
-Two gaps run through these:
-- **They only cover damage that the checksums show.** The kinds listed above pass them, and nothing
-  shows that whole records have been lost.
-- **They stop at the processes.** They cover the lines that are made for a decoder, and the lines and
-  deaths that are reported from it. A kill for taking too long is a death like any other, so it isn't
-  proved that the record or definition in a marker was really at fault.
+**Every byte is accounted for.** The bytes that are read are divided into records and skipped ranges,
+with no gap or overlap, however they arrive. A file's new bytes are only used if the 4 KiB before them
+read back the same, and otherwise the trace ends there.
+
+**Only damage is skipped.** Each accepted record has the layout and the checksums above, and its fields
+are those in the trace. It's found as soon as the bytes that have arrived show that it's next. No such
+record starts inside a skipped range, except one that passes only by taking the next intact record's
+header for its payload.
+
+**The output is complete and in order.** Each record and skipped range has one line, in the trace's
+order, or else is counted once as left out. The run doesn't finish before that, unless writing fails.
+No text follows a skipped range without a marker in between, and each `LEFT OUT` marker has the place,
+the size and the counts that are described above.
+
+**The options leave out just what they should.** An event that isn't chosen never reaches a decoder.
+Each chosen record is queued for its own source's decoder, and so is each `define` and `undefine` of a
+listed source. `--no-repeats` leaves out all the repeats and nothing else, and never changes the payload
+that's in force for an id. Without it, nothing is taken for a repeat.
+
+**A record's text is its own.** Each request has the form shown above, and text only comes from an
+answer that has that record's offset. The answer that's due is accepted, if it's in time and not too
+long. After a stray line, nothing more from that process is used.
+
+**A restarted decoder gets the right definitions first.** They're exactly those in force where it
+resumes, once each and in the trace's order. Only when it has answered them all does it get the records
+from that point on, with none left out but repeats and the events in a stretch.
+
+**A record is only marked for a cause.** It's marked as fatal at the second death while its answer was
+due next, and not before. At one of those two, no other record was unanswered. Otherwise, only its own
+`error` answer, three failed starts in a row or a stretch can mark it. A process that dies having been
+sent no more than its replay is a failed start. If a source is left given up on because of a
+definition, the last process had been sent that one.
+
+**The cost of failures is bounded.** A source's fatal records cost at most three times their number in
+deaths, counting those at which one of them was unanswered, and not failed starts. Stretches follow the
+rule above, so with no event answered, it takes at least 16 events for 9 to be fatal, 32 for 10, and so
+on. After a burst, no more events go untried than the burst had.
+
+The proofs have three gaps:
+- They don't say that a run ends.
+- They only cover damage that the checksums show, and not the kinds that are listed under "Limits".
+- They stop at the processes. They cover the lines that are made for a decoder, and the lines and deaths
+  that are reported from it. A kill for taking too long is a death like any other, so it isn't proved
+  that the record or definition in a marker was really at fault.
 
 ## What's only tested
-- Running the right command for each source, carrying bytes to and from it, cutting its output into
-  lines, timeouts, killing it, and trying it again a minute later.
-- Passing on a decoder's prints, and that a slow reader of them costs it no timeout.
-- Telling a file from a pipe, finding where standard input starts in its file, and noticing that a
-  file has shrunk.
-- That the run makes progress, so that a live trace's lines come promptly and every run ends, and
-  that reading pauses for a slow decoder.
-- That a decoder that's ahead is made to wait, with no timeout and no change to the lines. Only the
-  count of its text that's held is proved.
-- Which of the definitions that were sent is blamed for a failed replay, that full speed resumes
-  after a fatal record, and that the lines don't depend on when a decoder flushes.
-- How a line is formatted, the reason that a marker gives, reading the options and passing them on,
-  writing the final count and the exit codes.
+`stet test --scripts` runs the tests. Nothing but tests covers these jobs:
+- The program runs the right command for each source, carries bytes to and from it, cuts its output
+  into lines, times it out, kills it and tries it again a minute later.
+- It passes on a decoder's prints, and a slow reader of them costs the decoder no timeout.
+- It tells a file from a pipe, finds where standard input starts in its file, and notices that a file
+  has shrunk.
+- It makes progress, so a live trace's lines come promptly and every run ends.
+- Reading pauses for a slow decoder. A decoder that's ahead is made to wait, with no timeout and no
+  change to the lines. Only the count of its text that's held is proved.
+- The right one of the definitions that were sent is blamed for a failed replay, full speed resumes
+  after a fatal record, and the lines don't depend on when a decoder flushes.
+- The options are read and passed on correctly, and the lines' format, the markers' reasons, the final
+  count and the exit code are right.
 
-That a process is only started when one is needed, and only writes or dies while it's running, is
-checked at run time.
+The program checks as it runs that a process is only started when one is needed, and only writes or
+dies while it's running.
 
 The tests in src/ use generated traces and crashes, and run the whole program on a simulated machine
 that kills and stalls decoders. The scripts in test/ use real processes and signals, and compare
@@ -264,6 +319,3 @@ count toward its timeout, and changes no line. With the answers that were on the
 under 10 MiB, or 14 MiB if they're invalid UTF-8, and at most two decoders can be ahead.
 While one decoder was stalled, 43,000 texts of 20 KB took 19 MB of memory, and answers of 1 MiB took
 under 80 MB.
-
-A decoder is sent up to 8,192 records ahead of its answers. After a crash that doesn't come again,
-those all go one at a time, which took 0.1 to 0.5 seconds.
